@@ -1,0 +1,12 @@
+// What the tests of several modules share.
+import ./fraction { Fraction }
+
+// Reads a decimal, which may have a minus sign.
+pub fn number(text: Str) -> Fraction {
+  size = Fraction.parse(text.trim_prefix("-")) else panic("a test's number is a decimal")
+  if text.starts_with("-") { size.negated() } else { size }
+}
+
+pub fn ratio(numerator: Int, denominator: Int) -> Fraction {
+  Fraction.whole(numerator).over(Fraction.whole(denominator))
+}
