@@ -1,12 +1,14 @@
 // Exact fractions of any size.
 import big { Integer }
+import ./rational { Rational }
 
 // A fraction isn't kept in lowest terms, so compare two with `equals` and not with `==`.
 pub type Fraction { pub readonly numerator: Integer, pub readonly denominator: Integer }
   claim @denominator.value() > 0
 
-pub spec fn Fraction.top(self) -> Int { @numerator.value() }
-pub spec fn Fraction.bottom(self) -> Int { @denominator.value() }
+pub spec fn Fraction.value(self) -> Rational {
+  Rational { top: @numerator.value(), bottom: @denominator.value() }
+}
 
 pub fn Fraction.new(take numerator: Integer, take denominator: Integer) -> Fraction {
   require denominator.sign() > 0
@@ -15,7 +17,7 @@ pub fn Fraction.new(take numerator: Integer, take denominator: Integer) -> Fract
 }
 
 pub fn Fraction.whole(number: Int) -> Fraction {
-  claim result.top() == number and result.bottom() == 1
+  claim result.value() == Rational.whole(number)
 
   Fraction { numerator: Integer.from_int(number), denominator: Integer.from_int(1) }
 }
@@ -35,47 +37,42 @@ pub fn Fraction.parse(text: Str) -> Fraction? {
 }
 
 pub fn Fraction.sign(self) -> Int {
-  claim result == if @top() < 0 { -1 } else if @top() == 0 { 0 } else { 1 }
+  claim result == if @value().top < 0 { -1 } else if @value().top == 0 { 0 } else { 1 }
 
   @numerator.sign()
 }
 
 // Returns -1, 0 or 1, as this is less than, equal to or greater than `other`.
 pub fn Fraction.compare(self, other: Fraction) -> Int {
-  claim (result < 0) == (@top() * other.bottom() < other.top() * @bottom())
-  claim (result > 0) == (@top() * other.bottom() > other.top() * @bottom())
+  claim (result <= 0) == @value().at_most(other.value())
+  claim (result >= 0) == other.value().at_most(@value())
 
   @numerator.mul(other.denominator).compare(other.numerator.mul(@denominator))
 }
 
 pub fn Fraction.at_most(self, other: Fraction) -> Bool {
-  claim result == (@top() * other.bottom() <= other.top() * @bottom())
+  claim result == @value().at_most(other.value())
 
   @compare(other) <= 0
 }
 
-pub fn Fraction.equals(self, other: Fraction) -> Bool {
-  claim result == (@top() * other.bottom() == other.top() * @bottom())
-
-  @compare(other) == 0
-}
+pub fn Fraction.equals(self, other: Fraction) -> Bool { @compare(other) == 0 }
 
 pub fn Fraction.negated(self) -> Fraction {
-  claim result.top() == -@top() and result.bottom() == @bottom()
+  claim result.value() == @value().negated()
 
   Fraction { numerator: @numerator.neg(), denominator: @denominator }
 }
 
 pub fn Fraction.inverse(self) -> Fraction {
   require @sign() > 0
-  claim result.top() == @bottom() and result.bottom() == @top()
+  claim result.value() == @value().inverse()
 
   Fraction { numerator: @denominator, denominator: @numerator }
 }
 
 pub fn Fraction.plus(self, other: Fraction) -> Fraction {
-  claim result.top() == @top() * other.bottom() + other.top() * @bottom()
-  claim result.bottom() == @bottom() * other.bottom()
+  claim result.value() == @value().plus(other.value())
 
   Fraction {
     numerator: @numerator.mul(other.denominator).add(other.numerator.mul(@denominator)),
@@ -86,8 +83,7 @@ pub fn Fraction.plus(self, other: Fraction) -> Fraction {
 pub fn Fraction.minus(self, other: Fraction) -> Fraction { @plus(other.negated()) }
 
 pub fn Fraction.times(self, other: Fraction) -> Fraction {
-  claim result.top() == @top() * other.top()
-  claim result.bottom() == @bottom() * other.bottom()
+  claim result.value() == @value().times(other.value())
 
   Fraction {
     numerator: @numerator.mul(other.numerator),
@@ -102,14 +98,55 @@ pub fn Fraction.over(self, divisor: Fraction) -> Fraction {
 }
 
 pub fn Fraction.pow(self, exponent: Size) -> Fraction {
-  claim result.top() == big.power(@top(), exponent)
-  claim result.bottom() == big.power(@bottom(), exponent)
+  claim result.value() == @value().pow(exponent)
 
   Fraction { numerator: @numerator.pow(exponent), denominator: @denominator.pow(exponent) }
 }
 
 pub fn Fraction.to_integer(self, rounding: Round) -> Integer {
-  claim big.is_rounded_quotient(result.value(), @top(), @bottom(), rounding)
+  claim big.is_rounded_quotient(result.value(), @value().top, @value().bottom, rounding)
 
   @numerator.div_rounded(@denominator, rounding) else panic("a denominator is never zero")
+}
+
+pub fn power_of_two(exponent: Int) -> Fraction {
+  claim result.value().top > 0
+
+  size = Fraction.whole(2).pow(exponent.abs())
+  if exponent < 0 { size.inverse() } else { size }
+}
+
+// The base 2 logarithm of the fraction's size, to within 1.
+pub fn Fraction.binary_exponent(self) -> Int {
+  @numerator.magnitude.bit_length() - @denominator.magnitude.bit_length()
+}
+
+// Rounds down to about `bits` significant bits.
+pub fn Fraction.shortened_down(self, bits: Int) -> Fraction {
+  claim result.value().at_most(@value())
+
+  scale = power_of_two(bits - @binary_exponent())
+  steps = @times(scale).to_integer(:floor)
+  Fraction { numerator: steps.mul(scale.denominator), denominator: scale.numerator }
+}
+
+pub fn Fraction.shortened_up(self, bits: Int) -> Fraction {
+  claim @value().at_most(result.value())
+
+  @negated().shortened_down(bits).negated()
+}
+
+pub fn Fraction.in_lowest_terms(self) -> Fraction {
+  claim result.value().at_most(@value()) and @value().at_most(result.value())
+
+  common = @numerator.magnitude.gcd(@denominator.magnitude).to_integer()
+  Fraction.new(without_factor(@numerator, common), without_factor(@denominator, common))
+}
+
+fn without_factor(number: Integer, factor: Integer) -> Integer {
+  claim result.value() * factor.value() == number.value()
+
+  division = number.div_rem_floor(factor) else panic("a factor is never zero")
+  if not division.remainder.is_zero() { panic("a factor leaves no remainder") }
+  division.quotient
 }

@@ -1,4 +1,5 @@
 // What the tests of several modules share.
+import ./bounds { Bounds }
 import ./fraction { Fraction }
 
 // Reads a decimal, which may have a minus sign.
@@ -10,3 +11,7 @@ pub fn number(text: Str) -> Fraction {
 pub fn ratio(numerator: Int, denominator: Int) -> Fraction {
   Fraction.whole(numerator).over(Fraction.whole(denominator))
 }
+
+pub fn between(low: Str, high: Str) -> Bounds { Bounds { low: number(low), high: number(high) } }
+
+pub fn exact(value: Str) -> Bounds { between(value, value) }
