@@ -1,6 +1,8 @@
 // What the tests of several modules share.
 import ./bounds { Bounds }
+import ./chain { Chain }
 import ./fraction { Fraction }
+import ./input
 import ./period { Period }
 
 // Reads a decimal, which may have a minus sign.
@@ -18,3 +20,42 @@ pub fn between(low: Str, high: Str) -> Bounds { Bounds { low: number(low), high:
 pub fn exact(value: Str) -> Bounds { between(value, value) }
 
 pub fn when(text: Str) -> Period { Period.parse(text) else panic("a test's period is valid") }
+
+// Each row is a category, an item and its price in each period, or - where it has none.
+pub fn prices_csv(first: Str, rows: [Text]) -> Text {
+  var text = "period,category,item,price\n"
+  for row in rows {
+    words = row.words().list()
+    for at, price in words[2..] {
+      if price != "-" {
+        text.add("{when(first).plus(at)},{words[0]},{words[1]},{price}\n")
+      }
+    }
+  }
+
+  text
+}
+
+// Each row is a basket, such as "2024-01 Food=3 Rent=1".
+pub fn weights_csv(rows: [Text]) -> Text {
+  var text = "from,category,weight\n"
+  for row in rows {
+    words = row.words().list()
+    for weight in words[1..] { text.add("{words[0]},{weight.replace("=", ",")}\n") }
+  }
+
+  text
+}
+
+pub fn chain_of(
+  first: Str,
+  prices: [Text],
+  weights: [Text],
+  precision: bounds.Precision = 40,
+) -> Chain {
+  Chain.new(
+    input.read_prices(prices_csv(first, prices)),
+    input.read_weights(weights_csv(weights)),
+    precision,
+  )
+}

@@ -1,0 +1,178 @@
+// The unrounded chained index. Nothing here knows the base year.
+import ./bounds { Bounds, Precision }
+import ./fraction { Fraction }
+import ./geometric
+import ./input { Basket, Invalid, Prices, Quotes }
+import ./period { Period }
+
+// What a basket costs in one period, if each category cost its weight at the link period.
+data Cost { by_category: List<Bounds>, total: Bounds }
+
+// One basket's cost in each period from its link period, `start`, to the next basket's.
+data Link { start: Period, costs: List<Cost> }
+
+pub type Chain {
+  pub readonly categories: List<Text>,
+  pub readonly periods: List<Period>,
+  // The first period's level is 1. Each complete year has one too, which is its average.
+  pub readonly levels: Map<Period, Bounds>,
+  links: List<Link>,
+  precision: Precision,
+}
+
+// A change in percent, and each category's part of it in percentage points.
+pub data Movement { rate: Bounds, contributions: List<Bounds> }
+
+pub fn Chain.new(prices: Prices, baskets: [Basket], precision: Precision) -> Chain {
+  require baskets.size > 0
+
+  check_coverage(prices, baskets)
+  in_force = baskets.filter(basket => basket.from.ordinal <= prices.last.ordinal)
+  categories = Set.of(in_force.flat_map(basket => basket.weights.keys())).keys()
+
+  var links = List<Link>(), start = prices.first
+  for at, basket in in_force {
+    end = in_force.get(at + 1)?.from.plus(-1) else prices.last
+    costs = basket_costs(prices, basket, categories, start.through(end), precision)
+    links.push(Link { start, costs })
+    start = end
+  }
+
+  levels = chained_levels(prices.first, links, precision)
+  Chain { categories, periods: prices.first.through(prices.last), levels, links, precision }
+}
+
+fn check_coverage(prices: Prices, baskets: [Basket]) {
+  if baskets.any(basket => basket.from.frequency != prices.first.frequency) {
+    fail Invalid {
+      message: "the prices are {prices.first.frequency.name}, but some weights aren't",
+    }
+  }
+
+  second = prices.first.plus(1)
+  if baskets[0].from != prices.first and baskets[0].from != second {
+    fail Invalid {
+      message: "the first weights have to start with the prices, in {prices.first} or {second}",
+    }
+  }
+
+  for category, _ in prices.by_category {
+    if not baskets.any(basket => basket.weights.has(category)) {
+      fail Invalid { message: "{category} has prices, but never has a weight" }
+    }
+  }
+}
+
+fn basket_costs(
+  prices: Prices,
+  basket: Basket,
+  categories: [Text],
+  periods: [Period],
+  precision: Precision,
+) -> List<Cost> {
+  series = categories.map(category => {
+    if basket.weights.get(category) is some(weight) and weight.sign() > 0 {
+      category_index(prices, category, periods, precision)
+        .map(index => index.times(Bounds.exactly(weight)))
+    } else {
+      List.filled(periods.size, Bounds.whole(0))
+    }
+  })
+
+  List.filled_by(periods.size, at => {
+    by_category = series.map(costs => costs[at])
+    Cost { total: bounds.total(by_category, precision), by_category }
+  })
+}
+
+// A Jevons index, which is 1 in the first period. Each step is the geometric average of the price
+// changes of the items that were priced at both its ends.
+fn category_index(
+  prices: Prices,
+  category: Str,
+  periods: [Period],
+  precision: Precision,
+) -> List<Bounds> {
+  var index: List<Bounds> = [Bounds.whole(1)], sample = Set<Text>(), sample_start = 0
+  for at in 1..periods.size {
+    before = quotes(prices, category, periods[at - 1])
+    now = quotes(prices, category, periods[at])
+    matched = Set.of(now.keys().filter(item => before.has(item)))
+    if matched.is_empty() {
+      fail Invalid {
+        message: "no item of {category} has a price in both {periods[at - 1]} and {periods[at]}",
+      }
+    }
+
+    // While the sample stays the same, the prices in between cancel. Taking those steps as one
+    // gives the same value, and keeps it exact if prices come back to where they were.
+    if matched != sample {
+      sample = matched
+      sample_start = at - 1
+    }
+
+    then = quotes(prices, category, periods[sample_start])
+    ratios = sample.map(item => price(now, item).over(price(then, item)))
+    index.push(index[sample_start].times(geometric.average(ratios, precision)).shortened(precision))
+  }
+
+  index
+}
+
+fn quotes(prices: Prices, category: Str, period: Period) -> read Quotes {
+  prices.by_category.get(category)?.get(period)
+    else fail Invalid { message: "{category} has no prices for {period}" }
+}
+
+fn price(quoted: Quotes, item: Str) -> read Fraction {
+  quoted.get(item) else panic("a sample's items are priced for as long as it lasts")
+}
+
+fn chained_levels(first: Period, links: [Link], precision: Precision) -> Map<Period, Bounds> {
+  var levels = Map.of_pairs([(first, Bounds.whole(1))])
+  for link in links {
+    at_link = levels.get(link.start) else panic("each link starts where the last one ended")
+    for step in 1..link.costs.size {
+      growth = link.costs[step].total.over(link.costs[0].total)
+      levels[link.start.plus(step)] = at_link.times(growth).shortened(precision)
+    }
+  }
+
+  for year in Set.of(levels.keys().map(period => period.year())) {
+    known = year.split(first.frequency).filter_map(period => levels.get(period))
+    if known.size == first.frequency.per_year {
+      levels[year] = bounds.total(known, precision).over(Bounds.whole(known.size))
+    }
+  }
+
+  levels
+}
+
+// A span that crosses a change of weights is split there, and each piece uses its own weights,
+// scaled by the growth before it. That's Ribe's method, and the parts add up to the whole.
+pub fn Chain.movement(self, from: Period, to: Period) -> Movement {
+  var growth = Bounds.whole(1), parts = List.filled(@categories.size, Bounds.whole(0))
+  for link in @links {
+    first = max(from.ordinal - link.start.ordinal, 0)
+    last = min(to.ordinal - link.start.ordinal, link.costs.size - 1)
+    if first >= last { continue }
+
+    before = link.costs[first]
+    after = link.costs[last]
+    scale = growth.over(before.total)
+    for at, edit part in parts {
+      part = part.plus(after.by_category[at].minus(before.by_category[at]).times(scale))
+    }
+
+    growth = after.total.times(scale)
+  }
+
+  Movement {
+    rate: percent_change(Bounds.whole(1), growth),
+    contributions: parts.map(part => part.times(Bounds.whole(100)).shortened(@precision)),
+  }
+}
+
+pub fn percent_change(before: Bounds, after: Bounds) -> Bounds {
+  after.over(before).minus(Bounds.whole(1)).times(Bounds.whole(100))
+}

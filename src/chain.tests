@@ -1,0 +1,74 @@
+import ./figure
+import ./helpers { chain_of, when }
+
+fn shown(values: [Bounds]) -> Text {
+  values.map(value => figure.round(value, 4).flagged_digits().without_trailing_zeros()).join(" ")
+}
+
+test "items are averaged geometrically, and categories by their weights" {
+  chain = chain_of(
+    "2024-01",
+    ["Food tea 1 2", "Food jam 1 8", "Rent flat 5 5"],
+    ["2024-01 Food=1 Rent=3"],
+  )
+  expect shown(chain.levels.values()) == "1 1.75"
+}
+
+test "new weights apply to the change into their first period, and contributions cross the link" {
+  chain = chain_of(
+    "2024-11",
+    ["Food tea 10 12 18", "Rent flat 10 10 11"],
+    ["2024-12 Food=1 Rent=1", "2025-01 Food=200 Rent=800"],
+  )
+  expect shown(chain.levels.values()) == "1 1.1 1.298"
+
+  movement = chain.movement(when("2024-11"), when("2025-01"))
+  expect shown([movement.rate] + movement.contributions) == "29.8 21 8.8"
+}
+
+test "an item that's replaced by a dearer one isn't a price rise" {
+  chain = chain_of("2024-01", ["Food tea 1 1 - -", "Food jam - 50 50 55"], ["2024-01 Food=1"])
+  expect shown(chain.levels.values()) == "1 1 1 1.1"
+}
+
+test "a category needs prices only while it has a weight, and future weights wait" {
+  chain = chain_of(
+    "2024-01",
+    ["Coal sack 1 2 -", "Gas therm - 4 5"],
+    ["2024-01 Coal=1 Gas=0", "2024-03 Gas=1", "2024-04 Solar=1"],
+  )
+  expect chain.categories == ["Coal", "Gas"]
+  expect shown(chain.levels.values()) == "1 2 2.5"
+}
+
+test "prices that come back give exactly the level that they left" {
+  chain = chain_of("2024-01", ["Food tea 1 2 1", "Food jam 3 3 3"], ["2024-01 Food=1"])
+  expect chain.levels.values().map(level => level.is_exact()) == [true, false, true]
+}
+
+test "only a complete year has an average" {
+  chain = chain_of("2023-Q4", ["Food tea 1 2 3 4 5 6"], ["2023-Q4 Food=1"])
+  expect shown(chain.levels.values()) == "1 2 3 4 5 6 3.5"
+}
+
+fn problem(prices: [Text], weights: [Text]) -> Text {
+  _ = chain_of("2024-01", prices, weights) catch e { return e.message }
+  "accepted"
+}
+
+test "prices and weights have to fit each other" {
+  expect problem(["Food tea 1 - 1"], ["2024-01 Food=1"]) == "Food has no prices for 2024-02"
+  expect problem(["Food tea 1 1"], ["2024-01 Food=1 Rent=1"]) == "Rent has no prices for 2024-01"
+  expect problem(["Food tea 1 -", "Food jam - 1"], ["2024-01 Food=1"])
+    == "no item of Food has a price in both 2024-01 and 2024-02"
+  expect problem(["Food tea 1", "Fod jam 1"], ["2024-01 Food=1"])
+    == "Fod has prices, but never has a weight"
+  expect problem(["Food tea 1"], ["2024-Q1 Food=1"])
+    == "the prices are monthly, but some weights aren't"
+  expect problem(["Food tea 1 1 1"], [each("2023-12 Food=1", "2024-03 Food=1")])
+    == "the first weights have to start with the prices, in 2024-01 or 2024-02"
+}
+
+test "the link period alone has a level" {
+  expect shown(chain_of("2023-12", ["Food tea 1"], ["2024-01 Food=1"]).levels.values()) == "1"
+}
