@@ -4,6 +4,7 @@ import ./chain { Chain }
 import ./fraction { Fraction }
 import ./input
 import ./period { Period }
+import ./release { Release, Settings }
 
 // Reads a decimal, which may have a minus sign.
 pub fn number(text: Str) -> Fraction {
@@ -57,5 +58,13 @@ pub fn chain_of(
     input.read_prices(prices_csv(first, prices)),
     input.read_weights(weights_csv(weights)),
     precision,
+  )
+}
+
+pub fn release_of(first: Str, prices: [Text], weights: [Text], settings: Settings) -> Release {
+  Release.new(
+    input.read_prices(prices_csv(first, prices)),
+    input.read_weights(weights_csv(weights)),
+    settings,
   )
 }

@@ -1,0 +1,94 @@
+// The rounded figures of one edition of the index.
+import json { Json }
+import ./bounds { Bounds, Precision }
+import ./breakdown { Breakdown }
+import ./chain { Chain, percent_change }
+import ./figure { Figure, round }
+import ./input { Basket, Invalid, Prices }
+import ./period { Frequency, Period, Year }
+
+pub type Decimals = Int where 0 <= it <= 100
+
+pub data Settings {
+  base_year: Year,  // The year whose average level is 100.
+  index_decimals: Decimals = 1,
+  rate_decimals: Decimals = 1,  // Contributions have these too, or they couldn't add up to a rate.
+  precision: Precision = 40,
+}
+
+pub Settings is Json
+
+// Each change is listed under the period that it ends in.
+pub data Rates {
+  short: Map<Period, Breakdown>,     // On the month or quarter before.
+  annual: Map<Period, Breakdown>,    // On the same month or quarter of the year before.
+  of_averages: Map<Period, Figure>,  // A year's average on the year before's.
+}
+
+pub data Release {
+  settings: Settings,
+  frequency: Frequency,
+  categories: List<Text>,
+  periods: List<Period>,
+  levels: Map<Period, Figure>,  // Each period's, and then each complete year's average.
+  rates: Rates,
+}
+
+pub fn Release.new(prices: Prices, baskets: [Basket], settings: Settings) -> Release {
+  chain = Chain.new(prices, baskets, settings.precision)
+  base = chain.levels.get(Period.whole_year(settings.base_year)) else fail Invalid {
+    message: "the prices don't cover all of the base year, {settings.base_year}",
+  }
+
+  var levels = Map<Period, Figure>()
+  for period, level in chain.levels {
+    levels[period] = round(level.over(base).times(Bounds.whole(100)), settings.index_decimals)
+  }
+
+  Release {
+    settings,
+    frequency: prices.first.frequency,
+    categories: chain.categories,
+    periods: chain.periods,
+    levels,
+    rates: Rates.new(chain, prices.first.frequency, settings.rate_decimals),
+  }
+}
+
+fn Rates.new(chain: Chain, frequency: Frequency, decimals: Decimals) -> Rates {
+  var of_averages = Map<Period, Figure>()
+  for period, level in chain.levels {
+    if period.frequency is :annual and chain.levels.get(period.plus(-1)) is some(before) {
+      of_averages[period] = round(percent_change(before, level), decimals)
+    }
+  }
+
+  Rates {
+    short: changes(chain, 1, decimals),
+    annual: changes(chain, frequency.per_year, decimals),
+    of_averages,
+  }
+}
+
+fn changes(chain: Chain, span: Int, decimals: Decimals) -> Map<Period, Breakdown> {
+  var by_period = Map<Period, Breakdown>()
+  for at, period in chain.periods {
+    if at < span { continue }
+    movement = chain.movement(period.plus(-span), period)
+    by_period[period] = Breakdown.new(round(movement.rate, decimals), movement.contributions)
+  }
+
+  by_period
+}
+
+pub proof fn base_year_changes_no_rate(
+  prices: Prices,
+  baskets: [Basket],
+  a: Settings,
+  b: Settings,
+) {
+  require a.rate_decimals == b.rate_decimals, a.precision == b.precision
+  claim if Release.new(prices, baskets, a) returns one {
+    if Release.new(prices, baskets, b) returns other { identical(one.rates, other.rates) }
+  }
+}

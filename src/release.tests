@@ -1,0 +1,68 @@
+import ./fraction { Fraction }
+import ./helpers { release_of, when }
+import ./model { Economy, quarters }
+
+// The model's own error is far below this.
+const float_error = 1e-10
+
+fn to_float(value: Fraction) -> F64 {
+  value.numerator.divide_to_float(value.denominator) else panic("a test's figures fit in a float")
+}
+
+fn is_around(figure: Figure, value: F64) -> Bool {
+  to_float(figure.unrounded.low) - float_error
+    <= value
+    <= to_float(figure.unrounded.high) + float_error
+}
+
+fn is_rounded_from(published: Figure?, value: F64) -> Bool {
+  figure = published else return false
+  is_around(figure, value)
+    and (not figure.is_settled
+      or (to_float(figure.published()) - value).abs() <= 0.05 + float_error)
+}
+
+test "every figure's bounds and digits agree with the model" (seed: u32, precision: u8) {
+  economy = Economy.new(seed)
+  points = economy.points()
+  found = economy.release(Settings { base_year: 2021, precision: 1 + precision % 40 })
+
+  for quarter in 0..quarters {
+    period = when("2020-Q1").plus(quarter)
+    expect is_rounded_from(
+      found.levels.get(period),
+      100.0 * points.level(quarter) / points.average(2021),
+    )
+
+    for span in [1, 4] {
+      listed = if span == 1 {
+        found.rates.short.get(period)
+      } else {
+        found.rates.annual.get(period)
+      }
+
+      expect (listed is none) == (quarter < span)
+      change = listed else continue
+      expect is_rounded_from(
+        change.total,
+        100.0 * (points.level(quarter) / points.level(quarter - span) - 1.0),
+      )
+      for category, part in change.parts {
+        expect is_around(part, points.contribution(category, quarter - span, quarter))
+      }
+    }
+  }
+
+  growth = points.average(2021) / points.average(2020)
+  expect is_rounded_from(found.levels.get(Period.whole_year(2020)), 100.0 / growth)
+  expect is_rounded_from(
+    found.rates.of_averages.get(Period.whole_year(2021)),
+    100.0 * (growth - 1.0),
+  )
+}
+
+test "the base year has to be complete" {
+  expect release_of("2024-Q2", ["Food tea 1 1 1 1"], ["2024-Q2 Food=1"], Settings {
+    base_year: 2024,
+  }) fails Invalid { message: "the prices don't cover all of the base year, 2024" }
+}
