@@ -1,9 +1,9 @@
 // Months, quarters and years.
 
-pub table Frequency | per_year: Int {
-  monthly           | 12
-  quarterly         | 4
-  annual            | 1
+pub table Frequency | per_year: Int | title: Str {
+  monthly           | 12            | "Monthly"
+  quarterly         | 4             | "Quarterly"
+  annual            | 1             | "Annual"
 }
 
 pub type Year = Int where 0 <= it <= 9999
