@@ -1,64 +1,64 @@
 // Lays a release out for people to read.
 import unicode
-import ./breakdown { Breakdown }
 import ./figure { Figure }
+import ./label { Label, Measure, figures }
+import ./notes { notes }
 import ./period { Period }
 import ./release { Release }
 
+data Column { title: Text, measure: Measure, category: Text? = none }
+data Page { figures: Map<Label, Figure>, notes: Map<Label, Text> }
+
 pub fn text(release: Release) -> Text {
-  rates = release.rates
-  sections: List<Text> = [
-    "Consumer price index, {release.settings.base_year} = 100\n",
-    index_table(release),
-    averages_table(release),
-    contributions_table(release, release.frequency.name, rates.short),
-    contributions_table(release, "annual", rates.annual),
-  ]
+  page = Page { figures: figures(release), notes: notes(release) }
+  index = Column { title: "Index", measure: :index }
+  short = Column { title: "{release.frequency.title} rate", measure: :short_rate }
+  annual = Column { title: "Annual rate", measure: :annual_rate }
+  years = release.levels.keys().filter(period => period.frequency is :annual)
 
-  sections.filter(section => not section.is_empty()).join("\n")
-}
-
-fn index_table(release: Release) -> Text {
-  var rows = List<List<Text>>()
-  for period in release.periods {
-    rows.push([
-      "{period}",
-      cell(release.levels.get(period)),
-      cell(release.rates.short.get(period)?.total),
-      cell(release.rates.annual.get(period)?.total),
-    ])
+  var out = "Consumer price index, {release.settings.base_year} = 100\n"
+  out += page.grid("Index and rates of change (%)", release.periods, [index, short, annual])
+  out += page.grid("Annual averages", years, [index, annual])
+  for rate in [short, annual] {
+    parts = release.categories.map(name => Column { ..rate, title: name, category: name })
+    out += page.grid(
+      "Contributions to the {rate.title.lower_ascii()} (percentage points)",
+      release.periods,
+      parts + [Column { ..rate, title: "Headline" }],
+    )
   }
 
-  header: List<Text> = ["Period", "Index", "{release.frequency.title} rate", "Annual rate"]
-  titled_table("Index and rates of change (%)", header, rows)
-}
-
-fn averages_table(release: Release) -> Text {
-  var rows = List<List<Text>>()
-  for year, level in release.levels {
-    if year.frequency is not :annual { continue }
-    rows.push(["{year}", cell(level), cell(release.rates.of_averages.get(year))])
+  if not page.notes.is_empty() {
+    out += "\n* Notes. Every figure is worked out before any rounding.\n"
   }
 
-  titled_table("Annual averages", ["Year", "Index", "Annual rate"], rows)
+  for label, note in page.notes { out += "{label}: {note}\n" }
+  out
 }
 
-fn contributions_table(release: Release, rate: Str, changes: Map<Period, Breakdown>) -> Text {
+// A period with no figures is left out, and so is a table with none.
+fn Page.grid(self, title: Str, periods: [Period], columns: [Column]) -> Text {
   var rows = List<List<Text>>()
-  for period, change in changes {
-    rows.push(["{period}"] + change.parts.map(part => cell(part)) + [cell(change.total)])
+  for period in periods {
+    cells = columns.map(column => @cell(Label {
+      period,
+      measure: column.measure,
+      category: column.category,
+    }))
+
+    if cells.any(cell => not cell.is_empty()) { rows.push(["{period}"] + cells) }
   }
 
-  header = ["Period"] + release.categories + ["Headline"]
-  titled_table("Contributions to the {rate} rate (percentage points)", header, rows)
-}
-
-fn cell(figure: Figure?) -> Text { figure?.flagged_digits() else "" }
-
-// A table with no rows is left out.
-fn titled_table(title: Str, header: List<Text>, rows: [List<Text>]) -> Text {
   if rows.is_empty() { return "" }
-  var alignments = List.filled(header.size, unicode.Align.right)
-  alignments[0] = :left
-  "{title}\n{unicode.format_table([header] + rows, alignments)}"
+  header = ["Period"] + columns.map(column => "{column.title} ")
+  alignments = [unicode.Align.left] + List.filled(columns.size, unicode.Align.right)
+  lines = unicode.format_table([header] + rows, alignments)
+  "\n{title}\n{lines.lines().map(line => line.trim_end()).join("\n")}\n"
+}
+
+// A figure with no mark is followed by a space, so that the digits line up.
+fn Page.cell(self, label: Label) -> Text {
+  figure = @figures.get(label) else return ""
+  if not figure.is_settled { return figure.flagged_digits() }
+  figure.digits() + if @notes.has(label) { "*" } else { " " }
 }

@@ -32,7 +32,7 @@ awk '
   /^Contributions/ { inside = 1 }
   /^$/ { inside = 0 }
   inside && /^[0-9]/ {
-    gsub(/\./, "")
+    gsub(/[.*]/, "")
     sum = 0
     for (column = 2; column <= 13; column++) sum += $column
     if (sum == $14 + 0) good++; else print "this row is out: " $0

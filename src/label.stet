@@ -1,0 +1,57 @@
+// Names each figure of a release.
+import ./breakdown { Breakdown }
+import ./figure { Figure }
+import ./period { Period }
+import ./release { Release }
+
+pub type Measure = index | short_rate | annual_rate
+
+// With a category, this names that category's contribution to a rate.
+pub data Label { period: Period, measure: Measure, category: Text? = none }
+
+pub fn Label.measure_name(self) -> Text {
+  match @measure {
+    :index => "index"
+    :short_rate => "{@period.frequency.name} rate"
+    :annual_rate => "annual rate"
+  }
+}
+
+pub Label is Shown {
+  fn text(self) -> Text {
+    whole = "{@period} {@measure_name()}"
+    if @category is some(category) { "{whole}, {category}" } else { whole }
+  }
+}
+
+// Lists every figure, a period at a time.
+pub fn figures(release: Release) -> Map<Label, Figure> {
+  var all = Map<Label, Figure>()
+  for period, level in release.levels {
+    short = Label { period, measure: :short_rate }
+    annual = Label { period, measure: :annual_rate }
+
+    all[Label { period, measure: :index }] = level
+    if release.rates.short.get(period) is some(change) {
+      add_change(edit all, short, change, release.categories)
+    }
+
+    if release.rates.annual.get(period) is some(change) {
+      add_change(edit all, annual, change, release.categories)
+    }
+
+    if release.rates.of_averages.get(period) is some(rate) { all[annual] = rate }
+  }
+
+  all
+}
+
+fn add_change(
+  edit all: Map<Label, Figure>,
+  headline: Label,
+  change: Breakdown,
+  categories: [Text],
+) {
+  all[headline] = change.total
+  for at, part in change.parts { all[Label { ..headline, category: categories[at] }] = part }
+}

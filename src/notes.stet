@@ -1,0 +1,95 @@
+// Does the sums that a reader would do with the rounded figures, and notes each that comes out
+// differently.
+import ./figure { Figure, round, round_exact, rounds_to }
+import ./fraction { Fraction }
+import ./label { Label, figures }
+import ./period { Period }
+import ./release { Release }
+
+// How many more decimals a note shows than the tables do.
+const extra_decimals = 3
+
+// Only the figures that need a note have an entry.
+pub fn notes(release: Release) -> Map<Label, Text> {
+  var by_label = Map<Label, Text>()
+  for label, figure in figures(release) {
+    remarks = remarks_on(release, label, figure)
+    if remarks.is_empty() { continue }
+    closer = round(figure.unrounded, figure.decimals + extra_decimals)
+    by_label[label] = "{figure.digits()} stands for {closer.flagged_digits()}. {remarks.join(" ")}"
+  }
+
+  by_label
+}
+
+fn remarks_on(release: Release, label: Label, figure: Figure) -> List<Text> {
+  period = label.period
+  is_average = period.frequency is :annual
+  remarks: List<Text?> = match label.measure {
+    _ if label.category is not none => [on_balancing(figure)]
+    :index if is_average => [on_averaging(release, period, figure)]
+    :index => []
+    :short_rate => [on_dividing(release, period.plus(-1), period, figure)]
+    :annual_rate if is_average => [on_dividing(release, period.plus(-1), period, figure)]
+    :annual_rate => [
+      on_dividing(release, period.plus(-release.frequency.per_year), period, figure),
+      on_compounding(release, period, figure),
+    ]
+  }
+
+  remarks.filter_map(remark => remark)
+}
+
+// Rounds a reader's result as the figure is rounded, and returns its digits if they differ.
+fn other_answer(figure: Figure, worked_out: Fraction) -> Text? {
+  claim (result is none) == rounds_to(worked_out.value(), figure.units.value(), figure.decimals)
+
+  answer = round_exact(worked_out, figure.decimals)
+  if answer.units.compare(figure.units) == 0 { none } else { answer.digits() }
+}
+
+fn on_dividing(release: Release, from: Period, to: Period, rate: Figure) -> Text? {
+  before = level(release, from)
+  after = level(release, to)
+  if before.units.is_zero() {
+    return "The published index for {from} is {before.digits()}, so it gives no rate."
+  }
+
+  answer = try other_answer(rate, as_rate(after.published().over(before.published())))
+  "The published index, {before.digits()} to {after.digits()}, gives {answer}."
+}
+
+fn on_compounding(release: Release, last: Period, rate: Figure) -> Text? {
+  var growth = Fraction.whole(1)
+  for period in last.plus(1 - release.frequency.per_year).through(last) {
+    change = release.rates.short.get(period) else panic("each period but the first has a rate")
+    growth = growth.times(as_growth(change.total.published()))
+  }
+
+  answer = try other_answer(rate, as_rate(growth))
+  "The published {release.frequency.name} rates compound to {answer}."
+}
+
+fn on_averaging(release: Release, year: Period, average: Figure) -> Text? {
+  var sum = Fraction.whole(0)
+  for period in year.split(release.frequency) { sum = sum.plus(level(release, period).published()) }
+
+  answer = try other_answer(average, sum.over(Fraction.whole(release.frequency.per_year)))
+  "The published {release.frequency.name} levels average {answer}."
+}
+
+fn on_balancing(contribution: Figure) -> Text? {
+  alone = round(contribution.unrounded, contribution.decimals)
+  if alone.units == contribution.units { return none }
+  "It's moved from {alone.flagged_digits()}, so that the contributions add up."
+}
+
+fn level(release: Release, period: Period) -> read Figure {
+  release.levels.get(period) else panic("a rate or an average only spans published levels")
+}
+
+fn as_rate(growth: Fraction) -> Fraction {
+  growth.minus(Fraction.whole(1)).times(Fraction.whole(100))
+}
+
+fn as_growth(rate: Fraction) -> Fraction { rate.over(Fraction.whole(100)).plus(Fraction.whole(1)) }
