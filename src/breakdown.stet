@@ -33,6 +33,10 @@ pub fn Breakdown.new(total: Figure, parts: [Bounds]) -> Breakdown {
   Breakdown { total, parts: figures }
 }
 
+pub fn Breakdown.is_settled(self) -> Bool {
+  @total.is_settled and @parts.all(part => part.is_settled)
+}
+
 // Of two shares with the same remainder, the earlier is rounded up first.
 fn apportion(total: Integer, shares: [Fraction]) -> List<Integer> {
   require shares.size > 0

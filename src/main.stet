@@ -4,18 +4,29 @@ import io
 import json
 import system
 import ./input { Invalid }
+import ./label { figures }
+import ./notes
 import ./release { Release, Settings }
 import ./tables
 
 // Builds a chained consumer price index, and rounds it for publication. An edition is a folder that
 // holds prices.csv, weights.csv and settings.json.
 type Command =
-  | release(edition: cli.File)  // print an edition's tables
+  | release(edition: cli.File, ReleaseOptions)  // print an edition's tables
+
+data ReleaseOptions {
+  allow_unsettled: Bool,  // release digits that the bounds can't settle, and flag them
+}
 
 Command is cli.Cli
+ReleaseOptions is cli.Cli
+
+// A release has digits that the bounds can't settle.
+type Withheld {}
 
 const invalid_input = 1
 const io_failed = 2
+const withheld = 3
 
 fn load(edition: cli.File) -> Release {
   settings = parse_file(edition, "settings.json", text => {
@@ -36,9 +47,27 @@ fn parse_file<T: Owned>(edition: cli.File, name: Str, parse: fn(Str) -> T fails 
   }
 }
 
+fn publish(release: Release, options: ReleaseOptions) {
+  claim before print(_) { options.allow_unsettled or release.is_settled() }
+
+  if not options.allow_unsettled and not release.is_settled() {
+    list_unsettled(release)
+    fail Withheld {}
+  }
+
+  print(tables.text(release))
+}
+
+fn list_unsettled(release: Release) {
+  for label, figure in figures(release) {
+    if figure.is_settled { continue }
+    io.print_error("{label}: {notes.true_value(figure, release.settings.precision)}")
+  }
+}
+
 fn run(command: Command) {
   match command {
-    :release(edition) => print(tables.text(load(edition)))
+    :release(edition, options) => publish(load(edition), options)
   }
 }
 
@@ -53,6 +82,10 @@ fn main() -> u8 {
   run(command) catch e {
     return match e {
       Invalid(problem) => report(invalid_input, problem.message)
+      Withheld(_) => report(
+        withheld,
+        "nothing was released. Raise the precision in settings.json, or if a tie remains, pass --allow-unsettled",
+      )
       io.Error(problem) => report(io_failed, "{problem.unquoted()}")
     }
   }

@@ -60,6 +60,45 @@ test "prints the release tables" with scenarios {
   })
 }
 
+test "a release is withheld until the precision settles it" with scenarios {
+  with_tool(() => {
+    write_edition("may", rising, `{"base_year": 2024, "precision": 3}`)
+    found = run_command("release may")
+    expect found.exit_code == 3 and found.stdout == ""
+    expect found.stderr.contains("2024-Q2 quarterly rate: ")
+
+    write_edition("may", rising, `{"base_year": 2024, "precision": 12}`)
+    expect run_command("release may").exit_code == 0
+  })
+}
+
+// Food's index is the square root of 2 when every price rises by exactly 0.25%.
+const on_a_tie: List<Text> = [
+  "Food tea 200 400 400 401",
+  "Food jam 400 400 400 401",
+  "Rent flat 400 400 400 401",
+]
+
+test "a tie that no precision settles is released only on request, and flagged" with scenarios {
+  with_tool(() => {
+    write_edition("may", on_a_tie)
+    flag = "2024-Q4 quarterly rate: 0.3 isn't settled. The true value is between 0.249999999999"
+    refused = run_command("release may")
+    expect refused.exit_code == 3 and refused.stdout == "" and refused.stderr.starts_with(flag)
+
+    allowed = run_command("release may --allow-unsettled")
+    expect allowed.exit_code == 0 and allowed.stdout.contains(flag)
+    expect allowed.stdout.contains("2024-Q4   0.2?   0.1?       0.3?\n")
+  })
+}
+
+test "a tie between exact figures is settled" with scenarios {
+  with_tool(() => {
+    write_edition("may", on_a_tie[1..])
+    expect run_command("release may").stdout.contains("2024-Q4   0.2*   0.1        0.3\n")
+  })
+}
+
 fn refusal(exit_code: u8, message: Str) -> CommandResult {
   CommandResult { exit_code, stderr: "cpi: {message}\n" }
 }

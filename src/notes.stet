@@ -1,6 +1,7 @@
 // Does the sums that a reader would do with the rounded figures, and notes each that comes out
 // differently.
-import ./figure { Figure, round, round_exact, rounds_to }
+import ./bounds { Precision }
+import ./figure { Figure, decimal_text, round, round_exact, rounds_to }
 import ./fraction { Fraction }
 import ./label { Label, figures }
 import ./period { Period }
@@ -14,12 +15,23 @@ pub fn notes(release: Release) -> Map<Label, Text> {
   var by_label = Map<Label, Text>()
   for label, figure in figures(release) {
     remarks = remarks_on(release, label, figure)
-    if remarks.is_empty() { continue }
-    closer = round(figure.unrounded, figure.decimals + extra_decimals)
-    by_label[label] = "{figure.digits()} stands for {closer.flagged_digits()}. {remarks.join(" ")}"
+    if figure.is_settled and remarks.is_empty() { continue }
+    by_label[label] = ([true_value(figure, release.settings.precision)] + remarks).join(" ")
   }
 
   by_label
+}
+
+// Says what's known of the value behind a figure.
+pub fn true_value(figure: Figure, precision: Precision) -> Text {
+  decimals = figure.decimals + extra_decimals
+  if figure.is_settled {
+    return "{figure.digits()} stands for {round(figure.unrounded, decimals).flagged_digits()}."
+  }
+
+  low = decimal_text(figure.unrounded.low, max(decimals, precision), :floor)
+  high = decimal_text(figure.unrounded.high, max(decimals, precision), :ceiling)
+  "{figure.digits()} isn't settled. The true value is between {low} and {high}."
 }
 
 fn remarks_on(release: Release, label: Label, figure: Figure) -> List<Text> {

@@ -55,6 +55,13 @@ pub fn Release.new(prices: Prices, baskets: [Basket], settings: Settings) -> Rel
   }
 }
 
+pub fn Release.is_settled(self) -> Bool {
+  @levels.all((_, level) => level.is_settled)
+    and @rates.of_averages.all((_, rate) => rate.is_settled)
+    and @rates.short.all((_, change) => change.is_settled())
+    and @rates.annual.all((_, change) => change.is_settled())
+}
+
 fn Rates.new(chain: Chain, frequency: Frequency, decimals: Decimals) -> Rates {
   var of_averages = Map<Period, Figure>()
   for period, level in chain.levels {

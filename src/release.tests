@@ -1,5 +1,6 @@
 import ./fraction { Fraction }
 import ./helpers { release_of, when }
+import ./label { figures }
 import ./model { Economy, quarters }
 
 // The model's own error is far below this.
@@ -65,4 +66,16 @@ test "the base year has to be complete" {
   expect release_of("2024-Q2", ["Food tea 1 1 1 1"], ["2024-Q2 Food=1"], Settings {
     base_year: 2024,
   }) fails Invalid { message: "the prices don't cover all of the base year, 2024" }
+}
+
+test "a release is settled just when each of its figures is" (seed: u32, index: u8, rate: u8) {
+  settings = Settings {
+    base_year: 2020,
+    index_decimals: index % 5,
+    rate_decimals: rate % 5,
+    precision: 8,
+  }
+
+  found = Economy.new(seed).release(settings)
+  expect found.is_settled() == figures(found).all((_, figure) => figure.is_settled)
 }
