@@ -15,6 +15,7 @@ type Command =
   | release(edition: cli.File, ReleaseOptions)  // print an edition's tables
 
 data ReleaseOptions {
+  csv: Bool,              // print CSV, with a row for each figure
   allow_unsettled: Bool,  // release digits that the bounds can't settle, and flag them
 }
 
@@ -55,7 +56,7 @@ fn publish(release: Release, options: ReleaseOptions) {
     fail Withheld {}
   }
 
-  print(tables.text(release))
+  print(if options.csv { tables.as_csv(release) } else { tables.as_text(release) })
 }
 
 fn list_unsettled(release: Release) {

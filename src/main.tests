@@ -1,4 +1,5 @@
 // These tests run the real main on a simulated machine.
+import csv
 import server/scenarios { CommandResult, run_command, write_file }
 import ./helpers { prices_csv, weights_csv }
 
@@ -48,12 +49,12 @@ test "prints the release tables" with scenarios {
         2025-Q1   1.7    0.7        2.4
 
         * Notes. Every figure is worked out before any rounding.
-        2024-Q2 quarterly rate: 0.3 stands for 0.3212. The published index, 99.6 to 100.0, gives 0.4.
-        2024-Q2 quarterly rate, Rent: 0.1 stands for 0.1505. It's moved from 0.2, so that the contributions add up.
-        2024-Q3 quarterly rate, Rent: 0.0 stands for 0.0500. It's moved from 0.1, so that the contributions add up.
-        2024-Q4 quarterly rate: 0.1 stands for 0.0799. The published index, 100.2 to 100.2, gives 0.0.
-        2024-Q4 quarterly rate, Rent: 0.1 stands for 0.0499. It's moved from 0.0, so that the contributions add up.
-        2025-Q1 quarterly rate, Rent: 0.5 stands for 0.4290. It's moved from 0.4, so that the contributions add up.
+        2024-Q2 quarterly rate: The figure 0.3 stands for 0.3212. The published index, 99.6 to 100.0, gives 0.4.
+        2024-Q2 quarterly rate, Rent: The figure 0.1 stands for 0.1505. It's moved from 0.2, so that the contributions add up.
+        2024-Q3 quarterly rate, Rent: The figure 0.0 stands for 0.0500. It's moved from 0.1, so that the contributions add up.
+        2024-Q4 quarterly rate: The figure 0.1 stands for 0.0799. The published index, 100.2 to 100.2, gives 0.0.
+        2024-Q4 quarterly rate, Rent: The figure 0.1 stands for 0.0499. It's moved from 0.0, so that the contributions add up.
+        2025-Q1 quarterly rate, Rent: The figure 0.5 stands for 0.4290. It's moved from 0.4, so that the contributions add up.
 
         """,
     }
@@ -82,7 +83,7 @@ const on_a_tie: List<Text> = [
 test "a tie that no precision settles is released only on request, and flagged" with scenarios {
   with_tool(() => {
     write_edition("may", on_a_tie)
-    flag = "2024-Q4 quarterly rate: 0.3 isn't settled. The true value is between 0.249999999999"
+    flag = "2024-Q4 quarterly rate: The figure 0.3 isn't settled. The true value is between 0.249999999999"
     refused = run_command("release may")
     expect refused.exit_code == 3 and refused.stdout == "" and refused.stderr.starts_with(flag)
 
@@ -96,6 +97,26 @@ test "a tie between exact figures is settled" with scenarios {
   with_tool(() => {
     write_edition("may", on_a_tie[1..])
     expect run_command("release may").stdout.contains("2024-Q4   0.2*   0.1        0.3\n")
+  })
+}
+
+test "CSV carries the same figures, notes and flags" with scenarios {
+  with_tool(() => {
+    write_edition("may", ["Food tea 100 100 100 99.74", "Rent flat 100 100 100 99.72"])
+    rows = csv.rows(run_command("release may --csv").stdout, ',')
+    expect rows.last_items(5).map(cells => cells.join("|")) == [
+      "2024-Q4|index||99.8|yes|",
+      "2024-Q4|quarterly rate||-0.3|yes|",
+      "2024-Q4|quarterly rate|Food|-0.1|yes|",
+      "2024-Q4|quarterly rate|Rent|-0.2|yes|The figure -0.2 stands for -0.1400. "
+        + "It's moved from -0.1, so that the contributions add up.",
+      "2024|index||100.0|yes|",
+    ]
+
+    write_edition("may", on_a_tie)
+    expect run_command("release may --csv").stdout == ""
+    expect run_command("release may --csv --allow-unsettled").stdout
+      .contains("2024-Q4,quarterly rate,,0.3,no,")
   })
 }
 

@@ -22,16 +22,17 @@ pub fn notes(release: Release) -> Map<Label, Text> {
   by_label
 }
 
-// Says what's known of the value behind a figure.
+// Says what's known of the value behind a figure. It starts with a word, since a spreadsheet takes
+// a note that starts with a minus sign for a formula.
 pub fn true_value(figure: Figure, precision: Precision) -> Text {
   decimals = figure.decimals + extra_decimals
   if figure.is_settled {
-    return "{figure.digits()} stands for {round(figure.unrounded, decimals).flagged_digits()}."
+    return "The figure {figure.digits()} stands for {round(figure.unrounded, decimals).flagged_digits()}."
   }
 
   low = decimal_text(figure.unrounded.low, max(decimals, precision), :floor)
   high = decimal_text(figure.unrounded.high, max(decimals, precision), :ceiling)
-  "{figure.digits()} isn't settled. The true value is between {low} and {high}."
+  "The figure {figure.digits()} isn't settled. The true value is between {low} and {high}."
 }
 
 fn remarks_on(release: Release, label: Label, figure: Figure) -> List<Text> {

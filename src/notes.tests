@@ -14,20 +14,21 @@ test "figures that a reader can reproduce have no notes" {
 
 test "small rises that each round to nothing still add up over a year" {
   expect notes_for("2024-Q1", "99.94 99.98 100.02 100.06 100.1") == [
-    "2024-Q2 quarterly rate: 0.0 stands for 0.0400. The published index, 99.9 to 100.0, gives 0.1.",
-    "2024-Q4 quarterly rate: 0.0 stands for 0.0400. The published index, 100.0 to 100.1, gives 0.1.",
-    "2025-Q1 annual rate: 0.2 stands for 0.1601. The published quarterly rates compound to 0.0.",
+    "2024-Q2 quarterly rate: The figure 0.0 stands for 0.0400. The published index, 99.9 to 100.0, gives 0.1.",
+    "2024-Q4 quarterly rate: The figure 0.0 stands for 0.0400. The published index, 100.0 to 100.1, gives 0.1.",
+    "2025-Q1 annual rate: The figure 0.2 stands for 0.1601. The published quarterly rates compound to 0.0.",
   ]
 }
 
 test "an average of rounded levels can differ" {
-  expect notes_for("2024-Q1", "100 100 100 100 100.06 100.06 100 100")
-    .has("2025 index: 100.0 stands for 100.0300. The published quarterly levels average 100.1.")
+  expect notes_for("2024-Q1", "100 100 100 100 100.06 100.06 100 100").has(
+    "2025 index: The figure 100.0 stands for 100.0300. The published quarterly levels average 100.1."
+  )
 }
 
 test "after hyperinflation, an early level rounds to zero" {
   expect notes_for("2023-Q4", "1 10000 10000 10000 10000")[0]
-    == "2024-Q1 quarterly rate: 999900.0 stands for 999900.0000. "
+    == "2024-Q1 quarterly rate: The figure 999900.0 stands for 999900.0000. "
       + "The published index for 2023-Q4 is 0.0, so it gives no rate."
 }
 
@@ -68,6 +69,6 @@ test "a figure has a note just when a reader's sum gives another answer" (seed: 
 
 test "the rate between two years' averages is checked too" {
   expect notes_for("2023-Q1", "50.04 50.04 50.04 50.04 100 100 100 100").has(
-    "2024 annual rate: 99.8 stands for 99.8401. The published index, 50.0 to 100.0, gives 100.0."
+    "2024 annual rate: The figure 99.8 stands for 99.8401. The published index, 50.0 to 100.0, gives 100.0."
   )
 }

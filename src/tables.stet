@@ -1,4 +1,5 @@
-// Lays a release out for people to read.
+// Lays a release out, as text or as CSV.
+import csv
 import unicode
 import ./figure { Figure }
 import ./label { Label, Measure, figures }
@@ -9,7 +10,7 @@ import ./release { Release }
 data Column { title: Text, measure: Measure, category: Text? = none }
 data Page { figures: Map<Label, Figure>, notes: Map<Label, Text> }
 
-pub fn text(release: Release) -> Text {
+pub fn as_text(release: Release) -> Text {
   page = Page { figures: figures(release), notes: notes(release) }
   index = Column { title: "Index", measure: :index }
   short = Column { title: "{release.frequency.title} rate", measure: :short_rate }
@@ -61,4 +62,23 @@ fn Page.cell(self, label: Label) -> Text {
   figure = @figures.get(label) else return ""
   if not figure.is_settled { return figure.flagged_digits() }
   figure.digits() + if @notes.has(label) { "*" } else { " " }
+}
+
+// One row for each figure.
+pub fn as_csv(release: Release) -> Text {
+  noted = notes(release)
+  var out = csv.Writer.for_people(',', line_ending: :lf)
+  out.write_row(["period", "measure", "category", "value", "settled", "note"])
+  for label, figure in figures(release) {
+    out.write_row([
+      "{label.period}",
+      label.measure_name(),
+      label.category else "",
+      figure.digits(),
+      if figure.is_settled { "yes" } else { "no" },
+      noted.get(label) else "",
+    ])
+  }
+
+  out.take_text()
 }
