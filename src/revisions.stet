@@ -1,0 +1,140 @@
+// Explains why two editions publish different figures.
+import ./bounds { Bounds }
+import ./breakdown { Breakdown }
+import ./figure { Figure, round_exact }
+import ./fraction { Fraction }
+import ./input { Invalid }
+import ./label { Label, figures }
+import ./period { Period }
+import ./rational { Rational }
+import ./release { Release }
+
+// How many more decimals the parts of a difference have than its figures do.
+const extra_decimals = 3
+
+pub table Cause     | is_revision: Bool | title: Str {
+  revision          | true              | "revision"
+  revision_and_base | true              | "revision and new base year"
+  small_revision    | true              | "small revision, mostly rounding"
+  hidden_revision   | true              | "revision hidden by rounding"
+  base              | false             | "new base year"
+  rounding          | false             | "rounding"
+  unsettled         | false             | "bounds too wide to tell"
+  withdrawn         | false             | "withdrawn"
+  added             | false             | "added"
+  unchanged         | false             | "unchanged"
+}
+
+pub data Difference {
+  earlier: Figure?,
+  later: Figure?,
+  cause: Cause,
+  parts: Breakdown? = none,  // The published difference, as revision + base year + rounding.
+}
+
+pub data Comparison {
+  reference: Period?,  // Where the editions' levels were matched, if their base years differ.
+  differences: Map<Label, Difference>,
+}
+
+pub fn compare(earlier: Release, later: Release) -> Comparison {
+  reference = reference_period(earlier, later)
+  to_earlier_base = reference.map(period => level(earlier, period).over(level(later, period)))
+  earlier_figures = figures(earlier)
+  later_figures = figures(later)
+
+  var differences = Map<Label, Difference>()
+  for label, was in earlier_figures {
+    differences[label] = if later_figures.get(label) is some(now) {
+      explain(was, now, if label.measure is :index { copy to_earlier_base } else { none })
+    } else {
+      Difference { earlier: was, later: none, cause: :withdrawn }
+    }
+  }
+
+  for label, now in later_figures {
+    if not earlier_figures.has(label) {
+      differences[label] = Difference { earlier: none, later: now, cause: :added }
+    }
+  }
+
+  Comparison { reference, differences }
+}
+
+// The earlier base year is the best choice, since a revision then has the size that it would have
+// had with no change of base. But the later edition may have dropped those years.
+fn reference_period(earlier: Release, later: Release) -> Period? {
+  first_shared = earlier.periods.first_where(period => later.levels.has(period))
+    else fail Invalid { message: "the editions have no period in common" }
+  if earlier.settings.base_year == later.settings.base_year { return none }
+
+  for base_year in [earlier.settings.base_year, later.settings.base_year] {
+    year = Period.whole_year(base_year)
+    if earlier.levels.has(year) and later.levels.has(year) { return year }
+  }
+
+  first_shared
+}
+
+fn level(release: Release, period: Period) -> Bounds {
+  release.levels.get(period)?.unrounded else panic("both editions have the reference period")
+}
+
+fn explain(earlier: Figure, later: Figure, to_earlier_base: Bounds?) -> Difference {
+  claim if to_earlier_base is some(factor) {
+    result.cause.is_revision == surely_differ(earlier.unrounded, later.unrounded.times(factor))
+  } else {
+    result.cause.is_revision == surely_differ(earlier.unrounded, later.unrounded)
+  }
+
+  restated = to_earlier_base.map(factor => later.unrounded.times(factor)) else later.unrounded
+  revision = restated.minus(earlier.unrounded)
+  rebasing = if to_earlier_base is none { Bounds.whole(0) } else { later.unrounded.minus(restated) }
+  published = later.published().minus(earlier.published())
+  rounding = Bounds.exactly(published).minus(later.unrounded.minus(earlier.unrounded))
+
+  decimals = max(earlier.decimals, later.decimals) + extra_decimals
+  evidence: Evidence = if surely_differ(earlier.unrounded, restated) {
+    if reach(revision).compare(reach(rounding)) < 0 { :less_than_rounding } else { :revised }
+  } else {
+    if round_exact(reach(revision), decimals).units.is_zero() { :not_revised } else { :too_wide }
+  }
+
+  Difference {
+    earlier,
+    later,
+    cause: cause(evidence, surely_differ(restated, later.unrounded), published.sign() != 0),
+    parts: Breakdown.new(round_exact(published, decimals), [revision, rebasing, rounding]),
+  }
+}
+
+// What the bounds show of a change in an unrounded figure, on one base.
+type Evidence = revised | less_than_rounding | not_revised | too_wide
+
+table cause(evidence: Evidence, is_rebased: Bool, digits_differ: Bool) -> Cause {
+  :too_wide           | _     | _     => :unsettled
+  :not_revised        | _     | false => :unchanged
+  :not_revised        | true  | true  => :base
+  :not_revised        | false | true  => :rounding
+  _                   | true  | _     => :revision_and_base
+  _                   | false | false => :hidden_revision
+  :less_than_rounding | false | true  => :small_revision
+  :revised            | false | true  => :revision
+}
+
+fn surely_differ(a: Bounds, b: Bounds) -> Bool {
+  not (a.low.at_most(b.high) and b.low.at_most(a.high))
+}
+
+// How far from zero a value could be.
+fn reach(value: Bounds) -> Fraction {
+  if value.low.negated().at_most(value.high) { value.high } else { value.low.negated() }
+}
+
+pub proof fn a_value_never_differs_from_itself(a: Bounds, b: Bounds, x: Rational) {
+  require a.holds(x), b.holds(x)
+  claim not surely_differ(a, b)
+
+  rational.order_is_transitive(a.low.value(), x, b.high.value())
+  rational.order_is_transitive(b.low.value(), x, a.high.value())
+}
