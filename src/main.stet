@@ -7,20 +7,28 @@ import ./input { Invalid }
 import ./label { figures }
 import ./notes
 import ./release { Release, Settings }
+import ./revision_tables
+import ./revisions
 import ./tables
 
 // Builds a chained consumer price index, and rounds it for publication. An edition is a folder that
 // holds prices.csv, weights.csv and settings.json.
 type Command =
-  | release(edition: cli.File, ReleaseOptions)  // print an edition's tables
+  | release(edition: cli.File, ReleaseOptions)                   // print an edition's tables
+  | compare(earlier: cli.File, later: cli.File, CompareOptions)  // explain how two editions differ
 
 data ReleaseOptions {
   csv: Bool,              // print CSV, with a row for each figure
   allow_unsettled: Bool,  // release digits that the bounds can't settle, and flag them
 }
 
+data CompareOptions {
+  csv: Bool,  // print CSV, with a row for each figure
+}
+
 Command is cli.Cli
 ReleaseOptions is cli.Cli
+CompareOptions is cli.Cli
 
 // A release has digits that the bounds can't settle.
 type Withheld {}
@@ -66,9 +74,21 @@ fn list_unsettled(release: Release) {
   }
 }
 
+fn compare(earlier: Release, later: Release, options: CompareOptions) {
+  comparison = revisions.compare(earlier, later)
+  print(
+    if options.csv {
+      revision_tables.as_csv(comparison)
+    } else {
+      revision_tables.as_text(comparison)
+    }
+  )
+}
+
 fn run(command: Command) {
   match command {
     :release(edition, options) => publish(load(edition), options)
+    :compare(earlier, later, options) => compare(load(earlier), load(later), options)
   }
 }
 

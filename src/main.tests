@@ -120,6 +120,38 @@ test "CSV carries the same figures, notes and flags" with scenarios {
   })
 }
 
+test "compares two editions" with scenarios {
+  with_tool(() => {
+    write_edition("may", ["Food tea 1 1 1 1 1.02", "Rent flat 1 1 1 1 1"])
+    write_edition("june", ["Food tea 1 1 1 1 1.024 1", "Rent flat 1 1 1 1 1.0002 1"])
+    expect run_command("compare may june") == CommandResult {
+      stdout: """
+        Figures by cause
+         5  revision
+         2  revision hidden by rounding
+         7  added
+        14  unchanged
+
+        Difference = revision + base year + rounding
+        Period   Measure         Category  Earlier  Later  Difference  Revision  Base year  Rounding  Cause
+        2025-Q1  index                       101.0  101.2      0.2000    0.2100     0.0000   -0.0100  revision
+        2025-Q1  quarterly rate                1.0    1.2      0.2000    0.2100     0.0000   -0.0100  revision
+        2025-Q1  quarterly rate  Food          1.0    1.2      0.2000    0.2000     0.0000    0.0000  revision
+        2025-Q1  annual rate                   1.0    1.2      0.2000    0.2100     0.0000   -0.0100  revision
+        2025-Q1  annual rate     Food          1.0    1.2      0.2000    0.2000     0.0000    0.0000  revision
+
+        """,
+    }
+
+    rows = csv.rows(run_command("compare may june --csv").stdout, ',').map(cells => cells.join("|"))
+    expect rows.size == 1 + 28
+    expect rows.has(
+      "2025-Q1|annual rate|Rent|0.0|0.0|0.0000|0.0100|0.0000|-0.0100|revision hidden by rounding"
+    )
+    expect rows.has("2025-Q2|index|||100.0|||||added")
+  })
+}
+
 fn refusal(exit_code: u8, message: Str) -> CommandResult {
   CommandResult { exit_code, stderr: "cpi: {message}\n" }
 }

@@ -39,3 +39,11 @@ awk '
   }
   END { exit good != 359 + 348 }
 ' tables
+
+# A new base year moves the 360 levels and their 30 averages, and nothing else.
+mkdir rebased
+cp first/prices.csv first/weights.csv rebased
+echo '{"base_year": 2025}' > rebased/settings.json
+"$PROGRAM" compare first rebased > comparison
+printf 'Figures by cause\n 390  new base year\n9220  unchanged\n\n' > expected
+head -n 4 comparison | diff expected -
