@@ -70,7 +70,7 @@ fn publish(release: Release, options: ReleaseOptions) {
 fn list_unsettled(release: Release) {
   for label, figure in figures(release) {
     if figure.is_settled { continue }
-    io.print_error("{label}: {notes.true_value(figure, release.settings.precision)}")
+    io.print_error("{label}: {notes.true_value(label, figure, release.settings.precision)}")
   }
 }
 

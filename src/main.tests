@@ -86,6 +86,7 @@ test "a tie that no precision settles is released only on request, and flagged" 
     flag = "2024-Q4 quarterly rate: The figure 0.3 isn't settled. The true value is between 0.249999999999"
     refused = run_command("release may")
     expect refused.exit_code == 3 and refused.stdout == "" and refused.stderr.starts_with(flag)
+    expect refused.stderr.count("also depends on the headline") == 2
 
     allowed = run_command("release may --allow-unsettled")
     expect allowed.exit_code == 0 and allowed.stdout.contains(flag)

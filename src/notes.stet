@@ -16,7 +16,7 @@ pub fn notes(release: Release) -> Map<Label, Text> {
   for label, figure in figures(release) {
     remarks = remarks_on(release, label, figure)
     if figure.is_settled and remarks.is_empty() { continue }
-    by_label[label] = ([true_value(figure, release.settings.precision)] + remarks).join(" ")
+    by_label[label] = ([true_value(label, figure, release.settings.precision)] + remarks).join(" ")
   }
 
   by_label
@@ -24,7 +24,7 @@ pub fn notes(release: Release) -> Map<Label, Text> {
 
 // Says what's known of the value behind a figure. It starts with a word, since a spreadsheet takes
 // a note that starts with a minus sign for a formula.
-pub fn true_value(figure: Figure, precision: Precision) -> Text {
+pub fn true_value(label: Label, figure: Figure, precision: Precision) -> Text {
   decimals = figure.decimals + extra_decimals
   if figure.is_settled {
     return "The figure {figure.digits()} stands for {round(figure.unrounded, decimals).flagged_digits()}."
@@ -32,7 +32,13 @@ pub fn true_value(figure: Figure, precision: Precision) -> Text {
 
   low = decimal_text(figure.unrounded.low, max(decimals, precision), :floor)
   high = decimal_text(figure.unrounded.high, max(decimals, precision), :ceiling)
-  "The figure {figure.digits()} isn't settled. The true value is between {low} and {high}."
+  var text = "The figure {figure.digits()} isn't settled. "
+  text += "The true value is between {low} and {high}."
+  if label.category is not none {
+    text += " Its rounding also depends on the headline and the other contributions."
+  }
+
+  text
 }
 
 fn remarks_on(release: Release, label: Label, figure: Figure) -> List<Text> {
