@@ -1,5 +1,5 @@
 import ./fraction { Fraction }
-import ./helpers { release_of, when }
+import ./helpers { prices_csv, release_of, weights_csv, when }
 import ./label { figures }
 import ./model { Economy, quarters }
 
@@ -78,4 +78,31 @@ test "a release is settled just when each of its figures is" (seed: u32, index: 
 
   found = Economy.new(seed).release(settings)
   expect found.is_settled() == figures(found).all((_, figure) => figure.is_settled)
+}
+
+test "the unrounded levels give the same rates on either base" (seed: u32) {
+  found = Economy.new(seed).release(Settings { base_year: 2020 + seed % 2 })
+  for period, change in found.rates.annual {
+    before = found.levels.get(period.plus(-4)) else panic("a rate starts at a level")
+    after = found.levels.get(period) else panic("a rate ends at a level")
+    gap = round(percent_change(before.unrounded, after.unrounded).minus(change.total.unrounded), 30)
+    expect gap.is_settled and gap.units.is_zero()
+  }
+}
+
+test "a mistyped character gives a release or a refusal, and never a panic" {
+  prices = prices_csv("2024-Q1", ["Food tea 1 2.5 3 4", "Food jam - 2 3 -", "Rent flat - 1 1 1"])
+  weights = weights_csv(["2024-Q1 Food=1", "2024-Q3 Food=1 Rent=2"])
+  for at in 0..prices.size + weights.size {
+    for typo in "0249.,-Q\n\"".bytes {
+      var bytes = concat([prices, weights])
+      bytes[at] = typo
+      both = bytes.utf8_lossy()
+      _ = Release.new(
+        input.read_prices(both[..prices.size]),
+        input.read_weights(both[prices.size..]),
+        Settings { base_year: 2024 },
+      ) catch Invalid(_) {}
+    }
+  }
 }
