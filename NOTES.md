@@ -18,3 +18,31 @@ SPEC.md is a brief, so each of these was decided without you.
 4. Changing the base year never changes a rate or a contribution.
 5. Wherever a reader who works from the rounded figures would get another answer, a note says so.
 6. A real revision is never passed off as rounding or a new base year, nor the other way round.
+
+## Other rules
+- The first weights start in the first or second period of the prices. Weights that start after the
+  last price wait, and change nothing.
+- A category that a basket leaves out, or gives a weight of zero, needs no prices and contributes
+  nothing while that basket lasts. Any other needs prices from the link period on, with an item in
+  common between each period and the next.
+- A category that has prices but is in no basket is refused, since it's probably misspelled. So are a
+  price of zero and a repeated row.
+- Names are compared exactly, apart from the spaces around them. Extra columns are ignored, and an
+  unknown setting is refused. Decimals go from 0 to 100, and the precision from 1 to 1,000.
+- Only a complete year has an average or can be the base year. The rate between two averages has no
+  contributions.
+- Categories are shown in the order that the baskets first list them. Of two contributions with the
+  same remainder, the earlier is rounded toward plus infinity.
+- If a headline is unsettled, so are its contributions. An unsettled level or rate shows the digits
+  of its upper bound if they're above zero, and otherwise those of its lower bound.
+- The reader's sums that are tried are a rate from two levels, an annual rate compounded from monthly
+  or quarterly ones, and a year's average of its levels. A contribution that was moved to make its
+  row add up has a note too.
+- `compare` works both editions out again from their folders. Its text only counts the figures that
+  are unchanged, added, or revised with the same digits, and its CSV lists them all. It exits with 0
+  whatever it finds.
+- If the base years differ, the levels are matched in the earlier edition's base year. If one edition
+  lacks that, it's the later's base year, or failing that, the first period that they share.
+- A price that's revised in the base year revises every level, since each is measured against it.
+- Overlapping bounds count as no revision only if any revision that they could hide would round to
+  zero at three more decimals than are published. Otherwise they're "too wide to tell".
