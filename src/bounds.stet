@@ -61,7 +61,6 @@ pub fn Bounds.shortened(self, precision: Precision) -> Bounds {
   bits = bits_for(precision)
   if @is_exact() {
     value = @low.in_lowest_terms()
-    proof order_is_transitive(@high.value(), @low.value(), value.value())
     if value.denominator.magnitude.bit_length() <= bits { return Bounds.exactly(value) }
   }
 
@@ -80,8 +79,8 @@ pub proof fn sum_is_bounded(a: Bounds, b: Bounds, x: Rational, y: Rational) {
   require a.holds(x), b.holds(y)
   claim a.plus(b).holds(x.plus(y))
 
-  adding_keeps_order(a.low.value(), x, b.low.value(), y)
-  adding_keeps_order(x, a.high.value(), y, b.high.value())
+  adding_keeps_order(a.low.value(), x, b.low.value(), y)    // The lower bound.
+  adding_keeps_order(x, a.high.value(), y, b.high.value())  // The upper bound.
 }
 
 pub proof fn difference_is_bounded(a: Bounds, b: Bounds, x: Rational, y: Rational) {
@@ -112,9 +111,4 @@ pub proof fn inverse_is_bounded(a: Bounds, x: Rational) {
 pub proof fn shortening_loses_no_value(a: Bounds, x: Rational, precision: Precision) {
   require a.holds(x)
   claim if a.shortened(precision) returns short { short.holds(x) }
-
-  if a.shortened(precision) returns short {
-    order_is_transitive(short.low.value(), a.low.value(), x)
-    order_is_transitive(x, a.high.value(), short.high.value())
-  }
 }

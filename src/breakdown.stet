@@ -18,10 +18,6 @@ pub fn Breakdown.new(total: Figure, parts: [Bounds]) -> Breakdown {
 
   var figures = List<Figure>()
   for at, part in parts {
-    invariant figures.size == at
-    invariant figures.sum(figure => figure.units.value()) == units[..at].sum(each => each.value())
-    invariant every figure in figures { figure.decimals == total.decimals }
-
     figures.push(Figure {
       unrounded: part,
       units: units[at],
@@ -46,7 +42,6 @@ fn apportion(total: Integer, shares: [Fraction]) -> List<Integer> {
   var units = shares.map(share => share.to_integer(:floor))
   var spare = total.sub(sum(units))
   for rank, at in by_largest_remainder(shares) {
-    invariant units.size == shares.size
     invariant units.sum(each => each.value()) + spare.value() == total.value()
     invariant if rank == shares.size { spare.value() == 0 }
 

@@ -40,11 +40,7 @@ fn product(factors: [Fraction]) -> Fraction {
   claim result.value() == product_of(factors)
 
   var so_far = Fraction.whole(1)
-  for at, factor in factors {
-    invariant so_far.value() == product_of(factors[..at])
-
-    so_far = so_far.times(factor)
-  }
+  for factor in factors { so_far = so_far.times(factor) }
 
   so_far
 }

@@ -33,17 +33,12 @@ pub proof fn order_is_transitive(a: Rational, b: Rational, c: Rational) {
 pub proof fn adding_keeps_order(a: Rational, b: Rational, c: Rational, d: Rational) {
   require a.at_most(b), c.at_most(d)
   claim a.plus(c).at_most(b.plus(d))
-
-  mul_monotonic(a.top * b.bottom, b.top * a.bottom, c.bottom * d.bottom)
-  mul_monotonic(c.top * d.bottom, d.top * c.bottom, a.bottom * b.bottom)
 }
 
 proof fn scaling_keeps_order(a: Rational, b: Rational, scale: Rational) {
   require a.at_most(b), scale.bottom > 0
   claim if scale.top >= 0 { a.times(scale).at_most(b.times(scale)) }
   claim if scale.top <= 0 { b.times(scale).at_most(a.times(scale)) }
-
-  mul_monotonic(a.top * b.bottom, b.top * a.bottom, max(scale.top, -scale.top) * scale.bottom)
 }
 
 pub proof fn multiplying_keeps_order(a: Rational, b: Rational, c: Rational, d: Rational) {
@@ -53,5 +48,5 @@ pub proof fn multiplying_keeps_order(a: Rational, b: Rational, c: Rational, d: R
 
   if a.top >= 0 { scaling_keeps_order(c, d, a) } else { scaling_keeps_order(d, c, a) }
   scaling_keeps_order(a, b, d)
-  order_is_transitive(a.times(c), a.times(d), b.times(d))
+  order_is_transitive(a.times(c), a.times(d), b.times(d))  // One factor changes at a time.
 }

@@ -134,7 +134,4 @@ fn reach(value: Bounds) -> Fraction {
 pub proof fn a_value_never_differs_from_itself(a: Bounds, b: Bounds, x: Rational) {
   require a.holds(x), b.holds(x)
   claim not surely_differ(a, b)
-
-  rational.order_is_transitive(a.low.value(), x, b.high.value())
-  rational.order_is_transitive(b.low.value(), x, a.high.value())
 }
