@@ -93,16 +93,22 @@ test "the unrounded levels give the same rates on either base" (seed: u32) {
 test "a mistyped character gives a release or a refusal, and never a panic" {
   prices = prices_csv("2024-Q1", ["Food tea 1 2.5 3 4", "Food jam - 2 3 -", "Rent flat - 1 1 1"])
   weights = weights_csv(["2024-Q1 Food=1", "2024-Q3 Food=1 Rent=2"])
+  var refused = 0, tried = 0
   for at in 0..prices.size + weights.size {
     for typo in "0249.,-Q\n\"".bytes {
       var bytes = concat([prices, weights])
       bytes[at] = typo
+      tried += 1
       both = bytes.utf8_lossy()
       _ = Release.new(
         input.read_prices(both[..prices.size]),
         input.read_weights(both[prices.size..]),
         Settings { base_year: 2024 },
-      ) catch Invalid(_) {}
+      ) catch Invalid(_) {
+        refused += 1
+      }
     }
   }
+
+  expect 0 < refused < tried
 }

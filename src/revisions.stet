@@ -123,6 +123,8 @@ table cause(evidence: Evidence, is_rebased: Bool, digits_differ: Bool) -> Cause 
 }
 
 fn surely_differ(a: Bounds, b: Bounds) -> Bool {
+  claim result or (a.low.value().at_most(b.high.value()) and b.low.value().at_most(a.high.value()))
+
   not (a.low.at_most(b.high) and b.low.at_most(a.high))
 }
 
