@@ -1,7 +1,8 @@
-// A random economy, and its index worked out from the textbook in floats, one quarter at a time.
-// It shares no arithmetic with the program.
+// A random economy, and its index worked out from the textbook to 150 decimals, one quarter at a
+// time. It shares no arithmetic with the program.
 import random
 import ./helpers { release_of }
+import ./real { Real }
 import ./release { Release, Settings }
 
 pub const quarters = 11  // From 2020-Q1.
@@ -51,38 +52,48 @@ pub fn Economy.release(self, settings: Settings) -> Release {
   release_of("2020-Q1", price_rows, weight_rows, settings)
 }
 
-fn Economy.growth(self, category: Int, quarter: Int) -> F64 {
-  logs = @prices[category].filter_map(
-    prices => (F64(try prices[quarter]) / F64(try prices[quarter - 1])).ln()
+fn Economy.growth(self, category: Int, quarter: Int) -> Real {
+  real.geometric_mean(
+    @prices[category].filter_map(
+      prices => Real(try prices[quarter]).over(Real(try prices[quarter - 1]))
+    )
   )
-  (logs.sum() / F64(logs.size)).exp()
 }
 
 // The index points that each category adds in each quarter, when the index starts at 1.
 pub fn Economy.points(self) -> Points {
-  var level = 1.0, spending = List<F64>(), added: List<List<F64>> = [List.filled(categories, 0.0)]
+  var level = Real(1), spending = List<Real>()
+  var added: List<List<Real>> = [List.filled(categories, Real(0))]
   for quarter in 0..quarters {
     if @weights.get(quarter) is some(weights) {
-      spending = weights.map(weight => level * F64(weight) / F64(weights.sum()))
+      spending = weights.map(weight => level.times(Real(weight)).over(Real(weights.sum())))
     }
 
     if quarter == 0 { continue }
-    added.push(List.filled_by(categories, at => spending[at] * (@growth(at, quarter) - 1.0)))
-    for at, edit amount in spending { amount += added[quarter][at] }
-    level = spending.sum()
+    added.push(
+      List.filled_by(categories, at => spending[at].times(@growth(at, quarter).minus(Real(1))))
+    )
+    for at, edit amount in spending { amount = amount.plus(added[quarter][at]) }
+    level = real.sum(spending)
   }
 
   Points { added }
 }
 
-pub type Points { added: List<List<F64>> }
+pub type Points { added: List<List<Real>> }
 
-pub fn Points.level(self, quarter: Int) -> F64 { 1.0 + @added[..quarter + 1].sum(row => row.sum()) }
-
-pub fn Points.average(self, year: Int) -> F64 {
-  [0, 1, 2, 3].sum(quarter => @level((year - 2020) * 4 + quarter)) / 4.0
+pub fn Points.level(self, quarter: Int) -> Real {
+  Real(1).plus(real.sum(@added[..quarter + 1].map(row => real.sum(row))))
 }
 
-pub fn Points.contribution(self, category: Int, from: Int, to: Int) -> F64 {
-  100.0 * @added[from + 1..to + 1].sum(row => row[category]) / @level(from)
+pub fn Points.average(self, year: Int) -> Real {
+  real.mean([0, 1, 2, 3].map(quarter => @level((year - 2020) * 4 + quarter)))
 }
+
+pub fn Points.contribution(self, category: Int, from: Int, to: Int) -> Real {
+  percent(real.sum(@added[from + 1..to + 1].map(row => row[category])), @level(from))
+}
+
+pub fn percent(part: Real, whole: Real) -> Real { part.times(Real(100)).over(whole) }
+
+pub fn rate(before: Real, after: Real) -> Real { percent(after.minus(before), before) }

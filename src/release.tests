@@ -2,25 +2,17 @@ import ./fraction { Fraction }
 import ./helpers { prices_csv, release_of, weights_csv, when }
 import ./label { figures }
 import ./model { Economy, quarters }
+import ./real { Real }
 
-// The model's own error is far below this.
-const float_error = 1e-10
+fn to_real(value: Fraction) -> Real { Real.ratio(value.numerator, value.denominator) }
 
-fn to_float(value: Fraction) -> F64 {
-  value.numerator.divide_to_float(value.denominator) else panic("a test's figures fit in a float")
+fn is_around(figure: Figure, value: Real) -> Bool {
+  to_real(figure.unrounded.low).compare(value) <= 0 <= to_real(figure.unrounded.high).compare(value)
 }
 
-fn is_around(figure: Figure, value: F64) -> Bool {
-  to_float(figure.unrounded.low) - float_error
-    <= value
-    <= to_float(figure.unrounded.high) + float_error
-}
-
-fn is_rounded_from(published: Figure?, value: F64) -> Bool {
+fn is_rounded_from(published: Figure?, value: Real) -> Bool {
   figure = published else return false
-  is_around(figure, value)
-    and (not figure.is_settled
-      or (to_float(figure.published()) - value).abs() <= 0.05 + float_error)
+  is_around(figure, value) and (not figure.is_settled or figure.digits() == value.digits(1))
 }
 
 test "every figure's bounds and digits agree with the model" (seed: u32, precision: u8) {
@@ -32,7 +24,7 @@ test "every figure's bounds and digits agree with the model" (seed: u32, precisi
     period = when("2020-Q1").plus(quarter)
     expect is_rounded_from(
       found.levels.get(period),
-      100.0 * points.level(quarter) / points.average(2021),
+      model.percent(points.level(quarter), points.average(2021)),
     )
 
     for span in [1, 4] {
@@ -46,7 +38,7 @@ test "every figure's bounds and digits agree with the model" (seed: u32, precisi
       change = listed else continue
       expect is_rounded_from(
         change.total,
-        100.0 * (points.level(quarter) / points.level(quarter - span) - 1.0),
+        model.rate(points.level(quarter - span), points.level(quarter)),
       )
       for category, part in change.parts {
         expect is_around(part, points.contribution(category, quarter - span, quarter))
@@ -54,11 +46,12 @@ test "every figure's bounds and digits agree with the model" (seed: u32, precisi
     }
   }
 
-  growth = points.average(2021) / points.average(2020)
-  expect is_rounded_from(found.levels.get(Period.whole_year(2020)), 100.0 / growth)
+  before = points.average(2020)
+  after = points.average(2021)
+  expect is_rounded_from(found.levels.get(Period.whole_year(2020)), model.percent(before, after))
   expect is_rounded_from(
     found.rates.of_averages.get(Period.whole_year(2021)),
-    100.0 * (growth - 1.0),
+    model.rate(before, after),
   )
 }
 
