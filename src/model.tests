@@ -1,99 +1,152 @@
-// A random economy, and its index worked out from the textbook to 150 decimals, one quarter at a
-// time. It shares no arithmetic with the program.
-import random
-import ./helpers { release_of }
+// An economy's figures, worked out from the textbook one period at a time. It shares neither
+// arithmetic nor a calendar with the program.
+import ./bounds { Bounds }
+import ./economy { Economy }
+import ./fraction { Fraction }
+import ./label { Label }
 import ./real { Real }
-import ./release { Release, Settings }
+import ./release { Settings }
 
-pub const quarters = 11  // From 2020-Q1.
-const categories = 3
-const items = 3
+// What a figure is printed under. A level or a headline has a blank category.
+pub data Name { period: Text, measure: Text, category: Text = "" }
 
-pub data Economy {
-  prices: List<List<List<Int?>>>,  // By category, item and quarter.
-  weights: Map<Int, List<Int>>,    // By the quarter that they take over in, and then by category.
-}
+pub data Truth { value: Real, published: Real, decimals: Size }
 
-// Each category's first item is always priced, and the first category always has a weight.
-pub fn Economy.new(seed: u32) -> Economy {
-  var rng = random.new(seed)
-  prices = List.filled_by(categories, _ => List.filled_by(items, item => {
-    List<Int?>.filled_by(quarters, _ => if item > 0 and rng.below(5) == 0 {
-      none
-    } else {
-      80 + rng.below(50)
-    })
-  }))
+pub fn Truth.digits(self) -> Text { @published.digits(@decimals) }
 
-  var weights = Map<Int, List<Int>>()
-  for quarter in 0..quarters {
-    if quarter == 0 or rng.below(3) == 0 {
-      weights[quarter] =
-        List.filled_by(categories, at => rng.below(6) + if at == 0 { 1 } else { 0 })
+// Every figure that a release should have.
+pub fn truths(economy: Economy, settings: Settings) -> Map<Name, Truth> {
+  index = Index.new(economy)
+  base = index.averages.get(settings.base_year) else panic("a test's base year is complete")
+
+  var all = Map<Name, Truth>()
+  for to in economy.first..=economy.last {
+    period = economy.period_name(to)
+    all[Name { period, measure: "index" }] =
+      round(percent(index.level(to), base), settings.index_decimals)
+
+    for (measure, from) in [(short_rate(economy), to - 1), ("annual rate", to - economy.per_year)] {
+      if from < economy.first { continue }
+      headline = round(rate(index.level(from), index.level(to)), settings.rate_decimals)
+      all[Name { period, measure }] = headline
+      for at, part in share_out(headline, index.contributions(from, to)) {
+        all[Name { period, measure, category: index.categories[at] }] = part
+      }
     }
   }
 
-  Economy { prices, weights }
-}
-
-pub fn Economy.release(self, settings: Settings) -> Release {
-  var price_rows = List<Text>()
-  for category, series in @prices {
-    for item, prices in series {
-      cells = prices.map(price => price.map(cents => "{cents}") else "-")
-      price_rows.push("c{category} i{item} {cells.join(" ")}")
+  for year, average in index.averages {
+    period = "{year}"
+    all[Name { period, measure: "index" }] = round(percent(average, base), settings.index_decimals)
+    if index.averages.get(year - 1) is some(before) {
+      all[Name { period, measure: "annual rate" }] =
+        round(rate(before, average), settings.rate_decimals)
     }
   }
 
-  weight_rows = @weights.map((from, weights) => {
-    "{2020 + from / 4}-Q{from % 4 + 1} c0={weights[0]} c1={weights[1]} c2={weights[2]}"
-  })
-
-  release_of("2020-Q1", price_rows, weight_rows, settings)
+  all
 }
 
-fn Economy.growth(self, category: Int, quarter: Int) -> Real {
-  real.geometric_mean(
-    @prices[category].filter_map(
-      prices => Real(try prices[quarter]).over(Real(try prices[quarter - 1]))
-    )
-  )
+pub fn short_rate(economy: Economy) -> Str {
+  if economy.per_year == 12 { "monthly rate" } else { "quarterly rate" }
 }
 
-// The index points that each category adds in each quarter, when the index starts at 1.
-pub fn Economy.points(self) -> Points {
-  var level = Real(1), spending = List<Real>()
-  var added: List<List<Real>> = [List.filled(categories, Real(0))]
-  for quarter in 0..quarters {
-    if @weights.get(quarter) is some(weights) {
-      spending = weights.map(weight => level.times(Real(weight)).over(Real(weights.sum())))
-    }
-
-    if quarter == 0 { continue }
-    added.push(
-      List.filled_by(categories, at => spending[at].times(@growth(at, quarter).minus(Real(1))))
-    )
-    for at, edit amount in spending { amount = amount.plus(added[quarter][at]) }
-    level = real.sum(spending)
-  }
-
-  Points { added }
-}
-
-pub type Points { added: List<List<Real>> }
-
-pub fn Points.level(self, quarter: Int) -> Real {
-  Real(1).plus(real.sum(@added[..quarter + 1].map(row => real.sum(row))))
-}
-
-pub fn Points.average(self, year: Int) -> Real {
-  real.mean([0, 1, 2, 3].map(quarter => @level((year - 2020) * 4 + quarter)))
-}
-
-pub fn Points.contribution(self, category: Int, from: Int, to: Int) -> Real {
-  percent(real.sum(@added[from + 1..to + 1].map(row => row[category])), @level(from))
-}
-
-pub fn percent(part: Real, whole: Real) -> Real { part.times(Real(100)).over(whole) }
+fn percent(part: Real, whole: Real) -> Real { part.times(Real(100)).over(whole) }
 
 pub fn rate(before: Real, after: Real) -> Real { percent(after.minus(before), before) }
+
+fn round(value: Real, decimals: Size) -> Truth {
+  Truth { value, published: value.rounded(decimals), decimals }
+}
+
+// Rounds each part down, and then gives a unit at a time to the first that's furthest short.
+fn share_out(total: Truth, values: [Real]) -> List<Truth> {
+  decimals = total.decimals
+  var parts =
+    values.map(value => Truth { value, published: value.rounded_down(decimals), decimals })
+  while real.sum(parts.map(part => part.published)).compare(total.published) < 0 {
+    var best = 0
+    for at, part in parts {
+      if part.shortfall().compare(parts[best].shortfall()) > 0 { best = at }
+    }
+
+    parts[best].published = parts[best].published.plus(real.unit(decimals))
+  }
+
+  parts
+}
+
+fn Truth.shortfall(self) -> Real { @value.minus(@published) }
+
+// The unrounded index, which starts at 1.
+type Index {
+  categories: List<Text>,
+  points: Map<Int, List<Real>>,  // By period, the index points that each category has added so far.
+  averages: Map<Int, Real>,      // By complete year.
+}
+
+fn Index.new(economy: Economy) -> Index {
+  var categories = List<Text>()
+  for from, weights in economy.baskets {
+    if from > economy.last { continue }
+    for category, _ in weights { categories.push_unique(category) }
+  }
+
+  var index = Index { categories, points: Map(), averages: Map() }
+  var level = Real(1), spending = List<Real>(), points = List.filled(categories.size, Real(0))
+  var levels_by_year = Map<Int, List<Real>>()
+  for period in economy.first..=economy.last {
+    if economy.baskets.get(period) is some(weights) {
+      per_weight = level.over(Real(weights.values().sum()))
+      spending = categories.map(category => per_weight.times(Real(weights.get(category) else 0)))
+    }
+
+    for at, edit amount in spending {
+      if period == economy.first or amount.sign() == 0 { continue }
+      grown = amount.times(growth(economy, categories[at], period))
+      points[at] = points[at].plus(grown.minus(amount))
+      amount = grown
+    }
+
+    index.points[period] = points
+    level = index.level(period)
+    levels_by_year.get_or_insert(2020 + period.floor_div(economy.per_year), []).push(level)
+  }
+
+  for year, levels in levels_by_year {
+    if levels.size == economy.per_year { index.averages[year] = real.mean(levels) }
+  }
+
+  index
+}
+
+fn growth(economy: Economy, category: Str, period: Int) -> Real {
+  real.geometric_mean(economy.prices.filter_map((item, prices) => {
+    if item.category != category { return none }
+    Real(try prices.get(period)).over(Real(try prices.get(period - 1)))
+  }))
+}
+
+fn Index.points_by(self, period: Int) -> [Real] {
+  @points.get(period) else panic("the economy covers this period")
+}
+
+fn Index.level(self, period: Int) -> Real { Real(1).plus(real.sum(@points_by(period))) }
+
+fn Index.contributions(self, from: Int, to: Int) -> List<Real> {
+  List.filled_by(@categories.size, at => {
+    percent(@points_by(to)[at].minus(@points_by(from)[at]), @level(from))
+  })
+}
+
+// These put the program's answers in the model's terms.
+
+pub fn name_of(label: Label) -> Name {
+  Name { period: "{label.period}", measure: label.measure_name(), category: label.category else "" }
+}
+
+pub fn is_inside(value: Real, found: Bounds) -> Bool {
+  to_real(found.low).compare(value) <= 0 <= to_real(found.high).compare(value)
+}
+
+fn to_real(value: Fraction) -> Real { Real.ratio(value.numerator, value.denominator) }

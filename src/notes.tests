@@ -1,5 +1,7 @@
-import ./helpers { release_of, when }
-import ./model { Economy, quarters }
+import ./economy { Economy }
+import ./helpers { release_of }
+import ./model { Name, Truth }
+import ./real { Real }
 import ./release { Settings }
 
 fn notes_for(first: Str, prices: Str) -> List<Text> {
@@ -32,39 +34,80 @@ test "after hyperinflation, an early level rounds to zero" {
       + "The published index for 2023-Q4 is 0.0, so it gives no rate."
 }
 
-fn tenths(figure: Figure?) -> Int { figure?.units.to_int() else panic("the figure is published") }
+// Someone who does each sum with the model's published figures.
+type Reader { truths: Map<Name, Truth>, remarks: Map<Name, Text> = Map() }
 
-fn rate_in_tenths(before: Int, after: Int) -> Int {
-  (after - before).mul_div(1000, before, :half_up) else panic("the model's rates are small")
+fn Reader.figure(self, period: Str, measure: Str) -> Truth {
+  @truths.get(Name { period, measure }) else panic("a reader only uses published figures")
+}
+
+fn Reader.check(edit self, period: Str, measure: Str, answer: Real, how: Str) {
+  figure = @figure(period, measure)
+  digits = answer.digits(figure.decimals)
+  if digits != figure.digits() {
+    @remarks.get_or_insert(Name { period, measure }, "").add(" The published {how} {digits}.")
+  }
+}
+
+fn Reader.divide(edit self, from: Str, to: Str, measure: Str) {
+  before = @figure(from, "index")
+  after = @figure(to, "index")
+  how = "index, {before.digits()} to {after.digits()}, gives"
+  @check(to, measure, model.rate(before.published, after.published), how)
+}
+
+fn Reader.check_all(edit self, economy: Economy) {
+  short = model.short_rate(economy)
+  frequency = short.trim_suffix(" rate")
+  for at in economy.first + 1..=economy.last {
+    period = economy.period_name(at)
+    past_year = List.filled_by(economy.per_year, back => economy.period_name(at - back))
+    @divide(past_year[1], period, short)
+
+    if at - economy.per_year >= economy.first {
+      @divide(economy.period_name(at - economy.per_year), period, "annual rate")
+      var grown = Real(100)
+      for step in past_year {
+        grown = grown.plus(grown.times(@figure(step, short).published).over(Real(100)))
+      }
+
+      @check(period, "annual rate", grown.minus(Real(100)), "{frequency} rates compound to")
+    }
+
+    if at == economy.per_year - 1 or at == 2 * economy.per_year - 1 {
+      average = real.mean(past_year.map(step => @figure(step, "index").published))
+      @check(period[..4], "index", average, "{frequency} levels average")
+    }
+  }
+
+  @divide("2020", "2021", "annual rate")
+  for name, truth in @truths {
+    alone = truth.value.digits(truth.decimals)
+    if alone != truth.digits() {
+      @remarks[name] = " It's moved from {alone}, so that the contributions add up."
+    }
+  }
 }
 
 test "a figure has a note just when a reader's sum gives another answer" (seed: u32) {
-  release = Economy.new(seed).release(Settings { base_year: 2020 })
+  economy = Economy.new(seed)
+  settings = Settings { base_year: 2020 }
+  var reader = Reader { truths: model.truths(economy, settings) }
+  reader.check_all(economy)
+
+  release = economy.release(settings)
   noted = notes(release)
-  periods = release.periods
-  levels = periods.map(period => tenths(release.levels.get(period)))
-  short = periods[1..].map(period => tenths(release.rates.short.get(period)?.total))
-
-  for at in 1..quarters {
-    expect noted.has(Label { period: periods[at], measure: :short_rate })
-      == (rate_in_tenths(levels[at - 1], levels[at]) != short[at - 1])
+  for label, figure in figures(release) {
+    name = model.name_of(label)
+    truth = reader.truths.get(name) else panic("the model has no {label}")
+    opening = "The figure {truth.digits()} stands for {truth.value.digits(truth.decimals + 3)}."
+    note = noted.get(label) else ""
+    if figure.is_settled {
+      expect note == (reader.remarks.get(name).map(remarks => opening + remarks) else "")
+    } else {
+      expect note.contains("isn't settled")
+    }
   }
-
-  for at in 4..quarters {
-    annual = tenths(release.rates.annual.get(periods[at])?.total)
-    var compounded = 1
-    for rate in short[at - 4..at] { compounded *= 1000 + rate }
-    note = noted.get(Label { period: periods[at], measure: :annual_rate }) else ""
-    expect note.contains("gives") == (rate_in_tenths(levels[at - 4], levels[at]) != annual)
-    expect note.contains("compound") == (rate_in_tenths(1000.pow(4), compounded) != annual)
-  }
-
-  year = when("2021-Q1").year()
-  average = tenths(release.levels.get(year))
-  expect noted.has(Label { period: year, measure: :index })
-    == ((levels[4..8].sum() + 2) / 4 != average)
-  expect noted.has(Label { period: year, measure: :annual_rate })
-    == (rate_in_tenths(1000, average) != tenths(release.rates.of_averages.get(year)))
 }
 
 test "the rate between two years' averages is checked too" {

@@ -1,6 +1,6 @@
+import ./economy { Economy }
 import ./figure { round }
 import ./helpers { between, exact, release_of, when }
-import ./model { Economy, quarters }
 import ./release { Settings }
 
 fn Difference.summary(self) -> Text {
@@ -43,10 +43,12 @@ test "a new base year alone revises nothing, and only moves levels" (seed: u32) 
 test "a corrected price is found under a new base year, and nowhere else" (seed: u32) {
   var economy = Economy.new(seed)
   earlier = economy.release(Settings { base_year: 2020 })
-  economy.prices[0][0][quarters - 1] = 131
+  category = economy.correct_price(economy.last, 100)
   found = compare(earlier, economy.release(Settings { base_year: 2021, index_decimals: 2 }))
+  last = when(economy.period_name(economy.last))
   for label, difference in found.differences {
-    is_affected = label.period == when("2022-Q3") and (label.category else "c0") == "c0"
+    is_affected =
+      [last, last.year()].has(label.period) and (label.category else category) == category
     expect difference.cause.is_revision == is_affected
   }
 }

@@ -1,0 +1,157 @@
+// Draws an edition's prices and weights, in any shape that the program accepts.
+import random { Rng }
+import ./input
+import ./release { Release, Settings }
+
+const names: List<Text> = ["Rent", "Food", "Travel", "Coal", "Books"]
+
+pub data Item { category: Text, number: Int }
+
+// Periods are counted from the first of 2020, so those of 2019 are negative.
+pub data Economy {
+  per_year: Int,
+  first: Int,
+  last: Int,
+  prices: Map<Item, Map<Int, Int>>,   // By item and period, in ten-thousandths.
+  baskets: Map<Int, Map<Text, Int>>,  // By the period that they take over in, earliest first.
+}
+
+// It's monthly or quarterly, covers all of 2020 and 2021, and may start and end in mid-year.
+pub fn Economy.new(seed: u32) -> Economy {
+  var rng = random.new(seed)
+  per_year = if rng.chance(0.5) { 12 } else { 4 }
+  first = if rng.chance(0.25) { 0 } else { -rng.below(per_year) }
+  last = 2 * per_year - 1 + rng.below(per_year)
+
+  var economy = Economy { per_year, first, last, prices: Map(), baskets: Map() }
+  economy.draw_baskets(edit rng)
+  for category in Set.of(economy.baskets.values().flat_map(weights => weights.keys())) {
+    economy.draw_prices(category, edit rng)
+  }
+
+  economy
+}
+
+// Each basket lists some of the categories, in its own order. The last may come after the prices.
+fn Economy.draw_baskets(edit self, edit rng: Rng) {
+  start = @first + rng.below(2)
+  turnover = if rng.chance(0.5) { 0.3 } else { 0.1 }
+  for from in start..=@last + 2 {
+    if from > start and not rng.chance(turnover) { continue }
+    var listed = rng.sample(names, rng.between(1, names.size))
+    rng.shuffle(edit listed)
+    var weights = Map.of(listed, category => (category, rng.below(5)))
+    weights[listed[rng.below(listed.size)]] = rng.between(1, 4)  // They can't all be zero.
+    @baskets[from] = weights
+  }
+}
+
+// Prices are missing at random, but each step that has a weight keeps one item priced at both ends.
+fn Economy.draw_prices(edit self, category: Str, edit rng: Rng) {
+  items = rng.between(1, 4)
+  coverage = [0.2, 0.8, 1.0][rng.below(3)]
+  var needed = Set<(Int, Int)>()
+  for period in @first + 1..=@last {
+    if @weight(category, period) == 0 { continue }
+    number = rng.below(items)
+    needed.extend([(number, period - 1), (number, period)])
+  }
+
+  for number in 0..items {
+    var prices = Map<Int, Int>()
+    for period in @first..=@last {
+      if needed.has((number, period)) or rng.chance(coverage) {
+        prices[period] = rng.between(8000, 13_000)
+      }
+    }
+
+    @prices[Item { category, number }] = prices
+  }
+}
+
+// The weight that applies to the change into this period.
+pub fn Economy.weight(self, category: Str, period: Int) -> Int {
+  from = @baskets.keys().filter(from => from <= period).max() else return 0
+  @baskets.get(from)?.get(category) else 0
+}
+
+pub fn Economy.period_name(self, period: Int) -> Text {
+  year = 2020 + period.floor_div(@per_year)
+  number = period.floor_mod(@per_year) + 1
+  if @per_year == 12 { "{year}-{number.zero_pad(2)}" } else { "{year}-Q{number}" }
+}
+
+// Raises a price that counts toward the change into this period, and returns its category.
+pub fn Economy.correct_price(edit self, period: Int, rise: Int) -> Text {
+  for item in @prices.keys() {
+    if @weight(item.category, period) == 0 { continue }
+    edit prices = @prices.get(item) else panic("this is one of its keys")
+    if prices.has(period - 1) and prices.get(period) is some(price) {
+      prices[period] = price + rise
+      return item.category
+    }
+  }
+
+  panic("each step has a category with a weight")
+}
+
+// The rows are in no order.
+fn Economy.prices_csv(self) -> Text {
+  var rows = List<Text>(), rng = random.new(0)
+  for item, prices in @prices {
+    for period, price in prices {
+      amount = "{price / 10_000}.{(price % 10_000).zero_pad(4)}".without_trailing_zeros()
+      rows.push("{@period_name(period)},{item.category},item {item.number},{amount}\n")
+    }
+  }
+
+  rng.shuffle(edit rows)
+  "period,category,item,price\n{rows.join("")}"
+}
+
+// The latest basket comes first.
+fn Economy.weights_csv(self) -> Text {
+  baskets = @baskets.map((from, weights) => {
+    weights.map((category, weight) => "{@period_name(from)},{category},{weight}\n").join("")
+  })
+
+  "from,category,weight\n{baskets.reversed().join("")}"
+}
+
+pub fn Economy.release(self, settings: Settings) -> Release {
+  Release.new(input.read_prices(@prices_csv()), input.read_weights(@weights_csv()), settings)
+}
+
+test "a few dozen draws have every shape" {
+  var seen = Set<Text>()
+  for seed in 0..40 {
+    economy = Economy.new(u32(seed))
+    seen.add(
+      "{economy.per_year} a year, from {if economy.first == 0 { "its start" } else { "mid-year" }}"
+    )
+    if not economy.baskets.has(economy.first) { seen.add("weights from the second period") }
+    if economy.baskets.any((from, _) => from > economy.last) { seen.add("weights that wait") }
+
+    baskets = economy.baskets.values()
+    for at in 1..baskets.size {
+      kept = baskets[at - 1].keys().filter(category => baskets[at].has(category))
+      if kept.size < baskets[at - 1].size { seen.add("left out") }
+      if kept.size < baskets[at].size { seen.add("brought in") }
+      if kept != baskets[at].keys().filter(category => kept.has(category)) { seen.add("reordered") }
+      if baskets[at].values().has(0) { seen.add("a weight of zero") }
+    }
+  }
+
+  expect seen.keys().sorted() == [
+    "12 a year, from its start",
+    "12 a year, from mid-year",
+    "4 a year, from its start",
+    "4 a year, from mid-year",
+    "a weight of zero",
+    "brought in",
+    "left out",
+    "reordered",
+    "weights from the second period",
+    "weights that wait",
+  ]
+}
