@@ -37,7 +37,7 @@ SPEC.md is a brief, so each of these was decided without you.
   of its upper bound if they're above zero, and otherwise those of its lower bound.
 - The reader's sums that are tried are a rate from two levels, an annual rate compounded from monthly
   or quarterly ones, and a year's average of its levels. A contribution that was moved to make its
-  row add up has a note too.
+  row add up has a note too. If the bounds can't tell whether it was, the note says it may have been.
 - `compare` works both editions out again from their folders. Its text only counts the figures that
   are unchanged, added, or revised with the same digits, and its CSV lists them all. It exits with 0
   whatever it finds.

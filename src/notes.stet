@@ -99,8 +99,12 @@ fn on_averaging(release: Release, year: Period, average: Figure) -> Text? {
 
 fn on_balancing(contribution: Figure) -> Text? {
   alone = round(contribution.unrounded, contribution.decimals)
+  if not alone.is_settled {
+    return "It may have been moved, so that the contributions add up."
+  }
+
   if alone.units == contribution.units { return none }
-  "It's moved from {alone.flagged_digits()}, so that the contributions add up."
+  "It's moved from {alone.digits()}, so that the contributions add up."
 }
 
 fn level(release: Release, period: Period) -> read Figure {

@@ -115,3 +115,19 @@ test "the rate between two years' averages is checked too" {
     "2024 annual rate: The figure 99.8 stands for 99.8401. The published index, 50.0 to 100.0, gives 100.0."
   )
 }
+
+// Food is just short of 0.15. It's moved up if Rent lifts the headline to 0.2, and otherwise isn't.
+test "a contribution has a note if the bounds can't tell whether it was moved" {
+  (rent, digits) = each(("100.02", "0.2"), ("99.98", "0.1"))
+  release = release_of(
+    "2024-Q1",
+    ["Food tea 100 100 100 100.2999999", "Rent flat 100 100 100 {rent}"],
+    ["2024-Q1 Food=1 Rent=1"],
+    Settings { base_year: 2024, precision: 7 },
+  )
+
+  expect release.is_settled()
+  expect notes(release)
+      .get(Label { period: release.periods[3], measure: :short_rate, category: "Food" })
+    == "The figure {digits} stands for 0.1500. It may have been moved, so that the contributions add up."
+}
