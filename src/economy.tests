@@ -16,17 +16,23 @@ pub data Economy {
   baskets: Map<Int, Map<Text, Int>>,  // By the period that they take over in, earliest first.
 }
 
+type Climate =
+  | ordinary
+  | wild   // Prices change a thousandfold, so some levels round to zero.
+  | round  // Prices move together by round steps, so figures and remainders often tie.
+
 // It's monthly or quarterly, covers all of 2020 and 2021, and may start and end in mid-year.
 pub fn Economy.new(seed: u32) -> Economy {
   var rng = random.new(seed)
   per_year = if rng.chance(0.5) { 12 } else { 4 }
   first = if rng.chance(0.25) { 0 } else { -rng.below(per_year) }
   last = 2 * per_year - 1 + rng.below(per_year)
+  climate = [Climate.ordinary, :wild, :round, :round][rng.below(4)]
 
   var economy = Economy { per_year, first, last, prices: Map(), baskets: Map() }
   economy.draw_baskets(edit rng)
   for category in Set.of(economy.baskets.values().flat_map(weights => weights.keys())) {
-    economy.draw_prices(category, edit rng)
+    economy.draw_prices(category, climate, edit rng)
   }
 
   economy
@@ -47,7 +53,7 @@ fn Economy.draw_baskets(edit self, edit rng: Rng) {
 }
 
 // Prices are missing at random, but each step that has a weight keeps one item priced at both ends.
-fn Economy.draw_prices(edit self, category: Str, edit rng: Rng) {
+fn Economy.draw_prices(edit self, category: Str, climate: Climate, edit rng: Rng) {
   items = rng.between(1, 4)
   coverage = [0.2, 0.8, 1.0][rng.below(3)]
   var needed = Set<(Int, Int)>()
@@ -57,11 +63,19 @@ fn Economy.draw_prices(edit self, category: Str, edit rng: Rng) {
     needed.extend([(number, period - 1), (number, period)])
   }
 
+  markups = List.filled_by(@last - @first + 1, _ => [0, 0, 0, 25, -25, 100, -100][rng.below(7)])
   for number in 0..items {
     var prices = Map<Int, Int>()
     for period in @first..=@last {
       if needed.has((number, period)) or rng.chance(coverage) {
-        prices[period] = rng.between(8000, 13_000)
+        prices[period] = match climate {
+          :ordinary => rng.between(8000, 13_000)
+          :wild => rng.between(1, 99) * 10.pow(rng.between(1, 4))
+          // A first price that's out of line leaves a root in the category's index.
+          :round if period == @first => (number + 1) * [10_000, 10_000, 5000][rng.below(3)]
+          :round if period < @per_year => (number + 1) * 10_000  // So levels can tie as well.
+          :round => (number + 1) * (10_000 + markups[period - @first])
+        }
       }
     }
 
@@ -116,6 +130,21 @@ fn Economy.weights_csv(self) -> Text {
   })
 
   "from,category,weight\n{baskets.reversed().join("")}"
+}
+
+// Half of these have the default precision, and many have too little to settle every figure.
+pub fn draw_settings(seed: u32) -> Settings {
+  var rng = random.stream(seed, 1)
+  Settings {
+    base_year: rng.between(2020, 2021),
+    index_decimals: rng.below(4),
+    rate_decimals: rng.below(4),
+    precision: if rng.chance(0.5) {
+      40
+    } else {
+      rng.between(1, if rng.chance(0.5) { 8 } else { 60 })
+    },
+  }
 }
 
 pub fn Economy.release(self, settings: Settings) -> Release {

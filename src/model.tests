@@ -10,7 +10,12 @@ import ./release { Settings }
 // What a figure is printed under. A level or a headline has a blank category.
 pub data Name { period: Text, measure: Text, category: Text = "" }
 
-pub data Truth { value: Real, published: Real, decimals: Size }
+pub data Truth {
+  value: Real,
+  published: Real,
+  decimals: Size,
+  is_tied: Bool = false,  // Whether the least change in the true values could change its digits.
+}
 
 pub fn Truth.digits(self) -> Text { @published.digits(@decimals) }
 
@@ -56,7 +61,9 @@ fn percent(part: Real, whole: Real) -> Real { part.times(Real(100)).over(whole) 
 pub fn rate(before: Real, after: Real) -> Real { percent(after.minus(before), before) }
 
 fn round(value: Real, decimals: Size) -> Truth {
-  Truth { value, published: value.rounded(decimals), decimals }
+  published = value.rounded(decimals)
+  is_tied = value.minus(published).abs().times(Real(2)).compare(real.unit(decimals)) == 0
+  Truth { value, published, decimals, is_tied }
 }
 
 // Rounds each part down, and then gives a unit at a time to the first that's furthest short.
@@ -73,7 +80,14 @@ fn share_out(total: Truth, values: [Real]) -> List<Truth> {
     parts[best].published = parts[best].published.plus(real.unit(decimals))
   }
 
-  parts
+  // Two parts tie if they had the same remainder, and just one of them got a unit.
+  parts.map(part => Truth {
+    ..part,
+    is_tied: total.is_tied
+      or parts.any(
+        other => part.shortfall().minus(other.shortfall()).abs().compare(real.unit(decimals)) == 0
+      ),
+  })
 }
 
 fn Truth.shortfall(self) -> Real { @value.minus(@published) }
@@ -149,4 +163,4 @@ pub fn is_inside(value: Real, found: Bounds) -> Bool {
   to_real(found.low).compare(value) <= 0 <= to_real(found.high).compare(value)
 }
 
-fn to_real(value: Fraction) -> Real { Real.ratio(value.numerator, value.denominator) }
+pub fn to_real(value: Fraction) -> Real { Real.ratio(value.numerator, value.denominator) }

@@ -1,4 +1,4 @@
-import ./economy { Economy }
+import ./economy { Economy, draw_settings }
 import ./helpers { release_of }
 import ./model { Name, Truth }
 import ./real { Real }
@@ -41,17 +41,24 @@ fn Reader.figure(self, period: Str, measure: Str) -> Truth {
   @truths.get(Name { period, measure }) else panic("a reader only uses published figures")
 }
 
+fn Reader.remark(edit self, period: Str, measure: Str, finding: Str) {
+  @remarks.get_or_insert(Name { period, measure }, "").add(" The published {finding}.")
+}
+
 fn Reader.check(edit self, period: Str, measure: Str, answer: Real, how: Str) {
   figure = @figure(period, measure)
   digits = answer.digits(figure.decimals)
-  if digits != figure.digits() {
-    @remarks.get_or_insert(Name { period, measure }, "").add(" The published {how} {digits}.")
-  }
+  if digits != figure.digits() { @remark(period, measure, "{how} {digits}") }
 }
 
 fn Reader.divide(edit self, from: Str, to: Str, measure: Str) {
   before = @figure(from, "index")
   after = @figure(to, "index")
+  if before.published.sign() == 0 {
+    @remark(to, measure, "index for {from} is {before.digits()}, so it gives no rate")
+    return
+  }
+
   how = "index, {before.digits()} to {after.digits()}, gives"
   @check(to, measure, model.rate(before.published, after.published), how)
 }
@@ -81,32 +88,44 @@ fn Reader.check_all(edit self, economy: Economy) {
   }
 
   @divide("2020", "2021", "annual rate")
-  for name, truth in @truths {
-    alone = truth.value.digits(truth.decimals)
-    if alone != truth.digits() {
-      @remarks[name] = " It's moved from {alone}, so that the contributions add up."
-    }
-  }
 }
 
 test "a figure has a note just when a reader's sum gives another answer" (seed: u32) {
   economy = Economy.new(seed)
-  settings = Settings { base_year: 2020 }
-  var reader = Reader { truths: model.truths(economy, settings) }
-  reader.check_all(economy)
-
+  settings = draw_settings(seed)
   release = economy.release(settings)
+
+  // A reader can only use the digits that were printed, even those that are a guess.
+  var reader = Reader { truths: model.truths(economy, settings) }
+  for label, figure in figures(release) {
+    edit truth = reader.truths.get(model.name_of(label)) else panic("the model has no {label}")
+    if not figure.is_settled { truth.published = model.to_real(figure.published()) }
+  }
+
+  reader.check_all(economy)
   noted = notes(release)
   for label, figure in figures(release) {
     name = model.name_of(label)
     truth = reader.truths.get(name) else panic("the model has no {label}")
-    opening = "The figure {truth.digits()} stands for {truth.value.digits(truth.decimals + 3)}."
     note = noted.get(label) else ""
-    if figure.is_settled {
-      expect note == (reader.remarks.get(name).map(remarks => opening + remarks) else "")
-    } else {
-      expect note.contains("isn't settled")
+    var remarks = copy reader.remarks.get(name) else ""
+    if not figure.is_settled {
+      expect note.starts_with("The figure {truth.digits()} isn't settled.")
+      expect note.ends_with(remarks) and note.count("published") == remarks.count("published")
+      continue
     }
+
+    alone = truth.value.digits(truth.decimals)
+    if not round(figure.unrounded, truth.decimals).is_settled {
+      remarks += " It may have been moved, so that the contributions add up."
+    } else if alone != truth.digits() {
+      remarks += " It's moved from {alone}, so that the contributions add up."
+    }
+
+    finer = round(figure.unrounded, truth.decimals + 3)
+    value = if finer.is_settled { truth.value.digits(finer.decimals) } else { "{finer.digits()}?" }
+    opening = "The figure {truth.digits()} stands for {value}."
+    expect note == if remarks.is_empty() { "" } else { opening + remarks }
   }
 }
 

@@ -1,20 +1,59 @@
-import ./economy { Economy }
+import ./economy { Economy, draw_settings }
 import ./helpers { prices_csv, release_of, weights_csv }
-import ./label { figures }
-import ./model
+import ./label { Label, figures }
+import ./model { Truth }
 
-test "every figure's bounds and digits agree with the model" (seed: u32, precision: u8) {
-  economy = Economy.new(seed)
-  settings = Settings { base_year: 2021, precision: 1 + precision % 40 }
+data Checked { label: Label, figure: Figure, truth: Truth }
+
+fn check_against_model(economy: Economy, settings: Settings) -> List<Checked> {
   truths = model.truths(economy, settings)
   found = figures(economy.release(settings))
-
   expect found.size == truths.size
-  for label, figure in found {
+
+  found.map((label, figure) => {
     truth = truths.get(model.name_of(label)) else panic("the model has no {label}")
     expect model.is_inside(truth.value, figure.unrounded)
-    if figure.is_settled { expect figure.digits() == truth.digits() }
+    if figure.is_settled {
+      expect figure.digits() == truth.digits()
+    } else if settings.precision >= 40 {
+      expect truth.is_tied
+    }
+
+    Checked { label, figure, truth }
+  })
+}
+
+test "every figure's bounds and digits agree with the model" (seed: u32) {
+  _ = check_against_model(Economy.new(seed), draw_settings(seed))
+}
+
+test "each kind of tie is drawn, and is either rounded as the model says or flagged" {
+  set_time_limit(120s)
+  var seen = Set<Text>()
+  for seed in 0..100 {
+    for checked in check_against_model(Economy.new(u32(seed)), Settings { base_year: 2020 }) {
+      if not checked.truth.is_tied { continue }
+      direction = if checked.truth.value.sign() < 0 { "fall" } else { "rise" }
+      kind: Text = match checked.label {
+        Label { measure: :index, .. } => "level"
+        Label { category: none, .. } => direction
+        else => "contribution"
+      }
+
+      seen.add("{if checked.figure.is_settled { "settled" } else { "flagged" }} {kind}")
+    }
   }
+
+  expect seen.keys().sorted() == [
+    "flagged contribution",
+    "flagged fall",
+    "flagged level",
+    "flagged rise",
+    "settled contribution",
+    "settled fall",
+    "settled level",
+    "settled rise",
+  ]
 }
 
 test "the base year has to be complete" {
@@ -41,7 +80,11 @@ test "the unrounded levels give the same rates on either base" (seed: u32) {
     before = found.levels.get(period.plus(-found.frequency.per_year))
       else panic("a rate starts at a level")
     after = found.levels.get(period) else panic("a rate ends at a level")
-    gap = round(percent_change(before.unrounded, after.unrounded).minus(change.total.unrounded), 30)
+    decimals = min(30, 36 - change.total.digits().size)  // The bounds keep 40 digits in all.
+    gap = round(
+      percent_change(before.unrounded, after.unrounded).minus(change.total.unrounded),
+      decimals,
+    )
     expect gap.is_settled and gap.units.is_zero()
   }
 }
