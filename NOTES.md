@@ -44,5 +44,6 @@ SPEC.md is a brief, so each of these was decided without you.
 - If the base years differ, the levels are matched in the earlier edition's base year. If one edition
   lacks that, it's the later's base year, or failing that, the first period that they share.
 - A price that's revised in the base year revises every level, since each is measured against it.
+  If the base years differ, that goes for the year in which the levels are matched, and not the other.
 - Overlapping bounds count as no revision only if any revision that they could hide would round to
   zero at three more decimals than are published. Otherwise they're "too wide to tell".

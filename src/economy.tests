@@ -85,8 +85,11 @@ fn Economy.draw_prices(edit self, category: Str, climate: Climate, edit rng: Rng
 
 // The weight that applies to the change into this period.
 pub fn Economy.weight(self, category: Str, period: Int) -> Int {
-  from = @baskets.keys().filter(from => from <= period).max() else return 0
-  @baskets.get(from)?.get(category) else 0
+  @baskets.get(@basket_start(period))?.get(category) else 0
+}
+
+fn Economy.basket_start(self, period: Int) -> Int {
+  @baskets.keys().filter(from => from <= period).max() else panic("each step has a basket")
 }
 
 pub fn Economy.period_name(self, period: Int) -> Text {
@@ -107,6 +110,36 @@ pub fn Economy.correct_price(edit self, period: Int, rise: Int) -> Text {
   }
 
   panic("each step has a category with a weight")
+}
+
+// Raises a weight of the basket that applies to the change into this period.
+pub fn Economy.correct_weight(edit self, period: Int) {
+  edit weights = @baskets.get(@basket_start(period)) else panic("this is one of its keys")
+  weights.increment(
+    weights.filter_map((category, weight) => if weight > 0 { copy category } else { none })[0]
+  )
+}
+
+// Links the index afresh, with the same weights.
+pub fn Economy.renew_basket(edit self, period: Int) {
+  weights = copy @baskets.get(@basket_start(period)) else panic("this is one of its keys")
+  @baskets[period] = weights
+  @baskets =
+    Map.of(@baskets.entry_list().sorted_by(entry => entry.key), entry => (entry.key, entry.value))
+}
+
+pub fn Economy.start_at(edit self, first: Int) {
+  @renew_basket(first + 1)
+  @first = first
+  @baskets.retain((from, _) => from > first)
+  listed = @baskets.values().flat_map(weights => weights.keys())
+  @prices.retain((item, _) => listed.has(item.category))
+  for _, edit prices in @prices { prices.retain((period, _) => period >= first) }
+}
+
+pub fn Economy.end_at(edit self, last: Int) {
+  @last = last
+  for _, edit prices in @prices { prices.retain((period, _) => period <= last) }
 }
 
 // The rows are in no order.

@@ -153,6 +153,26 @@ test "compares two editions" with scenarios {
   })
 }
 
+// Matched in 2025, whose average goes from 125 to 100, the later levels are 122.5, 125, 125 and
+// 127.5.
+test "prints a comparison across a new base year, with the old one withdrawn" with scenarios {
+  with_tool(() => {
+    write_edition("may", ["Food tea 4 4 4 4 5 5 5 5", "Rent flat 4 4 4 4 5 5 5 5"])
+    write_file("june/prices.csv", prices_csv("2025-Q1", ["Food tea 4.9 5 5 5.1"]))
+    write_file("june/weights.csv", weights_csv(["2025-Q1 Food=1"]))
+    write_file("june/settings.json", `{"base_year": 2025}`)
+
+    text = run_command("compare may june").stdout
+    rows = text.lines().map(line => line.words().list().join(" "))
+    expect rows.has("2024-Q4 index 100.0 withdrawn")
+    expect rows.has(
+      "2025-Q1 index 125.0 98.0 -27.0000 -2.5000 -24.5000 0.0000 revision and new base year"
+    )
+    expect rows.has("2025-Q2 index 125.0 100.0 -25.0000 0.0000 -25.0000 0.0000 new base year")
+    expect text.ends_with("revisions are measured with the levels matched in 2025.\n")
+  })
+}
+
 fn refusal(exit_code: u8, message: Str) -> CommandResult {
   CommandResult { exit_code, stderr: "cpi: {message}\n" }
 }

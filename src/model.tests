@@ -1,11 +1,11 @@
 // An economy's figures, worked out from the textbook one period at a time. It shares neither
 // arithmetic nor a calendar with the program.
-import ./bounds { Bounds }
 import ./economy { Economy }
+import ./figure { Figure }
 import ./fraction { Fraction }
-import ./label { Label }
+import ./label { Label, figures }
 import ./real { Real }
-import ./release { Settings }
+import ./release { Release, Settings }
 
 // What a figure is printed under. A level or a headline has a blank category.
 pub data Name { period: Text, measure: Text, category: Text = "" }
@@ -67,7 +67,7 @@ fn round(value: Real, decimals: Size) -> Truth {
 }
 
 // Rounds each part down, and then gives a unit at a time to the first that's furthest short.
-fn share_out(total: Truth, values: [Real]) -> List<Truth> {
+pub fn share_out(total: Truth, values: [Real]) -> List<Truth> {
   decimals = total.decimals
   var parts =
     values.map(value => Truth { value, published: value.rounded_down(decimals), decimals })
@@ -159,8 +159,26 @@ pub fn name_of(label: Label) -> Name {
   Name { period: "{label.period}", measure: label.measure_name(), category: label.category else "" }
 }
 
-pub fn is_inside(value: Real, found: Bounds) -> Bool {
-  to_real(found.low).compare(value) <= 0 <= to_real(found.high).compare(value)
+// Readers and comparisons go by the digits that were printed, even those that are a flagged guess.
+pub fn truths_as_printed(economy: Economy, release: Release) -> Map<Name, Truth> {
+  var all = truths(economy, release.settings)
+  for label, figure in figures(release) {
+    edit truth = all.get(name_of(label)) else panic("the model has no {label}")
+    if not figure.is_settled { truth.published = to_real(figure.published()) }
+  }
+
+  all
 }
 
-pub fn to_real(value: Fraction) -> Real { Real.ratio(value.numerator, value.denominator) }
+// With the default precision or more, only a true tie may leave a figure unsettled.
+pub fn check_figure(found: Figure, truth: Truth, is_precise: Bool) {
+  expect to_real(found.unrounded.low).compare(truth.value) <= 0
+  expect to_real(found.unrounded.high).compare(truth.value) >= 0
+  if found.is_settled {
+    expect found.digits() == truth.digits()
+  } else if is_precise {
+    expect truth.is_tied
+  }
+}
+
+fn to_real(value: Fraction) -> Real { Real.ratio(value.numerator, value.denominator) }

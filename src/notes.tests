@@ -94,15 +94,9 @@ test "a figure has a note just when a reader's sum gives another answer" (seed: 
   economy = Economy.new(seed)
   settings = draw_settings(seed)
   release = economy.release(settings)
-
-  // A reader can only use the digits that were printed, even those that are a guess.
-  var reader = Reader { truths: model.truths(economy, settings) }
-  for label, figure in figures(release) {
-    edit truth = reader.truths.get(model.name_of(label)) else panic("the model has no {label}")
-    if not figure.is_settled { truth.published = model.to_real(figure.published()) }
-  }
-
+  var reader = Reader { truths: model.truths_as_printed(economy, release) }
   reader.check_all(economy)
+
   noted = notes(release)
   for label, figure in figures(release) {
     name = model.name_of(label)

@@ -12,13 +12,7 @@ fn check_against_model(economy: Economy, settings: Settings) -> List<Checked> {
 
   found.map((label, figure) => {
     truth = truths.get(model.name_of(label)) else panic("the model has no {label}")
-    expect model.is_inside(truth.value, figure.unrounded)
-    if figure.is_settled {
-      expect figure.digits() == truth.digits()
-    } else if settings.precision >= 40 {
-      expect truth.is_tied
-    }
-
+    model.check_figure(figure, truth, is_precise: settings.precision >= 40)
     Checked { label, figure, truth }
   })
 }

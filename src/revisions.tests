@@ -1,6 +1,9 @@
-import ./economy { Economy }
+import random
+import ./economy { Economy, draw_settings }
 import ./figure { round }
 import ./helpers { between, exact, release_of, when }
+import ./model { Name, Truth }
+import ./real { Real }
 import ./release { Settings }
 
 fn Difference.summary(self) -> Text {
@@ -51,6 +54,170 @@ test "a corrected price is found under a new base year, and nowhere else" (seed:
       [last, last.year()].has(label.period) and (label.category else category) == category
     expect difference.cause.is_revision == is_affected
   }
+}
+
+test "a price in the year where the levels are matched revises them all" (
+  seed: u32,
+  is_rebased: Bool,
+) {
+  var economy = Economy.new(seed)
+  earlier = economy.release(Settings { base_year: 2020 })
+  _ = economy.correct_price(economy.per_year - 1, 100)
+  found =
+    compare(earlier, economy.release(Settings { base_year: if is_rebased { 2021 } else { 2020 } }))
+  for label, difference in found.differences {
+    if label.measure is not :index { continue }
+    expect difference.cause.is_revision == (label.period != Period.whole_year(2020))
+  }
+}
+
+test "a price in the new base year revises nothing that came before it" (seed: u32, step: u8) {
+  var economy = Economy.new(seed)
+  earlier = economy.release(Settings { base_year: 2020 })
+  at = economy.per_year + step % economy.per_year
+  _ = economy.correct_price(at, 100)
+  corrected = when(economy.period_name(at))
+  found = compare(earlier, economy.release(Settings { base_year: 2021 }))
+  for label, difference in found.differences {
+    limit = if label.period.frequency is :annual { corrected.year() } else { corrected }
+    if label.period.ordinal < limit.ordinal { expect not difference.cause.is_revision }
+    if label.period == corrected and label.category is none { expect difference.cause.is_revision }
+  }
+}
+
+// Draws two editions, with any mix of corrections between them. They may cover different periods.
+fn draw_editions(seed: u32, earlier_base: Int, later_base: Int) -> (Economy, Economy) {
+  var rng = random.stream(seed, 2), earlier = Economy.new(seed), later = Economy.new(seed)
+  per_year = earlier.per_year
+  if rng.chance(0.3) { _ = later.correct_price(rng.between(1, per_year - 1), 25) }     // In 2020.
+  if rng.chance(0.3) { _ = later.correct_price(per_year + rng.below(per_year), 500) }  // In 2021.
+  if rng.chance(0.3) {
+    _ = later.correct_price(rng.between(later.first + 1, later.last), 1)
+  }
+
+  if rng.chance(0.3) {
+    later.correct_weight(rng.between(later.first + 1, later.last))
+  }
+
+  if rng.chance(0.2) { later.renew_basket(rng.between(later.first + 1, later.last)) }
+  if earlier_base == 2020 and rng.chance(0.5) {
+    earlier.end_at(rng.between(per_year, earlier.last))
+  }
+
+  if later_base == 2021 and rng.chance(0.5) { later.start_at(rng.between(0, per_year)) }
+  (earlier, later)
+}
+
+// What the later levels are multiplied by, to put them on the earlier base.
+fn true_factor(was: Map<Name, Truth>, now: Map<Name, Truth>, choices: [Text]) -> Real {
+  factors = choices.filter_map(period => {
+    name = Name { period, measure: "index" }
+    (try was.get(name)).value.over((try now.get(name)).value)
+  })
+
+  factors[0]
+}
+
+fn true_cause(revision: Real, rebasing: Real, rounding: Real) -> Cause {
+  is_visible = real.sum([revision, rebasing, rounding]).sign() != 0
+  if revision.sign() == 0 {
+    return if not is_visible {
+      :unchanged
+    } else if rebasing.sign() == 0 {
+      :rounding
+    } else {
+      :base
+    }
+  }
+
+  if rebasing.sign() != 0 { return :revision_and_base }
+  if not is_visible { return :hidden_revision }
+  if revision.abs().compare(rounding.abs()) < 0 { :small_revision } else { :revision }
+}
+
+fn check_difference(found: Difference, was: Truth, now: Truth, factor: Real, is_precise: Bool) {
+  revision = now.value.times(factor).minus(was.value)
+  rebasing = now.value.times(Real(1).minus(factor))
+  rounding = now.published.minus(now.value).minus(was.published.minus(was.value))
+  change = now.published.minus(was.published)
+  total = Truth { value: change, published: change, decimals: max(was.decimals, now.decimals) + 3 }
+
+  split = found.parts else panic("a figure of both editions has its difference split")
+  expect split.total.flagged_digits() == total.digits() and split.parts.size == 3
+  for at, truth in model.share_out(total, [revision, rebasing, rounding]) {
+    model.check_figure(split.parts[at], truth, is_precise)
+  }
+
+  // These hold however wide the bounds are.
+  if found.cause.is_revision {
+    expect revision.sign() != 0
+  } else if found.cause != :unsettled {
+    expect revision.rounded(total.decimals).sign() == 0
+  }
+
+  if is_precise {
+    expect found.cause == true_cause(revision, rebasing, rounding)
+  }
+}
+
+fn check_against_model(seed: u32) -> Comparison {
+  first = draw_settings(seed)
+  second = draw_settings(~seed)
+  (before, after) = draw_editions(seed, first.base_year, second.base_year)
+  earlier = before.release(first)
+  later = after.release(second)
+  was = model.truths_as_printed(before, earlier)
+  now = model.truths_as_printed(after, later)
+  factor = true_factor(was, now, [
+    "{first.base_year}",
+    "{second.base_year}",
+    after.period_name(after.first),
+  ])
+  is_precise = min(first.precision, second.precision) >= 40
+
+  found = compare(earlier, later)
+  expect found.differences.size == Set.of(was.keys() + now.keys()).size
+  for label, difference in found.differences {
+    name = model.name_of(label)
+    expect difference.earlier?.digits() == was.get(name)?.digits()
+    expect difference.later?.digits() == now.get(name)?.digits()
+    if was.get(name) is some(one) and now.get(name) is some(other) {
+      check_difference(
+        difference,
+        one,
+        other,
+        if name.measure == "index" { factor } else { Real(1) },
+        is_precise,
+      )
+    } else {
+      expect difference.cause == if was.has(name) { :withdrawn } else { :added }
+    }
+  }
+
+  found
+}
+
+test "each difference has the model's cause, and its parts have the model's sizes" (seed: u32) {
+  _ = check_against_model(seed)
+}
+
+test "the drawn comparisons have every cause, and every way to match the levels" {
+  set_time_limit(120s)
+  var causes = Set<Cause>(), matches = Set<Text>()
+  for seed in 0..60 {
+    found = check_against_model(u32(seed))
+    causes.extend(found.differences.map((_, difference) => difference.cause))
+    matches.add(match found.reference {
+      none => "one base"
+      some(period) if period.frequency is not :annual => "first shared period"
+      some(year) if year.ordinal == draw_settings(u32(seed)).base_year => "earlier base"
+      some(_) => "later base"
+    })
+  }
+
+  expect causes == Set.of(Cause.all)
+  expect matches.keys().sorted()
+    == ["earlier base", "first shared period", "later base", "one base"]
 }
 
 fn tea(first: Str, prices: Str, base_year: period.Year) -> Release {
