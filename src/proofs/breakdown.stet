@@ -1,0 +1,151 @@
+// What a settled part says about the true values, wherever they are inside their bounds.
+part of breakdown
+
+pub spec fn Breakdown.holds(self, values: [Rational]) -> Bool {
+  values.size == @parts.size and every at, part in @parts { part.unrounded.holds(values[at]) }
+}
+
+// A settled part has the digits that the largest remainder method gives it from the true values.
+pub proof fn settled_parts_are_right(found: Breakdown, values: [Rational], units: [Int], at: Int) {
+  require found.holds(values), 0 <= at < values.size, found.parts[at].is_settled
+  require is_largest_remainder(units, values, found.total.decimals)
+  require units.sum() == found.total.units.value()
+  claim found.parts[at].units.value() == units[at]
+
+  // The totals agree, so if this part got too few units then another got too many, or the reverse.
+  given = found.parts.map(part => part.units.value())
+  prove given.sum() == units.sum()
+  if given[at] < units[at] {
+    prove every other in 0..values.size { given[other] <= units[other] } by {
+      misplaced_unit_is_contested(found, values, units, at, other)
+    }
+
+    smaller_terms_give_smaller_sum(given, units, at)
+  } else if given[at] > units[at] {
+    prove every other in 0..values.size { units[other] <= given[other] } by {
+      misplaced_unit_is_contested(found, values, units, other, at)
+    }
+
+    smaller_terms_give_smaller_sum(units, given, at)
+  }
+}
+
+proof fn misplaced_unit_is_contested(
+  found: Breakdown,
+  values: [Rational],
+  units: [Int],
+  taker: Int,
+  holder: Int,
+) {
+  require found.holds(values), is_largest_remainder(units, values, found.total.decimals)
+  require 0 <= taker < values.size, 0 <= holder < values.size
+  claim if found.parts[taker].units.value() < units[taker]
+      and found.parts[holder].units.value() > units[holder] {
+    could_take(found.parts, taker, holder)
+  }
+
+  decimals = found.total.decimals
+  fewer = found.parts[taker].units.value()
+  more = found.parts[holder].units.value()
+  if fewer < units[taker] and more > units[holder] {
+    served = place(values[taker], units[taker] - 1, decimals, taker)
+    waiting = place(values[holder], units[holder], decimals, holder)
+    served_is_ahead_of_waiting(values, units, decimals, taker, holder)
+    best = best_place(found.parts[taker], taker)
+    worst = worst_place(found.parts[holder], holder)
+    excess_keeps_order(
+      values[taker],
+      units[taker] - 1,
+      found.parts[taker].unrounded.high.value(),
+      fewer,
+      decimals,
+    )
+    excess_keeps_order(
+      found.parts[holder].unrounded.low.value(),
+      more - 1,
+      values[holder],
+      units[holder],
+      decimals,
+    )
+    stays_ahead(best, served, waiting, worst)
+  }
+}
+
+proof fn smaller_terms_give_smaller_sum(a: [Int], b: [Int], at: Int) {
+  require a.size == b.size, every each in 0..a.size { a[each] <= b[each] }
+  require 0 <= at < a.size, a[at] < b[at]
+  claim a.sum() < b.sum()
+}
+
+// Of the first `count` parts, none has a better chance to gain a unit than `strongest`, and none
+// has a worse chance to keep one than `weakest`.
+spec fn are_extremes(parts: [Figure], strongest: Int, weakest: Int, count: Int) -> Bool {
+  count <= parts.size
+    and 0 <= strongest < max(count, 1)
+    and 0 <= weakest < max(count, 1)
+    and every at in 0..count {
+      not is_stronger(parts, at, strongest) and not is_weaker(parts, at, weakest)
+    }
+}
+
+spec fn is_stronger(parts: [Figure], a: Int, b: Int) -> Bool {
+  require 0 <= a < parts.size, 0 <= b < parts.size
+
+  best_place(parts[a], a).is_ahead_of(best_place(parts[b], b))
+}
+
+spec fn is_weaker(parts: [Figure], a: Int, b: Int) -> Bool {
+  require 0 <= a < parts.size, 0 <= b < parts.size
+
+  worst_place(parts[b], b).is_ahead_of(worst_place(parts[a], a))
+}
+
+proof fn extremes_take_in_next(parts: [Figure], strongest: Int, weakest: Int, next: Int) {
+  require are_extremes(parts, strongest, weakest, next), 0 <= next < parts.size
+  claim are_extremes(
+    parts,
+    if is_stronger(parts, next, strongest) { next } else { strongest },
+    if is_weaker(parts, next, weakest) { next } else { weakest },
+    next + 1,
+  )
+
+  prove every at in 0..next {
+    if is_stronger(parts, next, strongest) { not is_stronger(parts, at, next) }
+  } by {
+    queue_is_ordered(
+      best_place(parts[at], at),
+      best_place(parts[strongest], strongest),
+      best_place(parts[next], next),
+    )
+  }
+
+  prove every at in 0..next {
+    if is_weaker(parts, next, weakest) { not is_weaker(parts, at, next) }
+  } by {
+    queue_is_ordered(
+      worst_place(parts[next], next),
+      worst_place(parts[weakest], weakest),
+      worst_place(parts[at], at),
+    )
+  }
+}
+
+proof fn extremes_decide_contests(parts: [Figure], strongest: Int, weakest: Int) {
+  require are_extremes(parts, strongest, weakest, parts.size)
+  claim every at in 0..parts.size {
+    is_contested(parts, at) == (could_take(parts, at, weakest) or could_take(parts, strongest, at))
+  }
+
+  prove every taker in 0..parts.size {
+    every holder in 0..parts.size {
+      if could_take(parts, taker, holder) {
+        could_take(parts, taker, weakest) and could_take(parts, strongest, holder)
+      }
+    }
+  } by {
+    best = best_place(parts[taker], taker)
+    worst = worst_place(parts[holder], holder)
+    queue_is_ordered(best, worst_place(parts[weakest], weakest), worst)
+    queue_is_ordered(best, best_place(parts[strongest], strongest), worst)
+  }
+}
