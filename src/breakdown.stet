@@ -7,8 +7,8 @@ import ./bounds { Bounds }
 import ./figure { Figure, in_units }
 import ./fraction { Fraction }
 import ./largest_remainder {
-  Place, excess_keeps_order, excess_of, is_largest_remainder, place, queue_is_ordered,
-  served_is_ahead_of_waiting, stays_ahead,
+  Place, excess_keeps_order, excess_of, excesses_add_up, is_largest_remainder, place,
+  queue_is_ordered, served_is_ahead_of_waiting, stays_ahead,
 }
 import ./rational { Rational }
 
@@ -29,8 +29,8 @@ pub fn Breakdown.new(total: Figure, parts: [Bounds]) -> Breakdown {
     List.filled_by(parts.size, at => Figure { ..total, unrounded: parts[at], units: units[at] })
   contested = find_contested(figures)
   spec unflagged = figures
-  for at, edit figure in figures {
-    if contested[at] { figure.is_settled = false }
+  for at, edit part in figures {
+    if contested[at] { part.is_settled = false }
   }
 
   prove every at in 0..parts.size {

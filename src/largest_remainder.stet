@@ -1,6 +1,6 @@
 // The largest remainder method on true values, for claims to refer to. None of this is compiled.
 import big
-import ./rational { Rational }
+import ./rational { Rational, sum_of }
 
 // How far a value is above some digits, in units of the last one.
 pub spec fn excess_of(value: Rational, units: Int, decimals: Int) -> Rational {
@@ -100,4 +100,34 @@ pub proof fn stays_ahead(better: Place, a: Place, b: Place, worse: Place) {
 pub proof fn queue_is_ordered(a: Place, b: Place, c: Place) {
   require a.remainder.bottom > 0, b.remainder.bottom > 0, c.remainder.bottom > 0
   claim if a.is_ahead_of(c) { a.is_ahead_of(b) or b.is_ahead_of(c) }
+}
+
+// If each value is on one side of its digits, their sum is on that side of the digits' sum.
+pub proof fn excesses_add_up(values: [Rational], units: [Int], decimals: Int) {
+  require units.size == values.size, every value in values { value.bottom > 0 }
+  claim sum_of(values).bottom > 0
+  claim if every at, value in values { excess_of(value, units[at], decimals).top >= 0 } {
+    excess_of(sum_of(values), units.sum(), decimals).top >= 0
+  }
+
+  claim if every at, value in values { excess_of(value, units[at], decimals).top <= 0 } {
+    excess_of(sum_of(values), units.sum(), decimals).top <= 0
+  }
+
+  if values.size > 0 {
+    last = values.size - 1
+    excesses_add_up(values[..last], units[..last], decimals)
+    two_excesses_add_up(
+      sum_of(values[..last]),
+      units[..last].sum(),
+      values[last],
+      units[last],
+      decimals,
+    )
+  }
+}
+
+proof fn two_excesses_add_up(a: Rational, a_units: Int, b: Rational, b_units: Int, decimals: Int) {
+  claim excess_of(a.plus(b), a_units + b_units, decimals)
+    == excess_of(a, a_units, decimals).plus(excess_of(b, b_units, decimals))
 }

@@ -25,6 +25,11 @@ pub spec fn Rational.pow(self, exponent: Int) -> Rational {
   Rational { top: big.power(@top, exponent), bottom: big.power(@bottom, exponent) }
 }
 
+pub spec fn sum_of(terms: [Rational]) -> Rational {
+  last = terms.last() else return Rational.whole(0)
+  sum_of(terms[..terms.size - 1]).plus(last)
+}
+
 pub proof fn order_is_transitive(a: Rational, b: Rational, c: Rational) {
   require a.at_most(b), b.at_most(c)
   claim a.at_most(c)

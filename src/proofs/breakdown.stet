@@ -5,6 +5,12 @@ pub spec fn Breakdown.holds(self, values: [Rational]) -> Bool {
   values.size == @parts.size and every at, part in @parts { part.unrounded.holds(values[at]) }
 }
 
+pub spec fn Breakdown.excess(self, values: [Rational], at: Int) -> Rational {
+  require values.size == @parts.size, 0 <= at < values.size
+
+  excess_of(values[at], @parts[at].units.value(), @total.decimals)
+}
+
 // A settled part has the digits that the largest remainder method gives it from the true values.
 pub proof fn settled_parts_are_right(found: Breakdown, values: [Rational], units: [Int], at: Int) {
   require found.holds(values), 0 <= at < values.size, found.parts[at].is_settled
@@ -27,6 +33,61 @@ pub proof fn settled_parts_are_right(found: Breakdown, values: [Rational], units
     }
 
     smaller_terms_give_smaller_sum(units, given, at)
+  }
+}
+
+// Making a row add up never takes a settled part a whole unit from its true value. So it never
+// shows a rise as a fall, or a change where there was none.
+pub proof fn settled_parts_are_within_a_unit(found: Breakdown, values: [Rational], at: Int) {
+  require found.holds(values), 0 <= at < values.size, found.parts[at].is_settled
+  require figure.rounds_to(rational.sum_of(values), found.total.units.value(), found.total.decimals)
+  claim found.excess(values, at).top.abs() < values[at].bottom
+
+  // If it were that far out, no other part could be out the other way, or they'd be contested. So
+  // the total would be a whole unit out too.
+  given = found.parts.map(part => part.units.value())
+  if found.excess(values, at).top >= values[at].bottom {
+    prove every other in 0..values.size { found.excess(values, other).top >= 0 } by {
+      wide_gap_is_contested(found, values, at, other)
+    }
+
+    excesses_add_up(values, given.with_item_at(at, given[at] + 1), found.total.decimals)
+  } else if found.excess(values, at).top <= -values[at].bottom {
+    prove every other in 0..values.size { found.excess(values, other).top <= 0 } by {
+      wide_gap_is_contested(found, values, other, at)
+    }
+
+    excesses_add_up(values, given.with_item_at(at, given[at] - 1), found.total.decimals)
+  }
+}
+
+proof fn wide_gap_is_contested(found: Breakdown, values: [Rational], taker: Int, holder: Int) {
+  require found.holds(values), 0 <= taker < values.size, 0 <= holder < values.size
+  claim could_take(found.parts, taker, holder)
+    or found.excess(values, taker).at_most(found.excess(values, holder).plus(Rational.whole(1)))
+
+  decimals = found.total.decimals
+  poor = found.parts[taker]
+  rich = found.parts[holder]
+  waiting = place(values[taker], poor.units.value(), decimals, taker)
+  served = place(values[holder], rich.units.value() - 1, decimals, holder)
+  prove served.remainder == found.excess(values, holder).plus(Rational.whole(1))
+  excess_keeps_order(
+    values[taker],
+    poor.units.value(),
+    poor.unrounded.high.value(),
+    poor.units.value(),
+    decimals,
+  )
+  excess_keeps_order(
+    rich.unrounded.low.value(),
+    rich.units.value() - 1,
+    values[holder],
+    rich.units.value() - 1,
+    decimals,
+  )
+  if waiting.is_ahead_of(served) {
+    stays_ahead(best_place(poor, taker), waiting, served, worst_place(rich, holder))
   }
 }
 
