@@ -55,6 +55,8 @@ pub fn round(unrounded: Bounds, decimals: Size) -> Figure {
 }
 
 pub fn round_exact(value: Fraction, decimals: Size) -> Figure {
+  claim result.is_settled
+
   round(Bounds.exactly(value), decimals)
 }
 
@@ -64,7 +66,9 @@ pub fn Figure.published(self) -> Fraction { Fraction.new(@units, power_of_ten(@d
 pub fn Figure.digits(self) -> Text { fixed_point(@units, @decimals) }
 
 pub fn Figure.flagged_digits(self) -> Text {
-  if @is_settled { @digits() } else { "{@digits()}?" }
+  claim @is_settled or result.ends_with("?")
+
+  if @is_settled { @digits() } else { "{fixed_point(@units, @decimals)}?" }
 }
 
 pub fn decimal_text(value: Fraction, decimals: Size, rounding: Round) -> Text {

@@ -24,10 +24,19 @@ pub Label is Shown {
   }
 }
 
+pub spec fn are_settled(listed: Map<Label, Figure>) -> Bool {
+  every _, figure in listed { figure.is_settled }
+}
+
 // Lists every figure, a period at a time.
 pub fn figures(release: Release) -> Map<Label, Figure> {
+  // The search for unsettled figures covers everything that's listed here.
+  claim if release.is_settled() { are_settled(result) }
+
   var all = Map<Label, Figure>()
   for period, level in release.levels {
+    invariant if release.is_settled() { are_settled(all) }
+
     short = Label { period, measure: :short_rate }
     annual = Label { period, measure: :annual_rate }
 
@@ -52,6 +61,8 @@ fn add_change(
   change: Breakdown,
   categories: [Text],
 ) {
+  claim if are_settled(old all) and change.is_settled() { are_settled(all) }
+
   all[headline] = change.total
   for at, part in change.parts { all[Label { ..headline, category: categories[at] }] = part }
 }

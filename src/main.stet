@@ -37,6 +37,10 @@ const invalid_input = 1
 const io_failed = 2
 const withheld = 3
 
+// No command can get around the check in `publish`.
+claim never uses tables.as_text except [publish]
+claim never uses tables.as_csv except [publish]
+
 fn load(edition: cli.File) -> Release {
   settings = parse_file(edition, "settings.json", text => {
     json.decode_strict<Settings>(text) catch e { fail Invalid { message: "{e}" } }
@@ -58,6 +62,7 @@ fn parse_file<T: Owned>(edition: cli.File, name: Str, parse: fn(Str) -> T fails 
 
 fn publish(release: Release, options: ReleaseOptions) {
   claim before print(_) { options.allow_unsettled or release.is_settled() }
+  claim if options.allow_unsettled or release.is_settled() { print called }
 
   if not options.allow_unsettled and not release.is_settled() {
     list_unsettled(release)
@@ -68,6 +73,10 @@ fn publish(release: Release, options: ReleaseOptions) {
 }
 
 fn list_unsettled(release: Release) {
+  claim if succeeds {
+    io.print_error.calls.size == figures(release).count((_, figure) => not figure.is_settled)
+  }
+
   for label, figure in figures(release) {
     if figure.is_settled { continue }
     io.print_error("{label}: {notes.true_value(label, figure, release.settings.precision)}")

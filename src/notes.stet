@@ -12,6 +12,8 @@ const extra_decimals = 3
 
 // Only the figures that need a note have an entry.
 pub fn notes(release: Release) -> Map<Label, Text> {
+  claim every label, figure in figures(release) { figure.is_settled or result.has(label) }
+
   var by_label = Map<Label, Text>()
   for label, figure in figures(release) {
     remarks = remarks_on(release, label, figure)

@@ -1,6 +1,7 @@
 // Lays out a comparison of two editions, as text or as CSV.
 import csv
 import unicode { Align }
+import ./figure { Figure }
 import ./revisions { Cause, Comparison }
 
 const header: List<Text> = [
@@ -10,6 +11,9 @@ const header: List<Text> = [
 
 // Only the figures that a reader would see change or vanish are listed. The rest are counted.
 pub fn as_text(comparison: Comparison) -> Text {
+  // An unsettled figure is never written without its flag.
+  claim before Figure.digits(figure) { figure.is_settled }
+
   var counts = List<List<Text>>()
   for cause in Cause.all {
     count = comparison.differences.count((_, difference) => difference.cause == cause)
@@ -33,6 +37,8 @@ pub fn as_text(comparison: Comparison) -> Text {
 
 // One row for each figure of either edition.
 pub fn as_csv(comparison: Comparison) -> Text {
+  claim before Figure.digits(figure) { figure.is_settled }
+
   var out = csv.Writer.for_people(',', line_ending: :lf)
   out.write_row(header.map(title => title.lower_ascii()))
   for row in rows(comparison, leave_out: []) { out.write_row(row) }

@@ -11,6 +11,9 @@ data Column { title: Text, measure: Measure, category: Text? = none }
 data Page { figures: Map<Label, Figure>, notes: Map<Label, Text> }
 
 pub fn as_text(release: Release) -> Text {
+  // No figure that's written out, in a table or a note, escapes the search for unsettled ones.
+  claim before Figure.digits(figure) { figure.is_settled or not release.is_settled() }
+
   page = Page { figures: figures(release), notes: notes(release) }
   index = Column { title: "Index", measure: :index }
   short = Column { title: "{release.frequency.title} rate", measure: :short_rate }
@@ -59,6 +62,8 @@ fn Page.grid(self, title: Str, periods: [Period], columns: [Column]) -> Text {
 
 // A figure with no mark is followed by a space, so that the digits line up.
 fn Page.cell(self, label: Label) -> Text {
+  claim if @figures.get(label) is some(figure) { figure.is_settled or result.ends_with("?") }
+
   figure = @figures.get(label) else return ""
   if not figure.is_settled { return figure.flagged_digits() }
   figure.digits() + if @notes.has(label) { "*" } else { " " }
@@ -66,6 +71,8 @@ fn Page.cell(self, label: Label) -> Text {
 
 // One row for each figure.
 pub fn as_csv(release: Release) -> Text {
+  claim before Figure.digits(figure) { figure.is_settled or not release.is_settled() }
+
   noted = notes(release)
   var out = csv.Writer.for_people(',', line_ending: :lf)
   out.write_row(["period", "measure", "category", "value", "settled", "note"])
