@@ -55,13 +55,18 @@ pub fn round(unrounded: Bounds, decimals: Size) -> Figure {
 }
 
 pub fn round_exact(value: Fraction, decimals: Size) -> Figure {
-  claim result.is_settled
+  claim result.is_settled and result.decimals == decimals
+  claim rounds_to(value.value(), result.units.value(), decimals)
 
   round(Bounds.exactly(value), decimals)
 }
 
 // The number that a reader sees.
-pub fn Figure.published(self) -> Fraction { Fraction.new(@units, power_of_ten(@decimals)) }
+pub fn Figure.published(self) -> Fraction {
+  claim result.value() == Rational { top: @units.value(), bottom: big.power(10, @decimals) }
+
+  Fraction.new(@units, power_of_ten(@decimals))
+}
 
 pub fn Figure.digits(self) -> Text { fixed_point(@units, @decimals) }
 
@@ -97,7 +102,7 @@ pub proof fn settled_digits_are_right(unrounded: Bounds, decimals: Size, x: Rati
   }
 }
 
-proof fn nearest_between(low: Rational, x: Rational, high: Rational, units: Int) {
+pub proof fn nearest_between(low: Rational, x: Rational, high: Rational, units: Int) {
   require low.at_most(x), x.at_most(high)
   claim if is_nearest(units, low) and is_nearest(units, high) { is_nearest(units, x) }
 }

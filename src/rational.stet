@@ -17,6 +17,8 @@ pub spec fn Rational.plus(self, other: Rational) -> Rational {
   Rational { top: @top * other.bottom + other.top * @bottom, bottom: @bottom * other.bottom }
 }
 
+pub spec fn Rational.minus(self, other: Rational) -> Rational { @plus(other.negated()) }
+
 pub spec fn Rational.times(self, other: Rational) -> Rational {
   Rational { top: @top * other.top, bottom: @bottom * other.bottom }
 }

@@ -1,7 +1,10 @@
 // Explains why two editions publish different figures.
+part proofs/revisions
+
+import big
 import ./bounds { Bounds }
 import ./breakdown { Breakdown }
-import ./figure { Figure, round_exact }
+import ./figure { Figure, round_exact, rounds_to }
 import ./fraction { Fraction }
 import ./input { Invalid }
 import ./label { Label, figures }
@@ -130,10 +133,8 @@ fn surely_differ(a: Bounds, b: Bounds) -> Bool {
 
 // How far from zero a value could be.
 fn reach(value: Bounds) -> Fraction {
-  if value.low.negated().at_most(value.high) { value.high } else { value.low.negated() }
-}
+  claim result.value().negated().at_most(value.low.value())
+    and value.high.value().at_most(result.value())
 
-pub proof fn a_value_never_differs_from_itself(a: Bounds, b: Bounds, x: Rational) {
-  require a.holds(x), b.holds(x)
-  claim not surely_differ(a, b)
+  if value.low.negated().at_most(value.high) { value.high } else { value.low.negated() }
 }
