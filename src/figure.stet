@@ -62,8 +62,12 @@ pub fn round_exact(value: Fraction, decimals: Size) -> Figure {
 }
 
 // The number that a reader sees.
+pub spec fn Figure.face_value(self) -> Rational {
+  Rational { top: @units.value(), bottom: big.power(10, @decimals) }
+}
+
 pub fn Figure.published(self) -> Fraction {
-  claim result.value() == Rational { top: @units.value(), bottom: big.power(10, @decimals) }
+  claim result.value() == @face_value()
 
   Fraction.new(@units, power_of_ten(@decimals))
 }

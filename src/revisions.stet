@@ -2,7 +2,7 @@
 part proofs/revisions
 
 import big
-import ./bounds { Bounds }
+import ./bounds { Bounds, difference_is_bounded, product_is_bounded }
 import ./breakdown { Breakdown }
 import ./figure { Figure, round_exact, rounds_to }
 import ./fraction { Fraction }
@@ -83,6 +83,24 @@ fn level(release: Release, period: Period) -> Bounds {
   release.levels.get(period)?.unrounded else panic("both editions have the reference period")
 }
 
+// How a figure differs between two editions. `restated` is the later one, on the earlier base.
+data Gap {
+  published: Fraction,
+  restated: Bounds,
+  revision: Bounds,
+  rebasing: Bounds,
+  rounding: Bounds,
+}
+
+fn Gap.new(earlier: Figure, later: Figure, to_earlier_base: Bounds?) -> Gap {
+  restated = to_earlier_base.map(factor => later.unrounded.times(factor)) else later.unrounded
+  revision = restated.minus(earlier.unrounded)
+  rebasing = if to_earlier_base is none { Bounds.whole(0) } else { later.unrounded.minus(restated) }
+  published = later.published().minus(earlier.published())
+  rounding = Bounds.exactly(published).minus(later.unrounded.minus(earlier.unrounded))
+  Gap { published, restated, revision, rebasing, rounding }
+}
+
 fn explain(earlier: Figure, later: Figure, to_earlier_base: Bounds?) -> Difference {
   claim if to_earlier_base is some(factor) {
     result.cause.is_revision == surely_differ(earlier.unrounded, later.unrounded.times(factor))
@@ -90,12 +108,15 @@ fn explain(earlier: Figure, later: Figure, to_earlier_base: Bounds?) -> Differen
     result.cause.is_revision == surely_differ(earlier.unrounded, later.unrounded)
   }
 
-  restated = to_earlier_base.map(factor => later.unrounded.times(factor)) else later.unrounded
-  revision = restated.minus(earlier.unrounded)
-  rebasing = if to_earlier_base is none { Bounds.whole(0) } else { later.unrounded.minus(restated) }
-  published = later.published().minus(earlier.published())
-  rounding = Bounds.exactly(published).minus(later.unrounded.minus(earlier.unrounded))
+  claim if Gap(earlier, later, to_earlier_base) returns gap {
+    result.parts is some(split)
+      and split.parts.size == 3
+      and split.parts[0].unrounded == gap.revision
+      and split.parts[1].unrounded == gap.rebasing
+      and split.parts[2].unrounded == gap.rounding
+  }
 
+  Gap { published, restated, revision, rebasing, rounding } = Gap(earlier, later, to_earlier_base)
   decimals = max(earlier.decimals, later.decimals) + extra_decimals
   evidence: Evidence = if surely_differ(earlier.unrounded, restated) {
     if reach(revision).compare(reach(rounding)) < 0 { :less_than_rounding } else { :revised }

@@ -19,8 +19,8 @@ pub spec fn Truth.revision(self) -> Rational { @restated().minus(@earlier) }
 
 pub spec fn Truth.rebasing(self) -> Rational { @later.minus(@restated()) }
 
-pub spec fn Truth.rounding(self, published_change: Rational) -> Rational {
-  published_change.minus(@later.minus(@earlier))
+pub spec fn Truth.rounding(self, earlier: Figure, later: Figure) -> Rational {
+  later.face_value().minus(earlier.face_value()).minus(@later.minus(@earlier))
 }
 
 // The three parts of a difference have the true revision, change of base and rounding in their
@@ -28,29 +28,36 @@ pub spec fn Truth.rounding(self, published_change: Rational) -> Rational {
 pub proof fn parts_are_bounded(earlier: Figure, later: Figure, factor: Bounds?, truth: Truth) {
   require truth.fits(earlier, later, factor)
   claim if explain(earlier, later, factor) returns found {
-    published_change = later.published().value().minus(earlier.published().value())
     found.parts is some(split)
-      and split.holds([truth.revision(), truth.rebasing(), truth.rounding(published_change)])
+      and split.holds([truth.revision(), truth.rebasing(), truth.rounding(earlier, later)])
   }
 
-  if explain(earlier, later, factor) returns _ {
-    published = later.published().minus(earlier.published())
-    bounds.difference_is_bounded(later.unrounded, earlier.unrounded, truth.later, truth.earlier)
-    bounds.difference_is_bounded(
-      Bounds.exactly(published),
+  gap_is_bounded(earlier, later, factor, truth)
+}
+
+proof fn gap_is_bounded(earlier: Figure, later: Figure, factor: Bounds?, truth: Truth) {
+  require truth.fits(earlier, later, factor)
+  claim if Gap(earlier, later, factor) returns gap {
+    gap.restated.holds(truth.restated())
+      and gap.revision.holds(truth.revision())
+      and gap.rebasing.holds(truth.rebasing())
+      and gap.rounding.holds(truth.rounding(earlier, later))
+  }
+
+  if Gap(earlier, later, factor) returns gap {
+    if factor is some(known) and truth.factor is some(exact) {
+      product_is_bounded(later.unrounded, known, truth.later, exact)
+    }
+
+    difference_is_bounded(gap.restated, earlier.unrounded, truth.restated(), truth.earlier)
+    difference_is_bounded(later.unrounded, gap.restated, truth.later, truth.restated())
+    difference_is_bounded(later.unrounded, earlier.unrounded, truth.later, truth.earlier)
+    difference_is_bounded(
+      Bounds.exactly(gap.published),
       later.unrounded.minus(earlier.unrounded),
-      published.value(),
+      gap.published.value(),
       truth.later.minus(truth.earlier),
     )
-    if factor is some(known) and truth.factor is some(exact) {
-      bounds.product_is_bounded(later.unrounded, known, truth.later, exact)
-      bounds.difference_is_bounded(
-        later.unrounded,
-        later.unrounded.times(known),
-        truth.later,
-        truth.restated(),
-      )
-    }
   }
 }
 
@@ -67,21 +74,16 @@ pub proof fn causes_are_true(earlier: Figure, later: Figure, factor: Bounds?, tr
     }
   }
 
-  if explain(earlier, later, factor) returns _ {
-    restated = if factor is some(known) { later.unrounded.times(known) } else { later.unrounded }
-    if factor is some(known) and truth.factor is some(exact) {
-      bounds.product_is_bounded(later.unrounded, known, truth.later, exact)
-    }
-
-    bounds.difference_is_bounded(restated, earlier.unrounded, truth.restated(), truth.earlier)
-    apart_bounds_hold_different_values(earlier.unrounded, restated, truth.earlier, truth.restated())
-    revision = restated.minus(earlier.unrounded)
-    smaller_rounds_to_zero(
-      truth.revision(),
-      revision,
-      reach(revision).value(),
-      max(earlier.decimals, later.decimals) + 3,
+  gap_is_bounded(earlier, later, factor, truth)
+  if Gap(earlier, later, factor) returns gap {
+    decimals = max(earlier.decimals, later.decimals) + 3
+    apart_bounds_hold_different_values(
+      earlier.unrounded,
+      gap.restated,
+      truth.earlier,
+      truth.restated(),
     )
+    smaller_rounds_to_zero(truth.revision(), gap.revision, reach(gap.revision).value(), decimals)
   }
 }
 
