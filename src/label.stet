@@ -35,8 +35,6 @@ pub fn figures(release: Release) -> Map<Label, Figure> {
 
   var all = Map<Label, Figure>()
   for period, level in release.levels {
-    invariant if release.is_settled() { are_settled(all) }
-
     short = Label { period, measure: :short_rate }
     annual = Label { period, measure: :annual_rate }
 

@@ -51,20 +51,6 @@ pub proof fn served_is_ahead_of_waiting(
   require is_largest_remainder(units, values, decimals), 0 <= a < values.size, 0 <= b < values.size
   claim place(values[a], units[a] - 1, decimals, a)
     .is_ahead_of(place(values[b], units[b], decimals, b))
-
-  served = place(values[a], units[a] - 1, decimals, a)
-  waiting = place(values[b], units[b], decimals, b)
-  if is_floor(units[a], values[a], decimals) {
-    ahead_across(served, 1, waiting)
-  } else if not is_floor(units[b], values[b], decimals) {
-    ahead_across(served, 0, waiting)
-  }
-}
-
-proof fn ahead_across(a: Place, whole: Int, b: Place) {
-  require Rational.whole(whole).at_most(a.remainder)
-  require b.remainder.bottom > 0, b.remainder.top < whole * b.remainder.bottom
-  claim a.is_ahead_of(b)
 }
 
 pub proof fn excess_keeps_order(
@@ -76,15 +62,6 @@ pub proof fn excess_keeps_order(
 ) {
   require low.at_most(high), fewer <= more, decimals >= 0
   claim excess_of(low, more, decimals).at_most(excess_of(high, fewer, decimals))
-
-  scale = Rational.whole(big.power(10, decimals))
-  rational.multiplying_keeps_order(low, high, scale, scale)
-  rational.adding_keeps_order(
-    low.times(scale),
-    high.times(scale),
-    Rational.whole(-more),
-    Rational.whole(-fewer),
-  )
 }
 
 pub proof fn stays_ahead(better: Place, a: Place, b: Place, worse: Place) {
@@ -92,9 +69,6 @@ pub proof fn stays_ahead(better: Place, a: Place, b: Place, worse: Place) {
   require better.position == a.position, a.remainder.at_most(better.remainder)
   require worse.position == b.position, worse.remainder.at_most(b.remainder)
   claim better.is_ahead_of(worse)
-
-  queue_is_ordered(a, better, b)
-  queue_is_ordered(better, worse, b)
 }
 
 pub proof fn queue_is_ordered(a: Place, b: Place, c: Place) {

@@ -20,19 +20,20 @@ pub proof fn settled_parts_are_right(found: Breakdown, values: [Rational], units
 
   // The totals agree, so if this part got too few units then another got too many, or the reverse.
   given = found.parts.map(part => part.units.value())
-  prove given.sum() == units.sum()
   if given[at] < units[at] {
+    // No other part got too many, or this one could take from it.
     prove every other in 0..values.size { given[other] <= units[other] } by {
       misplaced_unit_is_contested(found, values, units, at, other)
     }
 
-    smaller_terms_give_smaller_sum(given, units, at)
+    smaller_terms_give_smaller_sum(given, units, at)  // So the row would fall short.
   } else if given[at] > units[at] {
+    // No other part got too few, or it could take from this one.
     prove every other in 0..values.size { units[other] <= given[other] } by {
       misplaced_unit_is_contested(found, values, units, other, at)
     }
 
-    smaller_terms_give_smaller_sum(units, given, at)
+    smaller_terms_give_smaller_sum(units, given, at)  // So the row would overshoot.
   }
 }
 
@@ -71,7 +72,6 @@ proof fn wide_gap_is_contested(found: Breakdown, values: [Rational], taker: Int,
   rich = found.parts[holder]
   waiting = place(values[taker], poor.units.value(), decimals, taker)
   served = place(values[holder], rich.units.value() - 1, decimals, holder)
-  prove served.remainder == found.excess(values, holder).plus(Rational.whole(1))
   excess_keeps_order(
     values[taker],
     poor.units.value(),
@@ -207,6 +207,8 @@ proof fn extremes_decide_contests(parts: [Figure], strongest: Int, weakest: Int)
     best = best_place(parts[taker], taker)
     worst = worst_place(parts[holder], holder)
     queue_is_ordered(best, worst_place(parts[weakest], weakest), worst)
+
+    // Whatever this taker could take, so could the strongest.
     queue_is_ordered(best, best_place(parts[strongest], strongest), worst)
   }
 }

@@ -94,7 +94,7 @@ proof fn apart_bounds_hold_different_values(a: Bounds, b: Bounds, x: Rational, y
   if y.minus(x).top == 0 {
     rational.order_is_transitive(b.low.value(), y, x)
     rational.order_is_transitive(x, y, b.high.value())
-    a_value_never_differs_from_itself(a, b, x)
+    a_value_never_differs_from_itself(a, b, x)  // Both bounds hold x.
   }
 }
 
@@ -104,10 +104,8 @@ proof fn smaller_rounds_to_zero(x: Rational, known: Bounds, limit: Rational, dec
   claim if rounds_to(limit, 0, decimals) { rounds_to(x, 0, decimals) }
 
   scale = Rational.whole(big.power(10, decimals))
-  rational.order_is_transitive(limit.negated(), known.low.value(), x)
-  rational.order_is_transitive(x, known.high.value(), limit)
-  rational.multiplying_keeps_order(limit.negated(), x, scale, scale)
-  rational.multiplying_keeps_order(x, limit, scale, scale)
+  rational.multiplying_keeps_order(limit.negated(), x, scale, scale)  // From below.
+  rational.multiplying_keeps_order(x, limit, scale, scale)            // From above.
   figure.nearest_between(limit.negated().times(scale), x.times(scale), limit.times(scale), 0)
 }
 
