@@ -15,6 +15,7 @@ import ./rational { Rational }
 pub type Breakdown { pub readonly total: Figure, pub readonly parts: List<Figure> }
   claim @parts.sum(part => part.units.value()) == @total.units.value()
   claim every part in @parts { part.decimals == @total.decimals }
+  // proofs/breakdown.stet shows what this means for the true values.
   claim every at, part in @parts {
     part.is_settled == (@total.is_settled and not is_contested(@parts, at))
   }

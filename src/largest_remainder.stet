@@ -41,6 +41,14 @@ pub spec fn is_floor(units: Int, value: Rational, decimals: Int) -> Bool {
   0 <= excess_of(value, units, decimals).top < value.bottom
 }
 
+// A slip in the definition could leave the claims that use it with nothing to speak of.
+pub proof fn definition_fits_an_example() {
+  spec values = [-34, 14, 14, 0].map(top => Rational { top, bottom: 100 })
+  claim is_largest_remainder([-3, 2, 1, 0], values, 1)
+  claim not is_largest_remainder([-3, 1, 2, 0], values, 1)  // A tie goes to the earlier.
+  claim not is_largest_remainder([-4, 2, 2, 0], values, 1)  // The first has the largest remainder.
+}
+
 pub proof fn served_is_ahead_of_waiting(
   values: [Rational],
   units: [Int],
