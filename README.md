@@ -33,24 +33,45 @@ almost surely an exact tie, and `--allow-unsettled` releases the figure with a `
 A mistake in the input exits with 1. A wrong command line, or a file that can't be read, exits with 2.
 
 ## How sure it is
-Proved:
-- The rounded contributions add up exactly to the rounded headline change.
+The prover has no irrational numbers, so in a proof a true value is any fraction inside a figure's
+bounds. That the real index is inside them rests on proved steps, whose assembly is only tested.
+
+Proved, with where each proof stops:
+- Adding, subtracting, multiplying, inverting and shortening bounds never loses a true value.
 - Changing the base year changes no rate and no contribution, rounded or unrounded.
-- Adding, subtracting, multiplying, inverting and shortening bounds never loses a fraction that was
-  inside them. The prover has no irrational numbers, so it speaks of fractions.
-- A level or a rate counts as settled just when every fraction inside its bounds rounds to its digits.
-- Without `--allow-unsettled`, tables are printed only if the search for unsettled figures found
-  none. That the search covers every figure is only tested.
+- Rounding counts a level or a rate as settled just when every fraction inside its bounds gives the
+  same digits.
+- The rounded contributions add up exactly to the rounded headline change.
+- A settled contribution is the one that the largest remainder method gives from the true values,
+  ties included. Given that those add up to the true headline, it's also less than one unit of its
+  last digit from its own. That it's printed under the right category is only tested.
+- Without `--allow-unsettled`, `release` prints its tables or CSV just when the search for unsettled
+  figures finds none, and that search covers every figure in them. That it never withholds a release
+  needlessly is only tested.
+- An unsettled figure has a note, and a `?` in its cell of the release tables. A refusal prints as
+  many messages as there are such figures. Their wording, and the CSV's `settled` column, are only
+  tested. `compare` never writes an unsettled figure without its `?`.
 - A reader's result counts as another answer just when it rounds to other digits. Working out the
   reader's sums, and writing the notes, are only tested.
 - A difference is called a revision just when the bounds don't overlap, once the later ones are on
-  the earlier base. Finding the factor between the bases is only tested.
+  the earlier base, and then the true values do differ. It's called rounding, a new base year or
+  unchanged only if the true revision rounds to zero at three more decimals than are published.
+  Choosing among those three, or among the kinds of revision, is only tested.
+- A difference's revision, base year and rounding have their true sizes inside their bounds, and are
+  rounded as contributions are. Pairing the editions' figures, and finding the factor between their
+  bases, are only tested.
 
 Checked on every call: the bounds of each geometric average, raised to the number of items in exact
 arithmetic, are on either side of the product of the price changes.
 
-Only tested: that the steps are put together into the formulas above (against a separate model),
-which contribution gets a spare unit and whether that's settled, how a difference is split among its
-causes, and reading the files and printing the tables.
+Tested against a separate model (src/model.tests), which is good to 100 decimals:
+- Every figure's bounds and digits, each cell of the release tables and CSV, the notes, and each
+  difference's cause and parts. At the default precision, only a true tie may be unsettled.
+- The editions are drawn at random: monthly or quarterly, from any time of year, with up to five
+  categories over up to four years. They have missing prices, wild prices, exact ties, and baskets
+  that reorder, drop and add categories. Decimals go up to 3, and the precision up to 60.
+- Compared editions differ by prices in either base year, weights, settings and the periods covered.
+
+Tested by examples: refusing bad input, the exit codes, and the layout of a comparison.
 
 Four million prices take about five seconds and 1 GB of memory.
