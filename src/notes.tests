@@ -34,6 +34,14 @@ test "after hyperinflation, an early level rounds to zero" {
       + "The published index for 2023-Q4 is 0.0, so it gives no rate."
 }
 
+test "a note doesn't put a value on a tie that it's just short of" {
+  opening = "2024-Q4 quarterly rate: The figure"
+  expect notes_for("2024-Q1", "100 100 100 100.24996")
+    == ["{opening} 0.2 stands for 0.24996. The published index, 99.9 to 100.2, gives 0.3."]
+  expect notes_for("2024-Q1", "100 100 100 99.750004")
+    == ["{opening} -0.2 stands for -0.249996. The published index, 100.1 to 99.8, gives -0.3."]
+}
+
 // Someone who does each sum with the model's published figures.
 type Reader { truths: Map<Name, Truth>, remarks: Map<Name, Text> = Map() }
 
