@@ -27,13 +27,13 @@ pub fn notes(release: Release) -> Map<Label, Text> {
 // Says what's known of the value behind a figure. It starts with a word, since a spreadsheet takes
 // a note that starts with a minus sign for a formula.
 pub fn true_value(label: Label, figure: Figure, precision: Precision) -> Text {
-  decimals = figure.decimals + extra_decimals
   if figure.is_settled {
-    return "The figure {figure.digits()} stands for {round(figure.unrounded, decimals).flagged_digits()}."
+    return "The figure {figure.digits()} stands for {in_more_detail(figure).flagged_digits()}."
   }
 
-  low = decimal_text(figure.unrounded.low, max(decimals, precision), :floor)
-  high = decimal_text(figure.unrounded.high, max(decimals, precision), :ceiling)
+  decimals = max(figure.decimals + extra_decimals, precision)
+  low = decimal_text(figure.unrounded.low, decimals, :floor)
+  high = decimal_text(figure.unrounded.high, decimals, :ceiling)
   var text = "The figure {figure.digits()} isn't settled. "
   text += "The true value is between {low} and {high}."
   if label.category is not none {
@@ -41,6 +41,19 @@ pub fn true_value(label: Label, figure: Figure, precision: Precision) -> Text {
   }
 
   text
+}
+
+fn in_more_detail(figure: Figure) -> Figure {
+  claim result.unrounded == figure.unrounded and result.decimals > figure.decimals
+
+  // A reader who rounds it gets the digits that the true value gives, if the bounds settle those.
+  claim if round(figure.unrounded, figure.decimals) returns alone {
+    if alone.is_settled {
+      rounds_to(result.face_value(), alone.units.value(), figure.decimals)
+    }
+  }
+
+  round(figure.unrounded, figure.decimals + extra_decimals)
 }
 
 fn remarks_on(release: Release, label: Label, figure: Figure) -> List<Text> {
