@@ -38,6 +38,8 @@ SPEC.md is a brief, so each of these was decided without you.
 - The reader's sums that are tried are a rate from two levels, an annual rate compounded from monthly
   or quarterly ones, and a year's average of its levels. A contribution that was moved to make its
   row add up has a note too. If the bounds can't tell whether it was, the note says it may have been.
+- A note gives the value behind a figure to three more decimals, or to as many more as it takes to
+  keep it off a tie that it's just short of.
 - `compare` works both editions out again from their folders. Its text only counts the figures that
   are unchanged, added, or revised with the same digits, and its CSV lists them all. It exits with 0
   whatever it finds.

@@ -181,4 +181,4 @@ pub fn check_figure(found: Figure, truth: Truth, is_precise: Bool) {
   }
 }
 
-fn to_real(value: Fraction) -> Real { Real.ratio(value.numerator, value.denominator) }
+pub fn to_real(value: Fraction) -> Real { Real.ratio(value.numerator, value.denominator) }

@@ -7,7 +7,7 @@ import ./label { Label, figures }
 import ./period { Period }
 import ./release { Release }
 
-// How many more decimals a note shows than the tables do.
+// How many more decimals a note shows than the tables do, at least.
 const extra_decimals = 3
 
 // Only the figures that need a note have an entry.
@@ -53,7 +53,14 @@ fn in_more_detail(figure: Figure) -> Figure {
     }
   }
 
-  round(figure.unrounded, figure.decimals + extra_decimals)
+  // A value that's just short of a tie can round onto it, and then needs more decimals.
+  alone = round(figure.unrounded, figure.decimals)
+  var decimals = figure.decimals + extra_decimals
+  loop {
+    detail = round(figure.unrounded, decimals)
+    if not alone.is_settled or other_answer(alone, detail.published()) is none { return detail }
+    decimals += 1
+  }
 }
 
 fn remarks_on(release: Release, label: Label, figure: Figure) -> List<Text> {

@@ -138,13 +138,18 @@ test "a figure has a note just when a reader's sum gives another answer" (seed: 
     }
 
     alone = truth.value.digits(truth.decimals)
-    if not round(figure.unrounded, truth.decimals).is_settled {
+    is_alone_settled = round(figure.unrounded, truth.decimals).is_settled
+    if not is_alone_settled {
       remarks += " It may have been moved, so that the contributions add up."
     } else if alone != truth.digits() {
       remarks += " It's moved from {alone}, so that the contributions add up."
     }
 
-    finer = round(figure.unrounded, truth.decimals + 3)
+    var finer = round(figure.unrounded, truth.decimals + 3)
+    while is_alone_settled and model.to_real(finer.published()).digits(truth.decimals) != alone {
+      finer = round(figure.unrounded, finer.decimals + 1)
+    }
+
     value = if finer.is_settled { truth.value.digits(finer.decimals) } else { "{finer.digits()}?" }
     opening = "The figure {truth.digits()} stands for {value}."
     expect note == if remarks.is_empty() { "" } else { opening + remarks }
