@@ -35,6 +35,20 @@ test "after hyperinflation, an early level rounds to zero" {
       + "The published index for 2023-Q4 is 0.0, so it gives no rate."
 }
 
+test "a level that the published rate doesn't lead to has a note" {
+  expect notes_for("2024-Q1", "100 100 100 100 300 300.4") == [
+    "2025-Q2 index: The figure 300.4 stands for 300.4000. "
+      + "The published quarterly rate, 0.1 on 300.0, gives 300.3.",
+  ]
+}
+
+test "a rate between averages that the published levels don't give has a note" {
+  expect notes_for("2024-Q1", "100 100 100 100 100.06 100.06 100 100").has(
+    "2025 annual rate: The figure 0.0 stands for 0.0300. "
+      + "The published quarterly levels, totaled for each year, give 0.1."
+  )
+}
+
 test "a note doesn't put a value on a tie that it's just short of" {
   opening = "2024-Q4 quarterly rate: The figure"
   expect notes_for("2024-Q1", "100 100 100 100.24996")
