@@ -39,6 +39,8 @@ test "a level that the published rate doesn't lead to has a note" {
   expect notes_for("2024-Q1", "100 100 100 100 300 300.4") == [
     "2025-Q2 index: The figure 300.4 stands for 300.4000. "
       + "The published quarterly rate, 0.1 on 300.0, gives 300.3.",
+    "2025-Q2 annual rate: The figure 200.4 stands for 200.4000. "
+      + "The published quarterly rates compound to 200.3.",
   ]
 }
 
@@ -93,9 +95,14 @@ fn Reader.check(edit self, period: Str, measure: Str, answer: Real, how: Str) {
   if digits != figure.digits() { @remark(period, measure, "{how} {digits}") }
 }
 
-fn Reader.divide(edit self, from: Str, to: Str, measure: Str) {
+// Two levels and the rate between them. The later level and the rate each follow from the others.
+fn Reader.check_change(edit self, from: Str, to: Str, measure: Str) {
   before = @figure(from, "index")
   after = @figure(to, "index")
+  rate = @figure(to, measure)
+  raised = before.published.plus(before.published.times(rate.published).over(Real(100)))
+  @check(to, "index", raised, "{measure}, {rate.digits()} on {before.digits()}, gives")
+
   if before.published.sign() == 0 {
     @remark(to, measure, "index for {from} is {before.digits()}, so it gives no rate")
     return
@@ -108,13 +115,14 @@ fn Reader.divide(edit self, from: Str, to: Str, measure: Str) {
 fn Reader.check_all(edit self, economy: Economy) {
   short = model.short_rate(economy)
   frequency = short.trim_suffix(" rate")
+  var averages = List<Real>()
   for at in economy.first + 1..=economy.last {
     period = economy.period_name(at)
     past_year = List.filled_by(economy.per_year, back => economy.period_name(at - back))
-    @divide(past_year[1], period, short)
+    @check_change(past_year[1], period, short)
 
     if at - economy.per_year >= economy.first {
-      @divide(economy.period_name(at - economy.per_year), period, "annual rate")
+      @check_change(economy.period_name(at - economy.per_year), period, "annual rate")
       var grown = Real(100)
       for step in past_year {
         grown = grown.plus(grown.times(@figure(step, short).published).over(Real(100)))
@@ -126,10 +134,15 @@ fn Reader.check_all(edit self, economy: Economy) {
     if at == economy.per_year - 1 or at == 2 * economy.per_year - 1 {
       average = real.mean(past_year.map(step => @figure(step, "index").published))
       @check(period[..4], "index", average, "{frequency} levels average")
+      averages.push(average)
     }
   }
 
-  @divide("2020", "2021", "annual rate")
+  @check_change("2020", "2021", "annual rate")
+  if averages[0].sign() > 0 {
+    how = "{frequency} levels, totaled for each year, give"
+    @check("2021", "annual rate", model.rate(averages[0], averages[1]), how)
+  }
 }
 
 test "a figure has a note just when a reader's sum gives another answer" (seed: u32) {
