@@ -35,9 +35,12 @@ SPEC.md is a brief, so each of these was decided without you.
   same remainder, the earlier is rounded toward plus infinity.
 - If a headline is unsettled, so are its contributions. An unsettled level or rate shows the digits
   of its upper bound if they're above zero, and otherwise those of its lower bound.
-- The reader's sums that are tried are a rate from two levels, an annual rate compounded from monthly
-  or quarterly ones, and a year's average of its levels. A contribution that was moved to make its
-  row add up has a note too. If the bounds can't tell whether it was, the note says it may have been.
+- The reader's sums that are tried are a rate from two levels, a level from an earlier one and the
+  rate between them, an annual rate compounded from monthly or quarterly ones, a year's average of
+  its levels, and a year's rate from the totals of two years' levels. The note goes on the figure
+  that the reader misses.
+- A contribution that was moved to make its row add up has a note too. If the bounds can't tell
+  whether it was, the note says it may have been.
 - A note gives the value behind a figure to three more decimals, or to as many more as it takes to
   keep it off a tie that it's just short of.
 - `compare` works both editions out again from their folders. Its text only counts the figures that

@@ -63,17 +63,28 @@ fn in_more_detail(figure: Figure) -> Figure {
   }
 }
 
+// No sum uses a later period, so adding one never gives an old figure a note.
 fn remarks_on(release: Release, label: Label, figure: Figure) -> List<Text> {
   period = label.period
   is_average = period.frequency is :annual
+  year_before = period.plus(-period.frequency.per_year)
   remarks: List<Text?> = match label.measure {
     _ if label.category is not none => [on_balancing(figure)]
-    :index if is_average => [on_averaging(release, period, figure)]
-    :index => []
+    :index if is_average => [
+      on_averaging(release, period, figure),
+      on_applying(release, year_before, Label { period, measure: :annual_rate }, figure),
+    ]
+    :index => [
+      on_applying(release, period.plus(-1), Label { period, measure: :short_rate }, figure),
+      on_applying(release, year_before, Label { period, measure: :annual_rate }, figure),
+    ]
     :short_rate => [on_dividing(release, period.plus(-1), period, figure)]
-    :annual_rate if is_average => [on_dividing(release, period.plus(-1), period, figure)]
+    :annual_rate if is_average => [
+      on_dividing(release, year_before, period, figure),
+      on_totaling(release, period, figure),
+    ]
     :annual_rate => [
-      on_dividing(release, period.plus(-release.frequency.per_year), period, figure),
+      on_dividing(release, year_before, period, figure),
       on_compounding(release, period, figure),
     ]
   }
@@ -100,6 +111,14 @@ fn on_dividing(release: Release, from: Period, to: Period, rate: Figure) -> Text
   "The published index, {before.digits()} to {after.digits()}, gives {answer}."
 }
 
+// The earliest levels have no rate that leads to them.
+fn on_applying(release: Release, from: Period, by: Label, after: Figure) -> Text? {
+  rate = try headline(release, by)
+  before = level(release, from)
+  answer = try other_answer(after, before.published().times(as_growth(rate.published())))
+  "The published {by.measure_name()}, {rate.digits()} on {before.digits()}, gives {answer}."
+}
+
 fn on_compounding(release: Release, last: Period, rate: Figure) -> Text? {
   var growth = Fraction.whole(1)
   for period in last.plus(1 - release.frequency.per_year).through(last) {
@@ -112,11 +131,17 @@ fn on_compounding(release: Release, last: Period, rate: Figure) -> Text? {
 }
 
 fn on_averaging(release: Release, year: Period, average: Figure) -> Text? {
-  var sum = Fraction.whole(0)
-  for period in year.split(release.frequency) { sum = sum.plus(level(release, period).published()) }
-
-  answer = try other_answer(average, sum.over(Fraction.whole(release.frequency.per_year)))
+  count = Fraction.whole(release.frequency.per_year)
+  answer = try other_answer(average, total_of_levels(release, year).over(count))
   "The published {release.frequency.name} levels average {answer}."
+}
+
+fn on_totaling(release: Release, year: Period, rate: Figure) -> Text? {
+  before = total_of_levels(release, year.plus(-1))
+  if before.sign() == 0 { return none }  // Its average is zero too, which `on_dividing` notes.
+
+  answer = try other_answer(rate, as_rate(total_of_levels(release, year).over(before)))
+  "The published {release.frequency.name} levels, totaled for each year, give {answer}."
 }
 
 fn on_balancing(contribution: Figure) -> Text? {
@@ -131,6 +156,18 @@ fn on_balancing(contribution: Figure) -> Text? {
 
 fn level(release: Release, period: Period) -> read Figure {
   release.levels.get(period) else panic("a rate or an average only spans published levels")
+}
+
+fn headline(release: Release, rate: Label) -> read Figure? {
+  if rate.measure is :short_rate { return release.rates.short.get(rate.period)?.total }
+  if rate.period.frequency is :annual { return release.rates.of_averages.get(rate.period) }
+  release.rates.annual.get(rate.period)?.total
+}
+
+fn total_of_levels(release: Release, year: Period) -> Fraction {
+  var sum = Fraction.whole(0)
+  for period in year.split(release.frequency) { sum = sum.plus(level(release, period).published()) }
+  sum
 }
 
 fn as_rate(growth: Fraction) -> Fraction {

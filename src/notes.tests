@@ -17,7 +17,9 @@ test "figures that a reader can reproduce have no notes" {
 
 test "small rises that each round to nothing still add up over a year" {
   expect notes_for("2024-Q1", "99.94 99.98 100.02 100.06 100.1") == [
+    "2024-Q2 index: The figure 100.0 stands for 99.9800. The published quarterly rate, 0.0 on 99.9, gives 99.9.",
     "2024-Q2 quarterly rate: The figure 0.0 stands for 0.0400. The published index, 99.9 to 100.0, gives 0.1.",
+    "2024-Q4 index: The figure 100.1 stands for 100.0600. The published quarterly rate, 0.0 on 100.0, gives 100.0.",
     "2024-Q4 quarterly rate: The figure 0.0 stands for 0.0400. The published index, 100.0 to 100.1, gives 0.1.",
     "2025-Q1 annual rate: The figure 0.2 stands for 0.1601. The published quarterly rates compound to 0.0.",
   ]
@@ -30,9 +32,12 @@ test "an average of rounded levels can differ" {
 }
 
 test "after hyperinflation, an early level rounds to zero" {
-  expect notes_for("2023-Q4", "1 10000 10000 10000 10000")[0]
-    == "2024-Q1 quarterly rate: The figure 999900.0 stands for 999900.0000. "
-      + "The published index for 2023-Q4 is 0.0, so it gives no rate."
+  expect notes_for("2023-Q4", "1 10000 10000 10000 10000")[..2] == [
+    "2024-Q1 index: The figure 100.0 stands for 100.0000. "
+      + "The published quarterly rate, 999900.0 on 0.0, gives 0.0.",
+    "2024-Q1 quarterly rate: The figure 999900.0 stands for 999900.0000. "
+      + "The published index for 2023-Q4 is 0.0, so it gives no rate.",
+  ]
 }
 
 test "a level that the published rate doesn't lead to has a note" {
@@ -52,11 +57,14 @@ test "a rate between averages that the published levels don't give has a note" {
 }
 
 test "a note doesn't put a value on a tie that it's just short of" {
-  opening = "2024-Q4 quarterly rate: The figure"
-  expect notes_for("2024-Q1", "100 100 100 100.24996")
-    == ["{opening} 0.2 stands for 0.24996. The published index, 99.9 to 100.2, gives 0.3."]
-  expect notes_for("2024-Q1", "100 100 100 99.750004")
-    == ["{opening} -0.2 stands for -0.249996. The published index, 100.1 to 99.8, gives -0.3."]
+  expect notes_for("2024-Q1", "100 100 100 100.24996") == [
+    "2024-Q4 index: The figure 100.2 stands for 100.1874. The published quarterly rate, 0.2 on 99.9, gives 100.1.",
+    "2024-Q4 quarterly rate: The figure 0.2 stands for 0.24996. The published index, 99.9 to 100.2, gives 0.3.",
+  ]
+  expect notes_for("2024-Q1", "100 100 100 99.750004") == [
+    "2024-Q4 index: The figure 99.8 stands for 99.8124. The published quarterly rate, -0.2 on 100.1, gives 99.9.",
+    "2024-Q4 quarterly rate: The figure -0.2 stands for -0.249996. The published index, 100.1 to 99.8, gives -0.3.",
+  ]
 }
 
 // The value is any distance from a tie, on either side, and its bounds have any width.
@@ -185,7 +193,8 @@ test "a figure has a note just when a reader's sum gives another answer" (seed: 
 
 test "the rate between two years' averages is checked too" {
   expect notes_for("2023-Q1", "50.04 50.04 50.04 50.04 100 100 100 100").has(
-    "2024 annual rate: The figure 99.8 stands for 99.8401. The published index, 50.0 to 100.0, gives 100.0."
+    "2024 annual rate: The figure 99.8 stands for 99.8401. The published index, 50.0 to 100.0, gives 100.0. "
+      + "The published quarterly levels, totaled for each year, give 100.0."
   )
 }
 
