@@ -61,8 +61,8 @@ Proved, with where each proof stops:
   rounded as contributions are. Pairing the editions' figures, and finding the factor between their
   bases, are only tested.
 
-Checked on every call: the bounds of each geometric average, raised to the number of items in exact
-arithmetic, are on either side of the product of the price changes.
+Checked on every call, by a check that's proved: the bounds of each geometric average, raised to the
+number of items, are on either side of the product of the price changes.
 
 Tested against a separate model (src/model.tests), which is good to 100 decimals:
 - Every figure's bounds and digits, each cell of the release tables and CSV, the notes, and each

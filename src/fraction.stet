@@ -124,6 +124,7 @@ pub fn Fraction.binary_exponent(self) -> Int {
 // Rounds down to about `bits` significant bits.
 pub fn Fraction.shortened_down(self, bits: Int) -> Fraction {
   claim result.value().at_most(@value())
+  claim if @value().top >= 0 { result.value().top >= 0 }
 
   scale = power_of_two(bits - @binary_exponent())
   steps = @times(scale).to_integer(:floor)

@@ -1,5 +1,7 @@
-// Geometric averages. Newton's method proposes the bounds, and exact arithmetic checks them, so
-// the guarantee doesn't depend on the estimate.
+// Geometric averages. Newton's method proposes the bounds, and a proved check decides, so the
+// guarantee doesn't depend on the estimate.
+part proofs/geometric
+
 import big { Integer }
 import ./bounds { Bounds, Precision, bits_for }
 import ./fraction { Fraction, power_of_two }
@@ -31,27 +33,79 @@ pub fn average(ratios: [Fraction], precision: Precision) -> Bounds {
   claim holds_root(result, product_of(ratios), ratios.size)
 
   power = product(ratios)
-  root = propose_root(power, ratios.size, bits_for(precision))
-  if not check_root(root, power, ratios.size) { panic("the bounds miss a geometric average") }
+  bits = bits_for(precision)
+  root = propose_root(power, ratios.size, bits)
+  if not check_root(root, power, ratios.size, bits + guard_bits) {
+    panic("the bounds miss a geometric average")
+  }
+
   root
 }
 
+// Going by halves keeps most of the numbers short.
 fn product(factors: [Fraction]) -> Fraction {
+  require factors.size > 0
   claim result.value() == product_of(factors)
 
-  var so_far = Fraction.whole(1)
-  for factor in factors { so_far = so_far.times(factor) }
-
-  so_far
+  if factors.size == 1 { return factors[0] }
+  half = factors.size / 2
+  proof product_splits(factors, half)
+  product(factors[..half]).times(product(factors[half..]))
 }
 
-fn check_root(root: Bounds, power: Fraction, degree: Size) -> Bool {
+// A bound's exact power is `degree` times as long as the bound, so it's worked out only if one that
+// keeps `bits` can't decide.
+fn check_root(root: Bounds, power: Fraction, degree: Size, bits: Int) -> Bool {
   claim result == holds_root(root, power.value(), degree)
 
-  root.low.sign() > 0
-    and root.high.sign() > 0
-    and root.low.pow(degree).at_most(power)
-    and power.at_most(root.high.pow(degree))
+  if root.low.sign() <= 0 or root.high.sign() <= 0 { return false }
+  above_low = power_up(root.low, degree, bits)
+  below_high = power_down(root.high, degree, bits)
+  if above_low.at_most(power) and power.at_most(below_high) {
+    proof rational.order_is_transitive(
+      root.low.value().pow(degree),
+      above_low.value(),
+      power.value(),
+    )
+    proof rational.order_is_transitive(
+      power.value(),
+      below_high.value(),
+      root.high.value().pow(degree),
+    )
+    return true
+  }
+
+  root.low.pow(degree).at_most(power) and power.at_most(root.high.pow(degree))
+}
+
+fn power_down(base: Fraction, exponent: Size, bits: Int) -> Fraction {
+  require base.sign() > 0
+  claim result.value().top >= 0 and result.value().at_most(base.value().pow(exponent))
+
+  if exponent == 0 { return Fraction.whole(1) }
+  half = power_down(base, exponent / 2, bits)
+  square = half.times(half)
+  whole = if exponent % 2 == 1 { square.times(base) } else { square }
+  short = whole.shortened_down(bits)
+  proof power_by_halves(base.value(), exponent)
+  proof doubling_keeps_order(half.value(), base.value().pow(exponent / 2), base.value(), exponent)
+  proof rational.order_is_transitive(short.value(), whole.value(), base.value().pow(exponent))
+  short
+}
+
+fn power_up(base: Fraction, exponent: Size, bits: Int) -> Fraction {
+  require base.sign() > 0
+  claim base.value().pow(exponent).at_most(result.value())
+
+  if exponent == 0 { return Fraction.whole(1) }
+  half = power_up(base, exponent / 2, bits)
+  square = half.times(half)
+  whole = if exponent % 2 == 1 { square.times(base) } else { square }
+  short = whole.shortened_up(bits)
+  proof power_by_halves(base.value(), exponent)
+  proof doubling_keeps_order(base.value().pow(exponent / 2), half.value(), base.value(), exponent)
+  proof rational.order_is_transitive(base.value().pow(exponent), whole.value(), short.value())
+  short
 }
 
 fn propose_root(power: Fraction, degree: Size, bits: Int) -> Bounds {
@@ -76,7 +130,7 @@ fn estimate_root(power: Fraction, degree: Size, bits: Int) -> Fraction {
 
   var root = float_root(target, degree), correct_bits = float_bits
   while correct_bits < bits {
-    shortfall = target.over(estimate_power(root, degree, working_bits))
+    shortfall = target.over(power_down(root, degree, working_bits))
     correction = shortfall.plus(Fraction.whole(degree - 1)).over(Fraction.whole(degree))
     root = root.times(correction).shortened_down(working_bits)
     correct_bits = 2 * correct_bits - degree_bits
@@ -94,12 +148,6 @@ fn float_root(power: Fraction, degree: Size) -> Fraction {
   logarithm = (F64(exponent.floor_mod(degree)) + mantissa.log2()) / F64(degree)
   digits = (logarithm.exp2() * F64(1 << 52)).to_int() else panic("the logarithm is at most 1")
   Fraction.whole(digits).times(power_of_two(exponent.floor_div(degree) - 52))
-}
-
-fn estimate_power(base: Fraction, exponent: Size, bits: Int) -> Fraction {
-  if exponent == 0 { return Fraction.whole(1) }
-  square = estimate_power(base, exponent / 2, bits).pow(2)
-  (if exponent % 2 == 1 { square.times(base) } else { square }).shortened_down(bits)
 }
 
 // Returns the last convergent of the value's continued fraction whose denominator fits in `bits`.

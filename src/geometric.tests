@@ -37,8 +37,9 @@ test "a product beyond a float's range, at the greatest precision" {
 }
 
 test "the check refuses bounds that miss the root" {
-  expect check_root(between("1.41", "1.42"), number("2"), 2)
-  expect not check_root(between("1.42", "1.43"), number("2"), 2)
-  expect not check_root(between("1.40", "1.41"), number("2"), 2)
-  expect not check_root(between("1.41", "-1.42"), number("2"), 2)
+  bits = each(1, 8, 64)
+  expect check_root(between("1.41", "1.42"), number("2"), 2, bits)
+  expect not check_root(between("1.42", "1.43"), number("2"), 2, bits)
+  expect not check_root(between("1.40", "1.41"), number("2"), 2, bits)
+  expect not check_root(between("1.41", "-1.42"), number("2"), 2, bits)
 }
