@@ -61,19 +61,7 @@ fn check_root(root: Bounds, power: Fraction, degree: Size, bits: Int) -> Bool {
   if root.low.sign() <= 0 or root.high.sign() <= 0 { return false }
   above_low = power_up(root.low, degree, bits)
   below_high = power_down(root.high, degree, bits)
-  if above_low.at_most(power) and power.at_most(below_high) {
-    proof rational.order_is_transitive(
-      root.low.value().pow(degree),
-      above_low.value(),
-      power.value(),
-    )
-    proof rational.order_is_transitive(
-      power.value(),
-      below_high.value(),
-      root.high.value().pow(degree),
-    )
-    return true
-  }
+  if above_low.at_most(power) and power.at_most(below_high) { return true }
 
   root.low.pow(degree).at_most(power) and power.at_most(root.high.pow(degree))
 }
@@ -104,7 +92,6 @@ fn power_up(base: Fraction, exponent: Size, bits: Int) -> Fraction {
   short = whole.shortened_up(bits)
   proof power_by_halves(base.value(), exponent)
   proof doubling_keeps_order(base.value().pow(exponent / 2), half.value(), base.value(), exponent)
-  proof rational.order_is_transitive(base.value().pow(exponent), whole.value(), short.value())
   short
 }
 

@@ -25,6 +25,8 @@ proof fn doubling_keeps_order(a: Rational, b: Rational, base: Rational, exponent
   require a.top >= 0, a.at_most(b), base.top > 0, base.bottom > 0
   claim doubled(a, base, exponent).at_most(doubled(b, base, exponent))
 
-  rational.multiplying_keeps_order(a, b, a, b)
+  rational.multiplying_keeps_order(a, b, a, b)  // The square.
+
+  // An odd exponent's last factor.
   rational.multiplying_keeps_order(a.times(a), b.times(b), base, base)
 }
