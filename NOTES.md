@@ -7,6 +7,20 @@ SPEC.md is a brief, so each of these was decided without you.
   which is the one before they take over. Weights from an earlier survey year aren't adjusted.
 - **Should a missing price be imputed?** It isn't. An item counts toward a period's change only if
   it has a price in that period and the one before, so what its price did across a gap is left out.
+  If one of two items goes 2, 1, missing, 2, its category stays 29% down for good, with no warning.
+  An item that's respelled, as from `tea` to `Tea`, loses a change in the same way.
+- **Should a basket that leaves out a category which still has prices be refused?** It's accepted,
+  and the category is dropped. So typing 2052 for 2025 in one row of the April example's weights
+  turns its annual rate from 4.3 into 5.1, with no warning. Asking for a weight of zero would stop it.
+- **On which base is a revision measured, when the base year changes too?** On the earlier one, if
+  both editions have that year. Say that prices were flat, and the later edition corrects 2021-Q4 by
+  10% and moves the base from 2020 to 2021. Then 2021-Q1 falls from 100.0 to 97.6, and that's called
+  "new base year", though rebasing alone would have moved nothing. If the later edition also drops
+  2020, the same fall is called "revision". Always using the later base would call both a revision,
+  but would put a correction in the old base year under "new base year" for all the levels after it.
+- **Which of a reader's sums need a note?** Those listed below. They mark about two levels in three
+  of a long series. Sums that work back from a later level, or carry a level through several rates,
+  aren't tried.
 - **May a release go out with an unsettled digit?** Only on request, and then the digit is marked.
 - **How small can a real revision be?** Any change that the bounds can show in an unrounded figure
   counts, once both editions are on one base. There's no threshold below which it's called rounding.
@@ -17,6 +31,7 @@ SPEC.md is a brief, so each of these was decided without you.
 3. Published contributions add up exactly to the published headline change.
 4. Changing the base year never changes a rate or a contribution.
 5. Wherever a reader who works from the rounded figures would get another answer, a note says so.
+   The sums that count are listed below.
 6. A real revision is never passed off as rounding or a new base year, nor the other way round.
 
 ## Other rules
@@ -27,8 +42,10 @@ SPEC.md is a brief, so each of these was decided without you.
   common between each period and the next.
 - A category that has prices but is in no basket is refused, since it's probably misspelled. So are a
   price of zero and a repeated row.
-- Names are compared exactly, apart from the spaces around them. Extra columns are ignored, and an
-  unknown setting is refused. Decimals go from 0 to 100, and the precision from 1 to 1,000.
+- Names are compared exactly, apart from the spaces around them. Extra columns are ignored, unless
+  two have the same name. That's refused, and so is an unknown setting. Decimals go from 0 to 100,
+  and the precision from 1 to 1,000.
+- An edition's files have to be UTF-8, and can't be links that lead out of its folder.
 - Only a complete year has an average or can be the base year. The rate between two averages has no
   contributions.
 - Categories are shown in the order that the baskets first list them. Of two contributions with the
@@ -42,10 +59,11 @@ SPEC.md is a brief, so each of these was decided without you.
 - A contribution that was moved to make its row add up has a note too. If the bounds can't tell
   whether it was, the note says it may have been.
 - A note gives the value behind a figure to three more decimals, or to as many more as it takes to
-  keep it off a tie that it's just short of.
+  keep it off a tie that it's just short of. If the bounds can't settle those decimals they get a `?`,
+  which doesn't hold up the release.
 - `compare` works both editions out again from their folders. Its text only counts the figures that
-  are unchanged, added, or revised with the same digits, and its CSV lists them all. It exits with 0
-  whatever it finds.
+  are unchanged, added, or revised with the same digits on the same base, and its CSV lists them
+  all. It exits with 0 whatever it finds.
 - If the base years differ, the levels are matched in the earlier edition's base year. If one edition
   lacks that, it's the later's base year, or failing that, the first period that they share.
 - A price that's revised in the base year revises every level, since each is measured against it.

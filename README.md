@@ -28,13 +28,15 @@ remainder, so that they add up.
 
 Every figure is held between two exact fractions. If those can't settle a digit, `release` prints no
 tables, lists the figures in doubt, and exits with 3. Raise `precision`. If the doubt stays, it's
-almost surely an exact tie, and `--allow-unsettled` releases the figure with a `?` and a note.
+almost surely an exact tie, and `--allow-unsettled` releases the figure with a `?` and a note. In the
+CSV, its `settled` column says `no` in place of the `?`.
 
 A mistake in the input exits with 1. A wrong command line, or a file that can't be read, exits with 2.
 
 ## How sure it is
 The prover has no irrational numbers, so in a proof a true value is any fraction inside a figure's
 bounds. That the real index is inside them rests on proved steps, whose assembly is only tested.
+The proofs are about a figure's number. Writing that as text, with its sign and point, is only tested.
 
 Proved, with where each proof stops:
 - Adding, subtracting, multiplying, inverting and shortening bounds never loses a true value.
@@ -53,6 +55,8 @@ Proved, with where each proof stops:
   tested. `compare` never writes an unsettled figure without its `?`.
 - A reader's result counts as another answer just when it rounds to other digits. Working out the
   reader's sums, and writing the notes, are only tested.
+- The longer value that a note gives for a settled figure rounds to the same digits as the true
+  value, if the bounds settle those. That the search for its length ends is only tested.
 - A difference is called a revision just when the bounds don't overlap, once the later ones are on
   the earlier base, and then the true values do differ. It's called rounding, a new base year or
   unchanged only if the true revision rounds to zero at three more decimals than are published.
@@ -74,4 +78,5 @@ Tested against a separate model (src/model.tests), which is good to 100 decimals
 
 Tested by examples: refusing bad input, the exit codes, and the layout of a comparison.
 
-Four million prices take about five seconds and 1 GB of memory.
+Four million prices take about five seconds and 1 GB of memory, or eight seconds if they're all in
+one category. The greatest precision can take tens of times longer, above all with monthly baskets.
