@@ -3,8 +3,6 @@
 ## Open questions for the owner
 SPEC.md is a brief, so each of these was decided without you.
 
-- **Are the weights already price-updated?** They're taken as spending shares at the link period,
-  which is the one before they take over. Weights from an earlier survey year aren't adjusted.
 - **Should a missing price be imputed?** It isn't. An item counts toward a period's change only if
   it has a price in that period and the one before, so what its price did across a gap is left out.
   If one of two items goes 2, 1, missing, 2, its category stays 29% down for good, with no warning.
@@ -12,18 +10,6 @@ SPEC.md is a brief, so each of these was decided without you.
 - **Should a basket that leaves out a category which still has prices be refused?** It's accepted,
   and the category is dropped. So typing 2052 for 2025 in one row of the April example's weights
   turns its annual rate from 4.3 into 5.1, with no warning. Asking for a weight of zero would stop it.
-- **On which base is a revision measured, when the base year changes too?** On the earlier one, if
-  both editions have that year. Say that prices were flat, and the later edition corrects 2021-Q4 by
-  10% and moves the base from 2020 to 2021. Then 2021-Q1 falls from 100.0 to 97.6, and that's called
-  "new base year", though rebasing alone would have moved nothing. If the later edition also drops
-  2020, the same fall is called "revision". Always using the later base would call both a revision,
-  but would put a correction in the old base year under "new base year" for all the levels after it.
-- **Which of a reader's sums need a note?** Those listed below. They mark about two levels in three
-  of a long series. Sums that work back from a later level, or carry a level through several rates,
-  aren't tried.
-- **May a release go out with an unsettled digit?** Only on request, and then the digit is marked.
-- **How small can a real revision be?** Any change that the bounds can show in an unrounded figure
-  counts, once both editions are on one base. There's no threshold below which it's called rounding.
 
 ## Rules that must always hold
 1. The true value of every figure lies between its bounds.
@@ -35,6 +21,8 @@ SPEC.md is a brief, so each of these was decided without you.
 6. A real revision is never passed off as rounding or a new base year, nor the other way round.
 
 ## Other rules
+- Weights are spending shares at the link period, which is the one before they take over. They're
+  already price-updated, so they aren't adjusted.
 - The first weights start in the first or second period of the prices. Weights that start after the
   last price wait, and change nothing.
 - A category that a basket leaves out, or gives a weight of zero, needs no prices and contributes
@@ -50,12 +38,14 @@ SPEC.md is a brief, so each of these was decided without you.
   contributions.
 - Categories are shown in the order that the baskets first list them. Of two contributions with the
   same remainder, the earlier is rounded toward plus infinity.
+- An unsettled digit goes out only on request, and marked.
 - If a headline is unsettled, so are its contributions. An unsettled level or rate shows the digits
   of its upper bound if they're above zero, and otherwise those of its lower bound.
-- The reader's sums that are tried are a rate from two levels, a level from an earlier one and the
+- The reader's sums that need a note are a rate from two levels, a level from an earlier one and the
   rate between them, an annual rate compounded from monthly or quarterly ones, a year's average of
   its levels, and a year's rate from the totals of two years' levels. The note goes on the figure
-  that the reader misses.
+  that the reader misses. Sums that work back from a later level, or carry a level through several
+  rates, need none.
 - A contribution that was moved to make its row add up has a note too. If the bounds can't tell
   whether it was, the note says it may have been.
 - A note gives the value behind a figure to three more decimals, or to as many more as it takes to
@@ -64,9 +54,14 @@ SPEC.md is a brief, so each of these was decided without you.
 - `compare` works both editions out again from their folders. Its text only counts the figures that
   are unchanged, added, or revised with the same digits on the same base, and its CSV lists them
   all. It exits with 0 whatever it finds.
-- If the base years differ, the levels are matched in the earlier edition's base year. If one edition
-  lacks that, it's the later's base year, or failing that, the first period that they share.
+- A revision is measured on the earlier base. So if the base years differ, the levels are matched in
+  the earlier edition's base year. If one edition lacks that, it's the later's base year, or failing
+  that, the first period that they share.
 - A price that's revised in the base year revises every level, since each is measured against it.
   If the base years differ, that goes for the year in which the levels are matched, and not the other.
+  So a price that's corrected in the new base year doesn't revise the levels before it, since on the
+  old base they're unchanged.
+- No revision is too small to count. Any change that the bounds can show in an unrounded figure is
+  one, once both editions are on one base.
 - Overlapping bounds count as no revision only if any revision that they could hide would round to
   zero at three more decimals than are published. Otherwise they're "too wide to tell".
