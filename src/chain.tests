@@ -1,5 +1,8 @@
+import random
 import ./figure
 import ./helpers { chain_of, when }
+import ./model
+import ./real { Real }
 
 fn shown(values: [Bounds]) -> Text {
   values.map(value => figure.round(value, 4).flagged_digits().without_trailing_zeros()).join(" ")
@@ -44,6 +47,38 @@ test "a category needs prices only while it has a weight, and future weights wai
 test "prices that come back give exactly the level that they left" {
   chain = chain_of("2024-01", ["Food tea 1 2 1", "Food jam 3 3 3"], ["2024-01 Food=1"])
   expect chain.levels.values().map(level => level.is_exact()) == [true, false, true]
+}
+
+test "between two periods with the same items, it doesn't matter what went missing" (seed: u32) {
+  var rng = random.new(seed)
+  first = when("2024-01")
+  from = rng.below(6)
+  to = from + rng.between(1, 18)
+  items = rng.between(1, 5)
+  matched = List.filled_by(to + 2, _ => rng.below(items))  // Each step needs one such item.
+
+  // Two more items have prices, but only before the span.
+  var rows = List<Text>(), ratios = List<Real>()
+  for item in 0..items + 2 {
+    prices = List.filled_by(to + 1, _ => rng.between(1, 999))
+    cells = List.filled_by(to + 1, at => {
+      is_needed = at == from or at == to or matched[at..at + 2].has(item)
+      if (item < items or at < from) and (is_needed or rng.chance(0.4)) {
+        "{prices[at]}"
+      } else {
+        "-"
+      }
+    })
+
+    rows.push("Food {item} {cells.join(" ")}")
+    if item < items { ratios.push(Real(prices[to]).over(Real(prices[from]))) }
+  }
+
+  starts = first.through(first.plus(to)).filter(period => period == first or rng.chance(0.2))
+  chain = chain_of("{first}", rows, starts.map(period => "{period} Food={rng.between(1, 9)}"))
+  found = chain.movement(first.plus(from), first.plus(to)).rate
+  truth = model.rate(Real(1), real.geometric_mean(ratios))
+  expect figure.round(found, 25).flagged_digits() == truth.digits(25)
 }
 
 test "only a complete year has an average" {

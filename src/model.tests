@@ -106,6 +106,7 @@ fn Index.new(economy: Economy) -> Index {
     for category, _ in weights { categories.push_unique(category) }
   }
 
+  growth = categories.map(category => changes(economy, category))
   var index = Index { categories, points: Map(), averages: Map() }
   var level = Real(1), spending = List<Real>(), points = List.filled(categories.size, Real(0))
   var levels_by_year = Map<Int, List<Real>>()
@@ -117,7 +118,7 @@ fn Index.new(economy: Economy) -> Index {
 
     for at, edit amount in spending {
       if period == economy.first or amount.sign() == 0 { continue }
-      grown = amount.times(growth(economy, categories[at], period))
+      grown = amount.times(growth[at].get(period) else panic("what's spent on has a weight"))
       points[at] = points[at].plus(grown.minus(amount))
       amount = grown
     }
@@ -134,11 +135,30 @@ fn Index.new(economy: Economy) -> Index {
   index
 }
 
-fn growth(economy: Economy, category: Str, period: Int) -> Real {
-  real.geometric_mean(economy.prices.filter_map((item, prices) => {
-    if item.category != category { return none }
-    Real(try prices.get(period)).over(Real(try prices.get(period - 1)))
-  }))
+// A category's change into each period in which it has a weight. Every missing price is filled in.
+fn changes(economy: Economy, category: Str) -> Map<Int, Real> {
+  var by_period = Map<Int, Real>(), before = Map<Int, Real>()
+  for period in economy.first..=economy.last {
+    var now = Map<Int, Real>()
+    for item, prices in economy.prices {
+      if item.category == category and prices.get(period) is some(price) {
+        now[item.number] = Real(price)
+      }
+    }
+
+    if period > economy.first and economy.weight(category, period) > 0 {
+      change =
+        real.geometric_mean(now.filter_map((item, price) => price.over(try before.get(item))))
+      by_period[period] = change
+      for item, price in before {
+        if not now.has(item) { now[item] = price.times(change) }
+      }
+    }
+
+    before = now
+  }
+
+  by_period
 }
 
 fn Index.points_by(self, period: Int) -> [Real] {

@@ -83,6 +83,19 @@ test "the unrounded levels give the same rates on either base" (seed: u32) {
   }
 }
 
+test "adding later prices changes no earlier figure, nor its bounds" (seed: u32, periods: u8) {
+  settings = Settings { ..draw_settings(seed), base_year: 2020 }
+  var economy = Economy.new(seed)
+  later = figures(economy.release(settings))
+  economy.end_at(economy.last - 1 - periods % economy.per_year)
+  for label, figure in figures(economy.release(settings)) {
+    again = later.get(label) else panic("the later edition has no {label}")
+    expect again.flagged_digits() == figure.flagged_digits()
+    expect again.unrounded.low.equals(figure.unrounded.low)
+    expect again.unrounded.high.equals(figure.unrounded.high)
+  }
+}
+
 test "a mistyped character gives a release or a refusal, and never a panic" {
   prices = prices_csv("2024-Q1", ["Food tea 1 2.5 3 4", "Food jam - 2 3 -", "Rent flat - 1 1 1"])
   weights = weights_csv(["2024-Q1 Food=1", "2024-Q3 Food=1 Rent=2"])
