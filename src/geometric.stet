@@ -32,10 +32,36 @@ pub fn average(ratios: [Fraction], precision: Precision) -> Bounds {
   require ratios.size > 0, ratios.all(ratio => ratio.sign() > 0)
   claim holds_root(result, product_of(ratios), ratios.size)
 
-  power = product(ratios)
+  checked_root(product(ratios), ratios.size, precision)
+}
+
+// The next two make up an average of values that are only known by their bounds.
+
+pub fn raised(base: Bounds, exponent: Size, precision: Precision) -> Bounds {
+  claim result.low.value().at_most(base.low.value().pow(exponent))
+  claim base.high.value().pow(exponent).at_most(result.high.value())
+
+  bits = bits_for(precision) + guard_bits
+  Bounds { low: power_down(base.low, exponent, bits), high: power_up(base.high, exponent, bits) }
+}
+
+pub fn root_of(power: Bounds, degree: Size, precision: Precision) -> Bounds {
+  claim every x: Rational {
+    if power.holds(x) { holds_root(result, x, degree) }
+  }
+
+  Bounds {
+    low: checked_root(power.low, degree, precision).low,
+    high: checked_root(power.high, degree, precision).high,
+  }
+}
+
+fn checked_root(power: Fraction, degree: Size, precision: Precision) -> Bounds {
+  claim holds_root(result, power.value(), degree)
+
   bits = bits_for(precision)
-  root = propose_root(power, ratios.size, bits)
-  if not check_root(root, power, ratios.size, bits + guard_bits) {
+  root = propose_root(power, degree, bits)
+  if not check_root(root, power, degree, bits + guard_bits) {
     panic("the bounds miss a geometric average")
   }
 

@@ -36,6 +36,22 @@ test "a product beyond a float's range, at the greatest precision" {
   expect between("1097.98", "1097.99").contains(root.low)
 }
 
+test "the root of a power holds the bounds that were raised, and little more" (
+  a: Move,
+  b: Move,
+  more: u8,
+  precision: Digits,
+) {
+  base = Bounds { low: a.ratio(), high: a.ratio().plus(b.ratio()) }
+  degree = Int(more) + 1
+  found = root_of(raised(base, degree, precision), degree, precision)
+  expect found.contains(base.low) and found.contains(base.high)
+
+  slack = ratio(1, 10).pow(precision).times(ratio(4, 1))
+  expect base.low.minus(found.low).over(base.low).at_most(slack)
+  expect found.high.minus(base.high).over(base.high).at_most(slack)
+}
+
 test "the check refuses bounds that miss the root" {
   bits = each(1, 8, 64)
   expect check_root(between("1.41", "1.42"), number("2"), 2, bits)
