@@ -3,10 +3,6 @@
 ## Open questions for the owner
 SPEC.md is a brief, so each of these was decided without you.
 
-- **Should a missing price be imputed?** It isn't. An item counts toward a period's change only if
-  it has a price in that period and the one before, so what its price did across a gap is left out.
-  If one of two items goes 2, 1, missing, 2, its category stays 29% down for good, with no warning.
-  An item that's respelled, as from `tea` to `Tea`, loses a change in the same way.
 - **Should a basket that leaves out a category which still has prices be refused?** It's accepted,
   and the category is dropped. So typing 2052 for 2025 in one row of the April example's weights
   turns its annual rate from 4.3 into 5.1, with no warning. Asking for a weight of zero would stop it.
@@ -19,6 +15,9 @@ SPEC.md is a brief, so each of these was decided without you.
 5. Wherever a reader who works from the rounded figures would get another answer, a note says so.
    The sums that count are listed below.
 6. A real revision is never passed off as rounding or a new base year, nor the other way round.
+7. If a category stays weighted, has the same items priced in two periods, and no others between, its
+   change between them is the geometric average of those items' price changes, whatever went missing.
+8. Adding a later period's prices never changes an earlier period's figure.
 
 ## Other rules
 - Weights are spending shares at the link period, which is the one before they take over. They're
@@ -26,8 +25,11 @@ SPEC.md is a brief, so each of these was decided without you.
 - The first weights start in the first or second period of the prices. Weights that start after the
   last price wait, and change nothing.
 - A category that a basket leaves out, or gives a weight of zero, needs no prices and contributes
-  nothing while that basket lasts. Any other needs prices from the link period on, with an item in
-  common between each period and the next.
+  nothing while that basket lasts. Any other needs prices from the link period on, with an item that
+  has real prices in both each period and the next.
+- A category that was left out or had a weight of zero starts afresh when it gets a weight: prices
+  before that link period are forgotten.
+- Imputing adds no mark or note, and has no setting.
 - A category that has prices but is in no basket is refused, since it's probably misspelled. So are a
   price of zero and a repeated row.
 - Names are compared exactly, apart from the spaces around them. Extra columns are ignored, unless

@@ -26,6 +26,12 @@ is the weighted arithmetic average of the categories. A contribution that spans 
 is split there, by Ribe's method. Ties round away from zero. Contributions are rounded by largest
 remainder, so that they add up.
 
+Once an item has had a price, a missing one is imputed: it's the price in the period before, real or
+imputed, times the category's unrounded change. That change is averaged over the items that have a
+real price now, and a real or imputed one in the period before. So a price catches up when it returns,
+after a gap of any length, as long as its category has kept a weight. A respelled item, as from `tea`
+to `Tea`, is a new item, so its change from the old spelling to the new is lost, with no warning.
+
 Every figure is held between two exact fractions. If those can't settle a digit, `release` prints no
 tables, lists the figures in doubt, and exits with 3. Raise `precision`. If the doubt stays, it's
 almost surely an exact tie, and `--allow-unsettled` releases the figure with a `?` and a note. In the

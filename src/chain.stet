@@ -1,8 +1,7 @@
 // The unrounded chained index. Nothing here knows the base year.
 import ./bounds { Bounds, Precision }
-import ./fraction { Fraction }
-import ./geometric
-import ./input { Basket, Invalid, Prices, Quotes }
+import ./input { Basket, Invalid, Prices }
+import ./jevons { Series }
 import ./period { Period }
 
 // What a basket costs in one period, if each category cost its weight at the link period.
@@ -30,10 +29,10 @@ pub fn Chain.new(prices: Prices, baskets: [Basket], precision: Precision) -> Cha
   in_force = baskets.filter(basket => basket.from.ordinal <= prices.last.ordinal)
   categories = Set.of(in_force.flat_map(basket => basket.weights.keys())).keys()
 
-  var links = List<Link>(), start = prices.first
+  var links = List<Link>(), start = prices.first, running = Map<Text, Series>()
   for at, basket in in_force {
     end = in_force.get(at + 1)?.from.plus(-1) else prices.last
-    costs = basket_costs(prices, basket, categories, start.through(end), precision)
+    costs = basket_costs(prices, basket, categories, start.through(end), precision, edit running)
     links.push(Link { start, costs })
     start = end
   }
@@ -69,12 +68,16 @@ fn basket_costs(
   categories: [Text],
   periods: [Period],
   precision: Precision,
+  edit running: Map<Text, Series>,
 ) -> List<Cost> {
   series = categories.map(category => {
     if basket.weights.get(category) is some(weight) and weight.sign() > 0 {
-      category_index(prices, category, periods, precision)
+      running
+        .get_or_insert_by(category, () => Series.new(category, periods[0], precision))
+        .extend(prices, periods)
         .map(index => index.times(Bounds.exactly(weight)))
     } else {
+      _ = running.swap_remove(category)  // It starts afresh if it gets a weight again.
       List.filled(periods.size, Bounds.whole(0))
     }
   })
@@ -83,49 +86,6 @@ fn basket_costs(
     by_category = series.map(costs => costs[at])
     Cost { total: bounds.total(by_category, precision), by_category }
   })
-}
-
-// A Jevons index, which is 1 in the first period. Each step is the geometric average of the price
-// changes of the items that were priced at both its ends.
-fn category_index(
-  prices: Prices,
-  category: Str,
-  periods: [Period],
-  precision: Precision,
-) -> List<Bounds> {
-  var index: List<Bounds> = [Bounds.whole(1)], sample = Set<Text>(), sample_start = 0
-  for at in 1..periods.size {
-    before = quotes(prices, category, periods[at - 1])
-    now = quotes(prices, category, periods[at])
-    matched = Set.of(now.keys().filter(item => before.has(item)))
-    if matched.is_empty() {
-      fail Invalid {
-        message: "no item of {category} has a price in both {periods[at - 1]} and {periods[at]}",
-      }
-    }
-
-    // While the sample stays the same, the prices in between cancel. Taking those steps as one
-    // gives the same value, and keeps it exact if prices come back to where they were.
-    if matched != sample {
-      sample = matched
-      sample_start = at - 1
-    }
-
-    then = quotes(prices, category, periods[sample_start])
-    ratios = sample.map(item => price(now, item).over(price(then, item)))
-    index.push(index[sample_start].times(geometric.average(ratios, precision)).shortened(precision))
-  }
-
-  index
-}
-
-fn quotes(prices: Prices, category: Str, period: Period) -> read Quotes {
-  prices.by_category.get(category)?.get(period)
-    else fail Invalid { message: "{category} has no prices for {period}" }
-}
-
-fn price(quoted: Quotes, item: Str) -> read Fraction {
-  quoted.get(item) else panic("a sample's items are priced for as long as it lasts")
 }
 
 fn chained_levels(first: Period, links: [Link], precision: Precision) -> Map<Period, Bounds> {

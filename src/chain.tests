@@ -49,6 +49,68 @@ test "prices that come back give exactly the level that they left" {
   expect chain.levels.values().map(level => level.is_exact()) == [true, false, true]
 }
 
+test "a tie is settled across a gap, if the same items are priced at both ends" {
+  chain = chain_of(
+    "2024-01",
+    ["Food tea 2 1 - - 2.005", "Food jam 4 4 4 4 4.01", "Food egg 8 8 8 7 8.02"],
+    ["2024-01 Food=1"],
+  )
+  expect figure.round(chain.movement(when("2024-01"), when("2024-05")).rate, 1).flagged_digits()
+    == "0.3"
+}
+
+test "items that end up changed alike give an exact level, whatever came between" (seed: u32) {
+  var rng = random.new(seed)
+  months = rng.between(1, 9)
+  rows = List.filled_by(rng.between(2, 5), item => {
+    between = List.filled_by(months, _ => if item == 0 or rng.chance(0.6) {
+      "{rng.between(1, 9)}"
+    } else {
+      "-"
+    })
+
+    "Food {item} {400 * (item + 1)} {between.join(" ")} {401 * (item + 1)}"
+  })
+
+  level = try chain_of("2024-01", rows, ["2024-01 Food=1"]).levels.values().last()
+  expect level.is_exact() and shown([level]) == "1.0025"
+}
+
+test "a tie is settled if a price returns in line, even across a link that follows a root" {
+  chain = chain_of(
+    "2024-01",
+    ["Food tea 1 2 - - 6.015", "Food jam 4 4 12 12 12.03"],
+    ["2024-01 Food=1", each("2024-03 Food=1", "2024-04 Food=1", "2024-05 Food=1")],
+  )
+  expect figure.round(chain.movement(when("2024-04"), when("2024-05")).rate, 1).flagged_digits()
+    == "0.3"
+}
+
+test "a fresh start remembers the link period's prices, and none before" {
+  weights: List<Text> = ["2024-01 Food=1 Rent=0", "2024-03 Food=0 Rent=1", "2024-04 Food=1 Rent=0"]
+  (tea, levels) = each(("1 1 1 - 4", "1 1 1 1 2"), ("1 1 - - 4", "1 1 1 1 1"))
+  chain =
+    chain_of("2024-01", ["Food tea {tea}", "Food jam 1 1 1 1 1", "Rent flat 1 1 1 1 1"], weights)
+  expect shown(chain.levels.values()) == levels
+}
+
+test "thirty years of long gaps leave the bounds close, with new weights every month or never" {
+  var rng = random.new(1)
+  rows = List.filled_by(13, item => {
+    cells = List.filled_by(360, month => if item == 12 or month % 12 == item {
+      "{rng.between(90, 110)}"
+    } else {
+      "-"
+    })
+
+    "Rent {item} {cells.join(" ")}"
+  })
+
+  weights = List.filled_by(each(1, 360), month => "{when("1995-01").plus(month)} Rent=1")
+  expect chain_of("1995-01", rows, weights).levels
+    .all((_, level) => figure.round(level, 30).is_settled)
+}
+
 test "between two periods with the same items, it doesn't matter what went missing" (seed: u32) {
   var rng = random.new(seed)
   first = when("2024-01")
@@ -96,6 +158,8 @@ test "prices and weights have to fit each other" {
   expect problem(["Food tea 1 1"], ["2024-01 Food=1 Rent=1"]) == "Rent has no prices for 2024-01"
   expect problem(["Food tea 1 -", "Food jam - 1"], ["2024-01 Food=1"])
     == "no item of Food has a price in both 2024-01 and 2024-02"
+  expect problem(["Food tea 1 1 -", "Food jam 1 - 1"], ["2024-01 Food=1"])
+    == "no item of Food has a price in both 2024-02 and 2024-03"
   expect problem(["Food tea 1", "Fod jam 1"], ["2024-01 Food=1"])
     == "Fod has prices, but never has a weight"
   expect problem(["Food tea 1"], ["2024-Q1 Food=1"])
