@@ -350,6 +350,87 @@ test "a late price revises its own period, and not the level after it" with scen
   })
 }
 
+test "a category may have a price in the link period of a basket that waits" with scenarios {
+  with_tool(() => {
+    write_edition("may", ["Food bread 2.03 2.11 2.17 2.23", "Housing rent - - - 823"], weights: [
+      "2024-Q1 Food=1",
+      "2025-Q1 Food=4 Housing=7",
+    ])
+    expect run_command("release may") == CommandResult {
+      stdout: """
+        Consumer price index, 2024 = 100
+
+        Index and rates of change (%)
+        Period   Index   Quarterly rate   Annual rate
+        2024-Q1   95.1
+        2024-Q2   98.8              3.9
+        2024-Q3  101.6              2.8
+        2024-Q4  104.4              2.8
+
+        Annual averages
+        Period  Index   Annual rate
+        2024    100.0
+
+        Contributions to the quarterly rate (percentage points)
+        Period   Food   Headline
+        2024-Q2   3.9        3.9
+        2024-Q3   2.8        2.8
+        2024-Q4   2.8        2.8
+
+        """,
+    }
+  })
+}
+
+test "a category may leave when its prices end, and a respelled item is a new one" with scenarios {
+  with_tool(() => {
+    write_edition(
+      "may",
+      [
+        "Drinks tea 2 2.1 - - -",
+        "Drinks coffee 3 3 3.1 3.1 3.2",
+        "Post stamp 1.1 1.1 1.3 1.3 -",
+        "Drinks Tea - - 2.6 2.7 2.9",
+        "Housing rent - - - 823 829",
+      ],
+      weights: ["2024-Q1 Drinks=5 Post=1", "2025-Q1 Drinks=4 Housing=7"],
+    )
+    expect run_command("release may") == CommandResult {
+      stdout: """
+        Consumer price index, 2024 = 100
+
+        Index and rates of change (%)
+        Period   Index   Quarterly rate   Annual rate
+        2024-Q1   95.3
+        2024-Q2   97.3              2.1
+        2024-Q3  102.9              5.8
+        2024-Q4  104.5              1.6
+        2025-Q1  107.0*             2.4          12.2*
+
+        Annual averages
+        Period  Index   Annual rate
+        2024    100.0
+
+        Contributions to the quarterly rate (percentage points)
+        Period   Drinks   Post   Housing   Headline
+        2024-Q2     2.1    0.0       0.0        2.1
+        2024-Q3     2.8    3.0       0.0        5.8
+        2024-Q4     1.6    0.0       0.0        1.6
+        2025-Q1     1.9    0.0       0.5        2.4
+
+        Contributions to the annual rate (percentage points)
+        Period   Drinks   Post   Housing   Headline
+        2025-Q1     8.7    3.0       0.5       12.2*
+
+        * Notes. Every figure is worked out before any rounding.
+        2025-Q1 index: The figure 107.0 stands for 106.9903. The published annual rate, 12.2 on 95.3, gives 106.9.
+        2025-Q1 annual rate: The figure 12.2 stands for 12.2349. The published index, 95.3 to 107.0, gives 12.3. The published quarterly rates compound to 12.4.
+
+        """,
+    }
+  })
+}
+
 fn refusal(exit_code: u8, message: Str) -> CommandResult {
   CommandResult { exit_code, stderr: "cpi: {message}\n" }
 }
@@ -371,5 +452,24 @@ test "a mistake is reported with its file" with scenarios {
 
     write_edition("may", rising, `{"base_year": 2024, "decimals": 2}`)
     expect run_command("release may").exit_code == 1
+  })
+}
+
+test "either command refuses a basket that leaves out a category with prices" with scenarios {
+  prices: List<Text> = ["Food bread 2.03 2.11 2.17 2.23 2.29", "Housing rent 800 807 811 823 829"]
+  first = "2024-Q1 Food=3 Housing=7"
+  (from, last) = each(("2025-Q1", "2052-Q1 Housing=7"), ("2024-Q4", "2025-Q1 Food=4 Housing=7"))
+  with_tool(() => {
+    write_edition("typo", prices, weights: [first, "{from} Food=4", last])
+    write_edition("zero", prices, weights: [first, "{from} Food=4 Housing=0", last])
+    for command in ["release typo", "compare typo zero", "compare zero typo"] {
+      expect run_command(command) == refusal(
+        1,
+        "typo: the weights from {from} leave out Housing, which has a price in {from}. "
+          + "A weight of zero drops a category on purpose",
+      )
+    }
+
+    expect run_command("release zero").exit_code == 0
   })
 }
