@@ -22,8 +22,28 @@ pub type Chain {
 // A change in percent, and each category's part of it in percentage points.
 pub data Movement { rate: Bounds, contributions: List<Bounds> }
 
+// Whether the basket at this position covers the period.
+spec fn covers(baskets: [Basket], at: Int, period: Period) -> Bool {
+  baskets[at].from.ordinal <= period.ordinal
+    and (at == baskets.size - 1 or period.ordinal < baskets[at + 1].from.ordinal)
+}
+
+// Whether each category whose prices carry on into a period is in the basket that covers it.
+spec fn keeps_priced_categories(prices: Prices, baskets: [Basket]) -> Bool {
+  every category, priced in prices.by_category {
+    every at in 0..baskets.size {
+      every period, _ in priced {
+        if covers(baskets, at, period) and priced.has(period.plus(-1)) {
+          baskets[at].weights.has(category)
+        }
+      }
+    }
+  }
+}
+
 pub fn Chain.new(prices: Prices, baskets: [Basket], precision: Precision) -> Chain {
   require baskets.size > 0
+  claim if succeeds { keeps_priced_categories(prices, baskets) }
 
   check_coverage(prices, baskets)
   in_force = baskets.filter(basket => basket.from.ordinal <= prices.last.ordinal)

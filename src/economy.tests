@@ -31,8 +31,9 @@ pub fn Economy.new(seed: u32) -> Economy {
 
   var economy = Economy { per_year, first, last, prices: Map(), baskets: Map() }
   economy.draw_baskets(edit rng)
-  for category in Set.of(economy.baskets.values().flat_map(weights => weights.keys())) {
+  for category in economy.categories() {
     economy.draw_prices(category, climate, edit rng)
+    economy.mend_omissions(category)
   }
 
   economy
@@ -83,12 +84,50 @@ fn Economy.draw_prices(edit self, category: Str, climate: Climate, edit rng: Rng
   }
 }
 
+// Where a category is wrongly left out, it loses its prices, or if the next basket needs them, gets
+// a weight of zero.
+fn Economy.mend_omissions(edit self, category: Str) {
+  for period in @first..=@last {
+    if not @is_omitted(category, period) { continue }
+    if @weight(category, period + 1) > 0 {
+      edit weights = @baskets.get(@basket_start(period)) else panic("this is one of its keys")
+      weights[category] = 0
+    } else {
+      for item, edit prices in @prices {
+        if item.category == category { prices.retain((priced, _) => priced != period) }
+      }
+    }
+  }
+}
+
+// Whether the basket that covers this period leaves the category out, despite a price that counts.
+pub fn Economy.is_omitted(self, category: Str, period: Int) -> Bool {
+  is_joining = @lists(period + 1, category) and not @has_price(category, period - 1)
+  @is_left_out(category, period) and @has_price(category, period) and not is_joining
+}
+
+fn Economy.is_left_out(self, category: Str, period: Int) -> Bool {
+  @baskets.any((from, _) => from <= period) and not @lists(@basket_start(period), category)
+}
+
+fn Economy.lists(self, from: Int, category: Str) -> Bool {
+  @baskets.get(from)?.has(category) else false
+}
+
+fn Economy.has_price(self, category: Str, period: Int) -> Bool {
+  @prices.any((item, prices) => item.category == category and prices.has(period))
+}
+
+pub fn Economy.categories(self) -> List<Text> {
+  Set.of(@baskets.values().flat_map(weights => weights.keys())).keys()
+}
+
 // The weight that applies to the change into this period.
 pub fn Economy.weight(self, category: Str, period: Int) -> Int {
   @baskets.get(@basket_start(period))?.get(category) else 0
 }
 
-fn Economy.basket_start(self, period: Int) -> Int {
+pub fn Economy.basket_start(self, period: Int) -> Int {
   @baskets.keys().filter(from => from <= period).max() else panic("each step has a basket")
 }
 
@@ -132,7 +171,7 @@ pub fn Economy.start_at(edit self, first: Int) {
   @renew_basket(first + 1)
   @first = first
   @baskets.retain((from, _) => from > first)
-  listed = @baskets.values().flat_map(weights => weights.keys())
+  listed = @categories()
   @prices.retain((item, _) => listed.has(item.category))
   for _, edit prices in @prices { prices.retain((period, _) => period >= first) }
 }
@@ -193,6 +232,11 @@ test "a few dozen draws have every shape" {
     )
     if not economy.baskets.has(economy.first) { seen.add("weights from the second period") }
     if economy.baskets.any((from, _) => from > economy.last) { seen.add("weights that wait") }
+    for item, prices in economy.prices {
+      if prices.any((period, _) => economy.is_left_out(item.category, period)) {
+        seen.add("a price to join with")
+      }
+    }
 
     baskets = economy.baskets.values()
     for at in 1..baskets.size {
@@ -209,6 +253,7 @@ test "a few dozen draws have every shape" {
     "12 a year, from mid-year",
     "4 a year, from its start",
     "4 a year, from mid-year",
+    "a price to join with",
     "a weight of zero",
     "brought in",
     "left out",

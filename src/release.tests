@@ -1,4 +1,5 @@
-import ./economy { Economy, draw_settings }
+import random
+import ./economy { Economy, Item, draw_settings }
 import ./helpers { prices_csv, release_of, weights_csv }
 import ./label { Label, figures }
 import ./model { Truth }
@@ -94,6 +95,35 @@ test "adding later prices changes no earlier figure, nor its bounds" (seed: u32,
     expect again.unrounded.low.equals(figure.unrounded.low)
     expect again.unrounded.high.equals(figure.unrounded.high)
   }
+}
+
+test "a stray price or a mistyped year is refused just when it leaves a category out" (seed: u32) {
+  var economy = Economy.new(seed), rng = random.stream(seed, 3)
+  categories = economy.categories()
+  category = categories[rng.below(categories.size)]
+  from = economy.baskets.keys()[rng.below(economy.baskets.size)]
+  if rng.chance(0.5) {
+    near = (from + rng.between(-2, 1)).clamp(economy.first, economy.last)
+    economy.prices[Item { category, number: 9 }] = Map.of_pairs([(near, 10_000)])
+  } else {
+    edit weights = economy.baskets.get(from) else panic("this is one of its keys")
+    if weights.any((other, weight) => other != category and weight > 0) {
+      weights.retain((other, _) => other != category)
+    }
+
+    economy.baskets[30 * economy.per_year] = Map.of_pairs([(category, 1)])
+  }
+
+  omissions = List
+    .filled_by(economy.last - economy.first + 1, at => economy.first + at)
+    .filter(period => economy.is_omitted(category, period))
+    .map(period => "from {economy.period_name(economy.basket_start(period))} leave out {category},")
+  _ = economy.release(Settings { base_year: 2020 }) catch e {
+    expect omissions.any(words => e.message.contains(words))
+    return
+  }
+
+  expect omissions == []
 }
 
 test "a mistyped character gives a release or a refusal, and never a panic" {
