@@ -1,11 +1,10 @@
 # Notes
 
 ## Open questions for the owner
-SPEC.md is a brief, so each of these was decided without you.
-
-- **Should a basket that leaves out a category which still has prices be refused?** It's accepted,
-  and the category is dropped. So typing 2052 for 2025 in one row of the April example's weights
-  turns its annual rate from 4.3 into 5.1, with no warning. Asking for a weight of zero would stop it.
+- **Should a tie stay settled even after a price has caught up?** The ticket's promise is taken to be
+  about editions in which no price returns after a gap. Catching up can leave a root in a category's
+  index, as any uneven price change can. Say that tea goes 200, missing, 400, 401, and jam 400, 400,
+  400, 401. The last rise of exactly 0.25% is then unsettled, just as it would be with no gap.
 
 ## Rules that must always hold
 1. The true value of every figure lies between its bounds.
@@ -18,6 +17,7 @@ SPEC.md is a brief, so each of these was decided without you.
 7. If a category stays weighted, has the same items priced in two periods, and no others between, its
    change between them is the geometric average of those items' price changes, whatever went missing.
 8. Adding a later period's prices never changes an earlier period's figure.
+9. No category that still has prices leaves the index unless a weight of zero says so.
 
 ## Other rules
 - Weights are spending shares at the link period, which is the one before they take over. They're
@@ -32,6 +32,9 @@ SPEC.md is a brief, so each of these was decided without you.
 - Imputing adds no mark or note, and has no setting.
 - A category that has prices but is in no basket is refused, since it's probably misspelled. So are a
   price of zero and a repeated row.
+- The refusal of a basket that leaves out a category names both, and says that a weight of zero drops
+  a category on purpose. Of several, it names one. If the first weights start in the second period, no
+  basket covers the first, so a price there isn't held against any.
 - Names are compared exactly, apart from the spaces around them. Extra columns are ignored, unless
   two have the same name. That's refused, and so is an unknown setting. Decimals go from 0 to 100,
   and the precision from 1 to 1,000.

@@ -21,6 +21,11 @@ An edition is a folder with three files. Periods are months (`2025-03`) or quart
 | weights.csv | The columns `from`, `category` and `weight`. The rows with one `from` are a whole basket, on any scale. Weights from 2025-01 are linked in 2024-12, and first apply to the change into January. |
 | settings.json | `base_year`, whose average is 100. Optionally `index_decimals` (1), `rate_decimals` (1), and `precision` (40), the significant digits that the bounds keep. |
 
+A basket covers the periods from its `from` until the next takes over, and is refused if it leaves out
+a category that has a price in one of them. To drop a category on purpose, give it a weight of zero.
+So that a category can join, a price in the link period of a basket that lists it doesn't count, if
+it has none in the period before. That basket may still be waiting for its first period.
+
 Each category is a geometric average of its items' price changes (a Jevons index), and the headline
 is the weighted arithmetic average of the categories. A contribution that spans a change of weights
 is split there, by Ribe's method. Ties round away from zero. Contributions are rounded by largest
@@ -45,7 +50,11 @@ bounds. That the real index is inside them rests on proved steps, whose assembly
 The proofs are about a figure's number. Writing that as text, with its sign and point, is only tested.
 
 Proved, with where each proof stops:
-- Adding, subtracting, multiplying, inverting and shortening bounds never loses a true value.
+- Adding, subtracting, multiplying, inverting and shortening bounds never loses a true value. Nor do the
+  powers and roots of bounds by which a price catches up.
+- In an accepted edition, a category that has prices in a period and the one before is listed by the
+  basket that covers that period. That a lone price is refused too, unless it's one to join with, and
+  that no edition is refused needlessly, are only tested. So is putting the baskets in order.
 - Changing the base year changes no rate and no contribution, rounded or unrounded.
 - Rounding counts a level or a rate as settled just when every fraction inside its bounds gives the
   same digits.
@@ -72,7 +81,7 @@ Proved, with where each proof stops:
   bases, are only tested.
 
 Checked on every call, by a check that's proved: the bounds of each geometric average, raised to the
-number of items, are on either side of the product of the price changes.
+number of items, are on either side of the product of what's averaged.
 
 Tested against a separate model (src/model.tests), which is good to 100 decimals:
 - Every figure's bounds and digits, each cell of the release tables and CSV, the notes, and each
@@ -81,8 +90,13 @@ Tested against a separate model (src/model.tests), which is good to 100 decimals
   categories over up to four years. They have missing prices, wild prices, exact ties, and baskets
   that reorder, drop and add categories. Decimals go up to 3, and the precision up to 60.
 - Compared editions differ by prices in either base year, weights, settings and the periods covered.
+- The model imputes each missing price, and says when a basket leaves a category out.
+
+Tested on drawn editions: between two periods with the same items, and no others between, a category's
+change is those items' average whatever went missing. Later prices change no earlier figure.
 
 Tested by examples: refusing bad input, the exit codes, and the layout of a comparison.
 
-Four million prices take about five seconds and 1 GB of memory, or eight seconds if they're all in
+Ten years of monthly prices for 90 categories of 60 items, with 6% missing, take two or three seconds.
+Four million prices take about six seconds and 1 GB of memory, or ten with gaps or if they're all in
 one category. The greatest precision can take tens of times longer, above all with monthly baskets.

@@ -1,6 +1,6 @@
 // The unrounded chained index. Nothing here knows the base year.
 import ./bounds { Bounds, Precision }
-import ./input { Basket, Invalid, Prices }
+import ./input { Basket, Invalid, Prices, Quotes }
 import ./jevons { Series }
 import ./period { Period }
 
@@ -46,6 +46,7 @@ pub fn Chain.new(prices: Prices, baskets: [Basket], precision: Precision) -> Cha
   claim if succeeds { keeps_priced_categories(prices, baskets) }
 
   check_coverage(prices, baskets)
+  check_omissions(prices, baskets)
   in_force = baskets.filter(basket => basket.from.ordinal <= prices.last.ordinal)
   categories = Set.of(in_force.flat_map(basket => basket.weights.keys())).keys()
 
@@ -80,6 +81,41 @@ fn check_coverage(prices: Prices, baskets: [Basket]) {
       fail Invalid { message: "{category} has prices, but never has a weight" }
     }
   }
+}
+
+fn check_omissions(prices: Prices, baskets: [Basket]) {
+  claim if succeeds { keeps_priced_categories(prices, baskets) }
+
+  for category, priced in prices.by_category {
+    for at, basket in baskets {
+      if basket.weights.has(category) { continue }
+      next = baskets.get(at + 1)?.from.ordinal
+      for period, _ in priced {
+        if period.ordinal < basket.from.ordinal or (next is some(end) and period.ordinal >= end) {
+          continue
+        }
+
+        if not is_joining(category, priced, period, baskets) {
+          fail Invalid {
+            message: "the weights from {basket.from} leave out {category}, which has a price in {period}. "
+              + "A weight of zero drops a category on purpose",
+          }
+        }
+      }
+    }
+  }
+}
+
+// A category needs a price in a basket's link period to join it, when the last basket still
+// applies.
+fn is_joining(
+  category: Str,
+  priced: Map<Period, Quotes>,
+  period: Period,
+  baskets: [Basket],
+) -> Bool {
+  not priced.has(period.plus(-1))
+    and baskets.any(basket => basket.from == period.plus(1) and basket.weights.has(category))
 }
 
 fn basket_costs(

@@ -168,6 +168,23 @@ test "prices and weights have to fit each other" {
     == "the first weights have to start with the prices, in 2024-01 or 2024-02"
 }
 
+test "only a price to join with may fall under a basket that leaves its category out" {
+  (rent, next, is_accepted) = each(
+    ("- - 1 1", "Rent=1", true),
+    ("- - 1 1", "Rent=0", true),
+    ("1 - 1 1", "Rent=1", true),  // No basket covers the first period.
+    ("- 1 1 1", "Rent=1", false),
+    ("- 1 - 1", "Rent=0", false),
+    ("- - 1 -", "", false),
+  )
+
+  weights: List<Text> = ["2024-02 Food=1", "2024-04 Food=1 {next}", "2024-05 Rent=1"]
+  found = problem(["Food tea 1 1 1 1", "Rent flat {rent}"], weights)
+  expect found.starts_with(
+    if is_accepted { "accepted" } else { "the weights from 2024-02 leave out Rent," }
+  )
+}
+
 test "the link period alone has a level" {
   expect shown(chain_of("2023-12", ["Food tea 1"], ["2024-01 Food=1"]).levels.values()) == "1"
 }
