@@ -106,8 +106,7 @@ fn check_omissions(prices: Prices, baskets: [Basket]) {
   }
 }
 
-// A category needs a price in a basket's link period to join it, when the last basket still
-// applies.
+// To join a basket, a category needs a price in its link period, which the basket before covers.
 fn is_joining(
   category: Str,
   priced: Map<Period, Quotes>,

@@ -128,10 +128,11 @@ fn Series.caught_up(self, prices: Prices, period: Period) -> Bounds {
     counts.increment(last)
   }
 
+  // The order is fixed, so that the bounds don't depend on that of the file's rows.
   var product = Bounds.whole(1)
-  for last, count in counts {
-    product =
-      product.times(geometric.raised(@level(last).value, count, @precision)).shortened(@precision)
+  for entry in counts.entry_list().sorted_by(entry => entry.key.ordinal) {
+    power = geometric.raised(@level(entry.key).value, entry.value, @precision)
+    product = product.times(power).shortened(@precision)
   }
 
   geometric.root_of(product, @sample.size, @precision)

@@ -84,7 +84,7 @@ test "the unrounded levels give the same rates on either base" (seed: u32) {
   }
 }
 
-test "adding later prices changes no earlier figure, nor its bounds" (seed: u32, periods: u8) {
+fn check_later_prices(seed: u32, periods: u8) {
   settings = Settings { ..draw_settings(seed), base_year: 2020 }
   var economy = Economy.new(seed)
   later = figures(economy.release(settings))
@@ -95,6 +95,14 @@ test "adding later prices changes no earlier figure, nor its bounds" (seed: u32,
     expect again.unrounded.low.equals(figure.unrounded.low)
     expect again.unrounded.high.equals(figure.unrounded.high)
   }
+}
+
+test "adding later prices changes no earlier figure, nor its bounds" (seed: u32, periods: u8) {
+  check_later_prices(seed, periods)
+}
+
+test "nor does the new order of the rows, where several prices catch up at once" {
+  check_later_prices(98, 0)
 }
 
 test "a stray price or a mistyped year is refused just when it leaves a category out" (seed: u32) {
