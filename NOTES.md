@@ -5,6 +5,10 @@
   about editions in which no price returns after a gap. Catching up can leave a root in a category's
   index, as any uneven price change can. Say that tea goes 200, missing, 400, 401, and jam 400, 400,
   400, 401. The last rise of exactly 0.25% is then unsettled, just as it would be with no gap.
+- **Does rule 8 cover a flagged guess?** It's taken not to. At a precision that's far too low, a row's
+  spare units are spread over all its columns. So when a category joins, an earlier contribution that's
+  marked `?` can show other digits, though its bounds are the same. Stopping that would change the
+  guesses of editions that have to keep their digits.
 
 ## Rules that must always hold
 1. The true value of every figure lies between its bounds.

@@ -93,7 +93,8 @@ Tested against a separate model (src/model.tests), which is good to 100 decimals
 - The model imputes each missing price, and says when a basket leaves a category out.
 
 Tested on drawn editions: between two periods with the same items, and no others between, a category's
-change is those items' average whatever went missing. Later prices change no earlier figure.
+change is those items' average whatever went missing. Later prices change no earlier figure, except
+that at too low a precision, a category that joins can move the guess at an unsettled contribution.
 
 Tested by examples: refusing bad input, the exit codes, and the layout of a comparison.
 

@@ -87,11 +87,20 @@ test "the unrounded levels give the same rates on either base" (seed: u32) {
 fn check_later_prices(seed: u32, periods: u8) {
   settings = Settings { ..draw_settings(seed), base_year: 2020 }
   var economy = Economy.new(seed)
-  later = figures(economy.release(settings))
+  later = economy.release(settings)
+  later_figures = figures(later)
   economy.end_at(economy.last - 1 - periods % economy.per_year)
-  for label, figure in figures(economy.release(settings)) {
-    again = later.get(label) else panic("the later edition has no {label}")
-    expect again.flagged_digits() == figure.flagged_digits()
+  earlier = economy.release(settings)
+
+  // If bounds are far too wide, a row's flagged guesses depend on how many columns it has.
+  may_guess_anew = settings.precision < 40 and earlier.categories != later.categories
+  for label, figure in figures(earlier) {
+    again = later_figures.get(label) else panic("the later edition has no {label}")
+    is_guess = label.category is not none and not again.is_settled
+    if not (may_guess_anew and is_guess) {
+      expect again.flagged_digits() == figure.flagged_digits()
+    }
+
     expect again.unrounded.low.equals(figure.unrounded.low)
     expect again.unrounded.high.equals(figure.unrounded.high)
   }
@@ -103,6 +112,10 @@ test "adding later prices changes no earlier figure, nor its bounds" (seed: u32,
 
 test "nor does the new order of the rows, where several prices catch up at once" {
   check_later_prices(98, 0)
+}
+
+test "nor does a category that joins, apart from flagged guesses at too low a precision" {
+  check_later_prices(1_306_304_706, 17)
 }
 
 test "a stray price or a mistyped year is refused just when it leaves a category out" (seed: u32) {
