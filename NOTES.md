@@ -1,27 +1,25 @@
 # Notes
 
 ## Open questions for the owner
-- **Should a tie stay settled even after a price has caught up?** The ticket's promise is taken to be
-  about editions in which no price returns after a gap. Catching up can leave a root in a category's
-  index, as any uneven price change can. Say that tea goes 200, missing, 400, 401, and jam 400, 400,
-  400, 401. The last rise of exactly 0.25% is then unsettled, just as it would be with no gap.
-- **Does rule 8 cover a flagged guess?** It's taken not to. At a precision that's far too low, a row's
-  spare units are spread over all its columns. So when a category joins, an earlier contribution that's
-  marked `?` can show other digits, though its bounds are the same. Stopping that would change the
-  guesses of editions that have to keep their digits.
+None.
 
 ## Rules that must always hold
 1. The true value of every figure lies between its bounds.
 2. A published digit is the one that the true value gives, or else it's flagged before release.
-3. Published contributions add up exactly to the published headline change.
-4. Changing the base year never changes a rate or a contribution.
+3. Published contributions add up exactly to the published headline change. With groups, that goes for
+   both levels: categories to their group, and groups to the headline.
+4. Changing the base year never changes a rate or a contribution, a group's included, and is never
+   reported as a revision of a group's index.
 5. Wherever a reader who works from the rounded figures would get another answer, a note says so.
    The sums that count are listed below.
 6. A real revision is never passed off as rounding or a new base year, nor the other way round.
 7. If a category stays weighted, has the same items priced in two periods, and no others between, its
    change between them is the geometric average of those items' price changes, whatever went missing.
-8. Adding a later period's prices never changes an earlier period's figure.
+8. Adding a later period's prices never changes an earlier period's figure. A category that joins may
+   move a flagged guess, but not its bounds.
 9. No category that still has prices leaves the index unless a weight of zero says so.
+10. Grouping never changes the headline's figures, and a group's own levels and rates never depend on
+    prices or weights outside it.
 
 ## Other rules
 - Weights are spending shares at the link period, which is the one before they take over. They're
@@ -34,6 +32,7 @@
 - A category that was left out or had a weight of zero starts afresh when it gets a weight: prices
   before that link period are forgotten.
 - Imputing adds no mark or note, and has no setting.
+- An exact tie may be unsettled once a price has caught up, as it may after any uneven price change.
 - A category that has prices but is in no basket is refused, since it's probably misspelled. So are a
   price of zero and a repeated row.
 - The refusal of a basket that leaves out a category names both, and says that a weight of zero drops
@@ -74,3 +73,22 @@
   one, once both editions are on one base.
 - Overlapping bounds count as no revision only if any revision that they could hide would round to
   zero at three more decimals than are published. Otherwise they're "too wide to tell".
+
+### Groups
+- A category that groups.csv leaves out or has twice is refused. So are a category that's in no basket,
+  a repeated row, and a group that's named in both files. The refusal names it, or of several, one.
+- A groups.csv with no rows leaves every category out. An aggregates.csv with no rows names no sets.
+- A group may share a category's name. An aggregate is treated as a group, but has no contributions.
+- While a basket gives a group no weight, it contributes zero and has no change of its own. A rate,
+  even between two averages, is given just when both its ends are in one stretch, with or without levels.
+- A reader's sum that needs an absent figure needs no note.
+- A category is waiting if only baskets that wait list it, and a group of such categories isn't shown.
+  One that a basket has listed with a weight of zero isn't waiting, so its group shows contributions.
+- Groups come in the order that their file first names them, aggregates last, and that order breaks a
+  tie between their contributions. Inside a group, categories keep the baskets' order.
+- If a group's contribution is unsettled, so are its categories'.
+- `compare` pairs groups by name, whichever file names them. If the base years differ, each group is
+  matched on its own levels, with the headline's fallbacks. If it has levels in no period of both
+  editions, they're just withdrawn or added. The closing line speaks only of the headline.
+- Moving a category revises the groups' figures that it changes, and never its own contribution, whose
+  new digits are rounding.
