@@ -6,8 +6,22 @@ import ./release { Release }
 
 pub type Measure = index | short_rate | annual_rate
 
-// With a category, this names that category's contribution to a rate.
-pub data Label { period: Period, measure: Measure, category: Text? = none }
+// Whose figure it is.
+pub type Subject =
+  | headline
+  | category(Text)  // Its contribution to the headline's rate.
+
+pub data Label { period: Period, measure: Measure, subject: Subject = :headline }
+
+pub fn Label.is_contribution(self) -> Bool { @subject is :category(_) }
+
+// What goes in the `category` column.
+pub fn Label.subject_name(self) -> Str {
+  match @subject {
+    :headline => ""
+    :category(name) => name
+  }
+}
 
 pub fn Label.measure_name(self) -> Text {
   match @measure {
@@ -20,7 +34,7 @@ pub fn Label.measure_name(self) -> Text {
 pub Label is Shown {
   fn text(self) -> Text {
     whole = "{@period} {@measure_name()}"
-    if @category is some(category) { "{whole}, {category}" } else { whole }
+    if @subject is :headline { whole } else { "{whole}, {@subject_name()}" }
   }
 }
 
@@ -62,5 +76,7 @@ fn add_change(
   claim if are_settled(old all) and change.is_settled() { are_settled(all) }
 
   all[headline] = change.total
-  for at, part in change.parts { all[Label { ..headline, category: categories[at] }] = part }
+  for at, part in change.parts {
+    all[Label { ..headline, subject: :category(categories[at]) }] = part
+  }
 }

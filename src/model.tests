@@ -176,7 +176,7 @@ fn Index.contributions(self, from: Int, to: Int) -> List<Real> {
 // These put the program's answers in the model's terms.
 
 pub fn name_of(label: Label) -> Name {
-  Name { period: "{label.period}", measure: label.measure_name(), category: label.category else "" }
+  Name { period: "{label.period}", measure: label.measure_name(), category: label.subject_name() }
 }
 
 // Readers and comparisons go by the digits that were printed, even those that are a flagged guess.

@@ -36,7 +36,7 @@ pub fn true_value(label: Label, figure: Figure, precision: Precision) -> Text {
   high = decimal_text(figure.unrounded.high, decimals, :ceiling)
   var text = "The figure {figure.digits()} isn't settled. "
   text += "The true value is between {low} and {high}."
-  if label.category is not none {
+  if label.is_contribution() {
     text += " Its rounding also depends on the headline and the other contributions."
   }
 
@@ -69,7 +69,7 @@ fn remarks_on(release: Release, label: Label, figure: Figure) -> List<Text> {
   is_average = period.frequency is :annual
   year_before = period.plus(-period.frequency.per_year)
   remarks: List<Text?> = match label.measure {
-    _ if label.category is not none => [on_balancing(figure)]
+    _ if label.is_contribution() => [on_balancing(figure)]
     :index if is_average => [
       on_averaging(release, period, figure),
       on_applying(release, year_before, Label { period, measure: :annual_rate }, figure),

@@ -210,6 +210,6 @@ test "a contribution has a note if the bounds can't tell whether it was moved" {
 
   expect release.is_settled()
   expect notes(release)
-      .get(Label { period: release.periods[3], measure: :short_rate, category: "Food" })
+      .get(Label { period: release.periods[3], measure: :short_rate, subject: :category("Food") })
     == "The figure {digits} stands for 0.1500. It may have been moved, so that the contributions add up."
 }

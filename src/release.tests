@@ -31,7 +31,7 @@ test "each kind of tie is drawn, and is either rounded as the model says or flag
       direction = if checked.truth.value.sign() < 0 { "fall" } else { "rise" }
       kind: Text = match checked.label {
         Label { measure: :index, .. } => "level"
-        Label { category: none, .. } => direction
+        Label { subject: :headline, .. } => direction
         else => "contribution"
       }
 
@@ -96,7 +96,7 @@ fn check_later_prices(seed: u32, periods: u8) {
   may_guess_anew = settings.precision < 40 and earlier.categories != later.categories
   for label, figure in figures(earlier) {
     again = later_figures.get(label) else panic("the later edition has no {label}")
-    is_guess = label.category is not none and not again.is_settled
+    is_guess = label.is_contribution() and not again.is_settled
     if not (may_guess_anew and is_guess) {
       expect again.flagged_digits() == figure.flagged_digits()
     }

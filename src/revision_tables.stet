@@ -52,7 +52,7 @@ fn rows(comparison: Comparison, leave_out: [Cause]) -> List<List<Text>> {
     var row: List<Text> = [
       "{label.period}",
       label.measure_name(),
-      label.category else "",
+      label.subject_name(),
       difference.earlier?.flagged_digits() else "",
       difference.later?.flagged_digits() else "",
     ]

@@ -50,8 +50,8 @@ test "a corrected price is found under a new base year, and nowhere else" (seed:
   found = compare(earlier, economy.release(Settings { base_year: 2021, index_decimals: 2 }))
   last = when(economy.period_name(economy.last))
   for label, difference in found.differences {
-    is_affected =
-      [last, last.year()].has(label.period) and (label.category else category) == category
+    is_affected = [last, last.year()].has(label.period)
+      and (label.subject is :headline or label.subject == :category(category))
     expect difference.cause.is_revision == is_affected
   }
 }
@@ -81,7 +81,9 @@ test "a price in the new base year revises nothing that came before it" (seed: u
   for label, difference in found.differences {
     limit = if label.period.frequency is :annual { corrected.year() } else { corrected }
     if label.period.ordinal < limit.ordinal { expect not difference.cause.is_revision }
-    if label.period == corrected and label.category is none { expect difference.cause.is_revision }
+    if label.period == corrected and label.subject is :headline {
+      expect difference.cause.is_revision
+    }
   }
 }
 

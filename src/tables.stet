@@ -2,12 +2,12 @@
 import csv
 import unicode
 import ./figure { Figure }
-import ./label { Label, Measure, figures }
+import ./label { Label, Measure, Subject, figures }
 import ./notes { notes }
 import ./period { Period }
 import ./release { Release }
 
-data Column { title: Text, measure: Measure, category: Text? = none }
+data Column { title: Text, measure: Measure, subject: Subject = :headline }
 data Page { figures: Map<Label, Figure>, notes: Map<Label, Text> }
 
 pub fn as_text(release: Release) -> Text {
@@ -24,7 +24,7 @@ pub fn as_text(release: Release) -> Text {
   out += page.grid("Index and rates of change (%)", release.periods, [index, short, annual])
   out += page.grid("Annual averages", years, [index, annual])
   for rate in [short, annual] {
-    parts = release.categories.map(name => Column { ..rate, title: name, category: name })
+    parts = release.categories.map(name => Column { ..rate, title: name, subject: :category(name) })
     out += page.grid(
       "Contributions to the {rate.title.lower_ascii()} (percentage points)",
       release.periods,
@@ -47,7 +47,7 @@ fn Page.grid(self, title: Str, periods: [Period], columns: [Column]) -> Text {
     cells = columns.map(column => @cell(Label {
       period,
       measure: column.measure,
-      category: column.category,
+      subject: column.subject,
     }))
 
     if cells.any(cell => not cell.is_empty()) { rows.push(["{period}"] + cells) }
@@ -80,7 +80,7 @@ pub fn as_csv(release: Release) -> Text {
     out.write_row([
       "{label.period}",
       label.measure_name(),
-      label.category else "",
+      label.subject_name(),
       figure.digits(),
       if figure.is_settled { "yes" } else { "no" },
       noted.get(label) else "",
