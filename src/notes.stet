@@ -3,20 +3,26 @@
 import ./bounds { Precision }
 import ./figure { Figure, decimal_text, round, round_exact, rounds_to }
 import ./fraction { Fraction }
-import ./label { Label, figures }
-import ./period { Period }
+import ./label { Label, Measure, Subject, figures }
+import ./period { Frequency, Period }
 import ./release { Release }
 
 // How many more decimals a note shows than the tables do, at least.
 const extra_decimals = 3
 
+// One subject's published figures, for a reader to work from. A sum that needs an absent one can't
+// be done, and so needs no note.
+type Worksheet { published: read Map<Label, Figure>, subject: Subject, frequency: Frequency }
+
 // Only the figures that need a note have an entry.
 pub fn notes(release: Release) -> Map<Label, Text> {
   claim every label, figure in figures(release) { figure.is_settled or result.has(label) }
 
+  published = figures(release)
   var by_label = Map<Label, Text>()
-  for label, figure in figures(release) {
-    remarks = remarks_on(release, label, figure)
+  for label, figure in published {
+    sheet = Worksheet { published, subject: label.subject, frequency: release.frequency }
+    remarks = sheet.remarks_on(label, figure)
     if figure.is_settled and remarks.is_empty() { continue }
     by_label[label] = ([true_value(label, figure, release.settings.precision)] + remarks).join(" ")
   }
@@ -64,29 +70,26 @@ fn in_more_detail(figure: Figure) -> Figure {
 }
 
 // No sum uses a later period, so adding one never gives an old figure a note.
-fn remarks_on(release: Release, label: Label, figure: Figure) -> List<Text> {
+fn Worksheet.remarks_on(self, label: Label, figure: Figure) -> List<Text> {
   period = label.period
   is_average = period.frequency is :annual
   year_before = period.plus(-period.frequency.per_year)
   remarks: List<Text?> = match label.measure {
     _ if label.is_contribution() => [on_balancing(figure)]
     :index if is_average => [
-      on_averaging(release, period, figure),
-      on_applying(release, year_before, Label { period, measure: :annual_rate }, figure),
+      @on_averaging(period, figure),
+      @on_applying(year_before, period, :annual_rate, figure),
     ]
     :index => [
-      on_applying(release, period.plus(-1), Label { period, measure: :short_rate }, figure),
-      on_applying(release, year_before, Label { period, measure: :annual_rate }, figure),
+      @on_applying(period.plus(-1), period, :short_rate, figure),
+      @on_applying(year_before, period, :annual_rate, figure),
     ]
-    :short_rate => [on_dividing(release, period.plus(-1), period, figure)]
+    :short_rate => [@on_dividing(period.plus(-1), period, figure)]
     :annual_rate if is_average => [
-      on_dividing(release, year_before, period, figure),
-      on_totaling(release, period, figure),
+      @on_dividing(year_before, period, figure),
+      @on_totaling(period, figure),
     ]
-    :annual_rate => [
-      on_dividing(release, year_before, period, figure),
-      on_compounding(release, period, figure),
-    ]
+    :annual_rate => [@on_dividing(year_before, period, figure), @on_compounding(period, figure)]
   }
 
   remarks.filter_map(remark => remark)
@@ -100,9 +103,9 @@ fn other_answer(figure: Figure, worked_out: Fraction) -> Text? {
   if answer.units.compare(figure.units) == 0 { none } else { answer.digits() }
 }
 
-fn on_dividing(release: Release, from: Period, to: Period, rate: Figure) -> Text? {
-  before = level(release, from)
-  after = level(release, to)
+fn Worksheet.on_dividing(self, from: Period, to: Period, rate: Figure) -> Text? {
+  before = try @figure(from, :index)
+  after = try @figure(to, :index)
   if before.units.is_zero() {
     return "The published index for {from} is {before.digits()}, so it gives no rate."
   }
@@ -111,37 +114,37 @@ fn on_dividing(release: Release, from: Period, to: Period, rate: Figure) -> Text
   "The published index, {before.digits()} to {after.digits()}, gives {answer}."
 }
 
-// The earliest levels have no rate that leads to them.
-fn on_applying(release: Release, from: Period, by: Label, after: Figure) -> Text? {
-  rate = try headline(release, by)
-  before = level(release, from)
+fn Worksheet.on_applying(self, from: Period, to: Period, measure: Measure, after: Figure) -> Text? {
+  rate = try @figure(to, measure)
+  before = try @figure(from, :index)
   answer = try other_answer(after, before.published().times(as_growth(rate.published())))
-  "The published {by.measure_name()}, {rate.digits()} on {before.digits()}, gives {answer}."
+  name = Label { period: to, measure }.measure_name()
+  "The published {name}, {rate.digits()} on {before.digits()}, gives {answer}."
 }
 
-fn on_compounding(release: Release, last: Period, rate: Figure) -> Text? {
+fn Worksheet.on_compounding(self, last: Period, rate: Figure) -> Text? {
   var growth = Fraction.whole(1)
-  for period in last.plus(1 - release.frequency.per_year).through(last) {
-    change = release.rates.short.get(period) else panic("each period but the first has a rate")
-    growth = growth.times(as_growth(change.total.published()))
+  for period in last.plus(1 - @frequency.per_year).through(last) {
+    growth = growth.times(as_growth((try @figure(period, :short_rate)).published()))
   }
 
   answer = try other_answer(rate, as_rate(growth))
-  "The published {release.frequency.name} rates compound to {answer}."
+  "The published {@frequency.name} rates compound to {answer}."
 }
 
-fn on_averaging(release: Release, year: Period, average: Figure) -> Text? {
-  count = Fraction.whole(release.frequency.per_year)
-  answer = try other_answer(average, total_of_levels(release, year).over(count))
-  "The published {release.frequency.name} levels average {answer}."
+fn Worksheet.on_averaging(self, year: Period, average: Figure) -> Text? {
+  total = try @total_of_levels(year)
+  answer = try other_answer(average, total.over(Fraction.whole(@frequency.per_year)))
+  "The published {@frequency.name} levels average {answer}."
 }
 
-fn on_totaling(release: Release, year: Period, rate: Figure) -> Text? {
-  before = total_of_levels(release, year.plus(-1))
+fn Worksheet.on_totaling(self, year: Period, rate: Figure) -> Text? {
+  before = try @total_of_levels(year.plus(-1))
+  after = try @total_of_levels(year)
   if before.sign() == 0 { return none }  // Its average is zero too, which `on_dividing` notes.
 
-  answer = try other_answer(rate, as_rate(total_of_levels(release, year).over(before)))
-  "The published {release.frequency.name} levels, totaled for each year, give {answer}."
+  answer = try other_answer(rate, as_rate(after.over(before)))
+  "The published {@frequency.name} levels, totaled for each year, give {answer}."
 }
 
 fn on_balancing(contribution: Figure) -> Text? {
@@ -154,19 +157,13 @@ fn on_balancing(contribution: Figure) -> Text? {
   "It's moved from {alone.digits()}, so that the contributions add up."
 }
 
-fn level(release: Release, period: Period) -> read Figure {
-  release.levels.get(period) else panic("a rate or an average only spans published levels")
+fn Worksheet.figure(self, period: Period, measure: Measure) -> read Figure? {
+  @published.get(Label { period, measure, subject: @subject })
 }
 
-fn headline(release: Release, rate: Label) -> read Figure? {
-  if rate.measure is :short_rate { return release.rates.short.get(rate.period)?.total }
-  if rate.period.frequency is :annual { return release.rates.of_averages.get(rate.period) }
-  release.rates.annual.get(rate.period)?.total
-}
-
-fn total_of_levels(release: Release, year: Period) -> Fraction {
+fn Worksheet.total_of_levels(self, year: Period) -> Fraction? {
   var sum = Fraction.whole(0)
-  for period in year.split(release.frequency) { sum = sum.plus(level(release, period).published()) }
+  for period in year.split(@frequency) { sum = sum.plus((try @figure(period, :index)).published()) }
   sum
 }
 
