@@ -48,6 +48,18 @@ pub fn weights_csv(rows: [Text]) -> Text {
   text
 }
 
+// Each row is a group and some of its categories, such as "Food Bread Fruit". An underscore stands
+// for a space in the group's name.
+pub fn groups_csv(rows: [Text]) -> Text {
+  var text = "group,category\n"
+  for row in rows {
+    words = row.words().list()
+    for category in words[1..] { text.add("{words[0].replace("_", " ")},{category}\n") }
+  }
+
+  text
+}
+
 pub fn chain_of(
   first: Str,
   prices: [Text],

@@ -1,4 +1,4 @@
-// Reads the tables of prices and weights.
+// Reads the tables of prices, weights and groups.
 import csv
 import unicode
 import ./fraction { Fraction }
@@ -18,6 +18,9 @@ pub type Prices {
 
 // The weight of each category, from one period until the next basket takes over.
 pub type Basket { pub readonly from: Period, pub readonly weights: Map<Text, Fraction> }
+
+// Each group's categories. The groups are in the order that the file first names them.
+pub type Memberships = Map<Text, Set<Text>>
 
 pub fn read_prices(text: Str) -> Prices {
   var by_category = Map<Text, Map<Period, Quotes>>(), span: (Period, Period)? = none
@@ -74,6 +77,19 @@ pub fn read_weights(text: Str) -> List<Basket> {
   }
 
   baskets.values().sorted_by(basket => basket.from.ordinal)
+}
+
+pub fn read_groups(text: Str) -> Memberships {
+  var groups = Map<Text, Set<Text>>()
+  each_row(text, ["group", "category"], cells => {
+    group = read_name("group", cells[0])
+    category = read_name("category", cells[1])
+    edit members = groups.get_or_insert(group, Set())
+    if members.has(category) { fail Invalid { message: "{category} is already in {group}" } }
+    members.add(category)
+  })
+
+  groups
 }
 
 // Passes on each row's cells in the order of `columns`, and adds its line number to a failure.

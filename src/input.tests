@@ -10,6 +10,11 @@ fn weight_problem(rows: Str) -> Text {
   "accepted"
 }
 
+fn group_problem(rows: Str) -> Text {
+  _ = read_groups("group,category\n{rows}") catch e { return e.message }
+  "accepted"
+}
+
 test "reads a spreadsheet's prices, in any order" {
   prices = read_prices(
     "\u{feff}Item,Shop, Price,Period,Category\r\n"
@@ -53,4 +58,10 @@ test "says what's wrong with the weights" {
   expect weight_problem("2024-01,Food,") == "line 2: expected a weight such as 12 or 3.49, not ''"
   expect weight_problem("2024-01,Food,1\n2024-01,Food,2")
     == "line 3: Food already has a weight from 2024-01"
+}
+
+test "says what's wrong with the groups" {
+  expect group_problem("Food,Tea\nHome,Tea\n Food ,Tea") == "line 4: Tea is already in Food"
+  expect group_problem(",Tea") == "line 2: the group is blank"
+  expect group_problem("Food,") == "line 2: the category is blank"
 }

@@ -1,9 +1,10 @@
-// The command line. An edition is a folder that holds prices.csv, weights.csv and settings.json.
+// The command line.
 import cli
 import io
 import json
 import system
-import ./input { Invalid }
+import ./grouping { GroupFiles }
+import ./input { Invalid, Memberships }
 import ./label { figures }
 import ./notes
 import ./release { Release, Settings }
@@ -12,7 +13,7 @@ import ./revisions
 import ./tables
 
 // Builds a chained consumer price index, and rounds it for publication. An edition is a folder that
-// holds prices.csv, weights.csv and settings.json.
+// holds prices.csv, weights.csv and settings.json, and may hold groups.csv and aggregates.csv.
 type Command =
   | release(edition: cli.File, ReleaseOptions)                   // print an edition's tables
   | compare(earlier: cli.File, later: cli.File, CompareOptions)  // explain how two editions differ
@@ -48,9 +49,18 @@ fn load(edition: cli.File) -> Release {
 
   prices = parse_file(edition, "prices.csv", input.read_prices)
   baskets = parse_file(edition, "weights.csv", input.read_weights)
-  Release.new(prices, baskets, settings) catch e {
+  files = GroupFiles {
+    groups: groups_if_any(edition, "groups.csv"),
+    aggregates: groups_if_any(edition, "aggregates.csv") else Map(),
+  }
+
+  Release.new(prices, baskets, settings, files) catch e {
     fail Invalid { message: "{edition.text()}: {e.message}" }
   }
+}
+
+fn groups_if_any(edition: cli.File, name: Str) -> Memberships? {
+  parse_file(edition, name, input.read_groups) catch io.Error { reason: :missing, .. } { none }
 }
 
 fn parse_file<T: Owned>(edition: cli.File, name: Str, parse: fn(Str) -> T fails Invalid) -> T {

@@ -1,7 +1,7 @@
 // These tests run the real main on a simulated machine.
 import csv
 import server/scenarios { CommandResult, run_command, write_file }
-import ./helpers { prices_csv, weights_csv }
+import ./helpers { groups_csv, prices_csv, weights_csv }
 
 fn with_tool(scene: fn()) { scenarios.run(main, autostart: false, scene) }
 
@@ -471,5 +471,52 @@ test "either command refuses a basket that leaves out a category with prices" wi
     }
 
     expect run_command("release zero").exit_code == 0
+  })
+}
+
+fn write_four_categories(folder: Str) {
+  write_edition(
+    folder,
+    [
+      "Bread loaf 1.40 1.43 1.47 1.46 1.52",
+      "Rent flat 800 807 811 823 829",
+      "Fruit apples 2.10 2.25 - 2.19 2.31",
+      "Fruit pears 2.60 2.55 2.71 2.74 2.80",
+      "Power kWh 0.280 0.271 0.276 0.293 0.301",
+    ],
+    weights: [
+      "2024-Q1 Bread=14 Rent=52 Fruit=11 Power=23",
+      "2025-Q1 Bread=15 Rent=54 Fruit=12 Power=19",
+    ],
+  )
+}
+
+const housing_and_food: List<Text> = ["Housing Power Rent", "Food Bread Fruit"]
+
+test "either command refuses groups that don't fit the baskets" with scenarios {
+  with_tool(() => {
+    write_four_categories("a")
+    write_file("a/groups.csv", groups_csv(["Housing Rent", "Food Bread Fruit"]))
+    expect run_command("release a") == refusal(1, "a: groups.csv leaves out Power")
+
+    write_file("a/groups.csv", groups_csv(["Housing Rent Power Rent", "Food Bread Fruit"]))
+    expect run_command("release a")
+      == refusal(1, "a/groups.csv: line 4: Rent is already in Housing")
+
+    write_file("a/groups.csv", groups_csv(housing_and_food))
+    write_four_categories("b")
+    write_file("b/groups.csv", groups_csv(housing_and_food))
+    write_file("b/aggregates.csv", groups_csv(["Core Bread Rnet"]))
+    expect run_command("compare a b")
+      == refusal(1, "b: aggregates.csv puts Rnet in Core, but no basket lists it")
+  })
+}
+
+test "a file of groups that can't be read isn't taken to be absent" with scenarios {
+  with_tool(() => {
+    write_four_categories("a")
+    write_file("a/{each("groups.csv", "aggregates.csv")}", [u8(0xff)])
+    found = run_command("release a")
+    expect found.exit_code == 2 and found.stdout == ""
   })
 }

@@ -4,6 +4,7 @@ import ./bounds { Bounds, Precision }
 import ./breakdown { Breakdown }
 import ./chain { Chain, percent_change }
 import ./figure { Figure, round }
+import ./grouping { GroupFiles, Grouping }
 import ./input { Basket, Invalid, Prices }
 import ./period { Frequency, Period, Year }
 
@@ -29,13 +30,20 @@ pub data Release {
   settings: Settings,
   frequency: Frequency,
   categories: List<Text>,
+  grouping: Grouping,
   periods: List<Period>,
   levels: Map<Period, Figure>,  // Each period's, and then each complete year's average.
   rates: Rates,
 }
 
-pub fn Release.new(prices: Prices, baskets: [Basket], settings: Settings) -> Release {
+pub fn Release.new(
+  prices: Prices,
+  baskets: [Basket],
+  settings: Settings,
+  files: GroupFiles = GroupFiles {},
+) -> Release {
   chain = Chain.new(prices, baskets, settings.precision)
+  grouping = Grouping.new(files, baskets, chain.categories)
   base = chain.levels.get(Period.whole_year(settings.base_year)) else fail Invalid {
     message: "the prices don't cover all of the base year, {settings.base_year}",
   }
@@ -49,6 +57,7 @@ pub fn Release.new(prices: Prices, baskets: [Basket], settings: Settings) -> Rel
     settings,
     frequency: prices.first.frequency,
     categories: chain.categories,
+    grouping,
     periods: chain.periods,
     levels,
     rates: Rates.new(chain, prices.first.frequency, settings.rate_decimals),

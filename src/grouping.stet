@@ -1,0 +1,69 @@
+// Which categories are published together.
+import ./input { Basket, Invalid, Memberships }
+
+// What groups.csv and aggregates.csv say. An edition needn't have either.
+pub data GroupFiles { groups: Memberships? = none, aggregates: Memberships = Map() }
+
+// The members are positions in the edition's list of categories, lowest first.
+pub data Group { name: Text, members: List<Int> }
+
+// The groups and aggregates that are shown, in their files' order.
+pub type Grouping { pub readonly groups: List<Group>, pub readonly aggregates: List<Group> }
+
+// `categories` are those that aren't waiting.
+pub fn Grouping.new(files: GroupFiles, baskets: [Basket], categories: [Text]) -> Grouping {
+  listed = Set.of(baskets.flat_map(basket => basket.weights.keys()))
+  check_known(files.aggregates, "aggregates.csv", listed)
+  aggregates = shown(files.aggregates, categories)
+  groups = files.groups else return Grouping { groups: [], aggregates }
+
+  check_known(groups, "groups.csv", listed)
+  check_one_group_each(groups, listed)
+  for name, _ in groups {
+    if files.aggregates.has(name) {
+      fail Invalid { message: "{name} is named in both groups.csv and aggregates.csv" }
+    }
+  }
+
+  Grouping { groups: shown(groups, categories), aggregates }
+}
+
+fn check_known(groups: Memberships, file: Str, listed: Set<Text>) {
+  for name, members in groups {
+    for category in members {
+      if not listed.has(category) {
+        fail Invalid { message: "{file} puts {category} in {name}, but no basket lists it" }
+      }
+    }
+  }
+}
+
+fn check_one_group_each(groups: Memberships, listed: Set<Text>) {
+  var group_of = Map<Text, Text>()
+  for name, members in groups {
+    for category in members {
+      if group_of.get(category) is some(other) {
+        fail Invalid { message: "groups.csv puts {category} in both {other} and {name}" }
+      }
+
+      group_of[category] = name
+    }
+  }
+
+  for category in listed {
+    if not group_of.has(category) { fail Invalid { message: "groups.csv leaves out {category}" } }
+  }
+}
+
+// Leaves out the categories that are waiting, and any group that has no others.
+fn shown(groups: Memberships, categories: [Text]) -> List<Group> {
+  var positions = Map<Text, Int>()
+  for at, category in categories { positions[category] = at }
+
+  groups
+    .map((name, members) => Group {
+      name,
+      members: members.filter_map(category => positions.get(category)).sorted(),
+    })
+    .filter(group => not group.members.is_empty())
+}
