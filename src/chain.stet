@@ -163,6 +163,35 @@ fn chained_levels(first: Period, links: [Link], precision: Precision) -> Map<Per
   levels
 }
 
+// The index of just the categories at these positions, with a chain for each run of baskets that
+// give them some weight. Those chains aren't broken down, so they have no categories.
+pub fn Chain.stretches(self, members: [Int]) -> List<Chain> {
+  links = @links.map(link => link.restricted_to(members, @precision))
+  var stretches = List<Chain>()
+  for run in links.split_where(link => link.costs[0].total.high.sign() == 0) {
+    last = run.last() else continue
+    first = run[0].start
+    stretches.push(Chain {
+      categories: [],
+      periods: first.through(last.start.plus(last.costs.size - 1)),
+      levels: chained_levels(first, run, @precision),
+      links: run,
+      precision: @precision,
+    })
+  }
+
+  stretches
+}
+
+fn Link.restricted_to(self, members: [Int], precision: Precision) -> Link {
+  costs = @costs.map(cost => Cost {
+    by_category: [],
+    total: bounds.total(members.map(at => cost.by_category[at]), precision),
+  })
+
+  Link { start: @start, costs }
+}
+
 // A span that crosses a change of weights is split there, and each piece uses its own weights,
 // scaled by the growth before it. That's Ribe's method, and the parts add up to the whole.
 pub fn Chain.movement(self, from: Period, to: Period) -> Movement {

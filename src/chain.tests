@@ -148,6 +148,37 @@ test "only a complete year has an average" {
   expect shown(chain.levels.values()) == "1 2 3 4 5 6 3.5"
 }
 
+test "a group's stretch runs from the link where it gets weight to the last period that has some" {
+  chain = chain_of(
+    "2024-01",
+    ["Rent flat 1 2 3 4 5 6 7", "Coal sack 1 2 4 8 - - -", "Gas therm - - - - 5 6 9"],
+    [
+      "2024-01 Rent=1 Coal=1",
+      "2024-03 Rent=1 Coal=0",
+      "2024-04 Rent=1 Coal=1",
+      "2024-05 Rent=1",
+      "2024-06 Rent=1 Gas=1",
+      "2024-07 Rent=0 Gas=2",
+    ],
+  )
+
+  found = chain.stretches([1, 2]).map(
+    stretch => "{stretch.periods.map(period => "{period}").join(" ")}: {shown(stretch.levels.values())}"
+  )
+  expect found
+    == ["2024-01 2024-02: 1 2", "2024-03 2024-04: 1 2", "2024-05 2024-06 2024-07: 1 1.2 1.8"]
+}
+
+test "a stretch carries on when its weight passes from one category to another" {
+  chain = chain_of(
+    "2024-01",
+    ["Coal sack 1 2 -", "Gas therm - 4 5", "Rent flat 1 9 3"],
+    ["2024-01 Coal=1 Gas=0 Rent=1 Pets=0", "2024-03 Gas=1 Rent=1"],
+  )
+  expect chain.stretches([0, 1]).map(stretch => shown(stretch.levels.values())) == ["1 2 2.5"]
+  expect chain.stretches([3]).is_empty()
+}
+
 fn problem(prices: [Text], weights: [Text]) -> Text {
   _ = chain_of("2024-01", prices, weights) catch e { return e.message }
   "accepted"
