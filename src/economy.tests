@@ -1,5 +1,7 @@
 // Draws an edition's prices and weights, in any shape that the program accepts.
 import random { Rng }
+import ./grouping { GroupFiles }
+import ./helpers { groups_csv }
 import ./input
 import ./release { Release, Settings }
 
@@ -14,6 +16,8 @@ pub data Economy {
   last: Int,
   prices: Map<Item, Map<Int, Int>>,   // By item and period, in ten-thousandths.
   baskets: Map<Int, Map<Text, Int>>,  // By the period that they take over in, earliest first.
+  groups: Map<Text, List<Text>> = Map(),
+  aggregates: Map<Text, List<Text>> = Map(),
 }
 
 type Climate =
@@ -37,6 +41,63 @@ pub fn Economy.new(seed: u32) -> Economy {
   }
 
   economy
+}
+
+pub fn Economy.grouped(seed: u32) -> Economy {
+  var economy = Economy.new(seed)
+  economy.draw_groups(seed)
+  economy
+}
+
+// Draws groups, aggregates or both. Some of them share a category's name.
+pub fn Economy.draw_groups(edit self, seed: u32) {
+  var rng = random.stream(seed, 4), categories = @categories()
+  var titles: List<Text> = ["Rent", "Goods", "Services", "Core", "Food"]
+  rng.shuffle(edit categories)
+  rng.shuffle(edit titles)
+  @groups = Map()
+  @aggregates = Map()
+  if rng.chance(0.8) {
+    for category in categories {
+      @groups.get_or_insert(titles[rng.below(3)], []).push(category)
+    }
+  }
+
+  for title in titles[3..] {
+    if @groups.is_empty() or rng.chance(0.4) {
+      @aggregates[title] = rng.sample(categories, rng.between(1, categories.size))
+    }
+  }
+}
+
+pub fn Economy.groups_and_aggregates(self) -> List<(Text, List<Text>)> {
+  (@groups.entry_list() + @aggregates.entry_list()).map(entry => (entry.key, entry.value))
+}
+
+// Each of a group's stretches, as an economy of its categories alone.
+pub fn Economy.stretches(self, members: [Text]) -> List<Economy> {
+  var stretches = List<Economy>()
+  for period in @first + 1..=@last {
+    if members.all(category => @weight(category, period) == 0) { continue }
+    if stretches.last()?.last != period - 1 {
+      var prices = copy @prices
+      prices.retain((item, _) => members.has(item.category))
+      stretches.push(Economy {
+        per_year: @per_year,
+        first: period - 1,
+        last: period,
+        prices,
+        baskets: Map(),
+      })
+    }
+
+    from = @basket_start(period)
+    edit stretch = stretches[stretches.size - 1]
+    stretch.last = period
+    stretch.baskets[from] = Map.of(members, category => (category, @weight(category, period)))
+  }
+
+  stretches
 }
 
 // Each basket lists some of the categories, in its own order. The last may come after the prices.
@@ -220,7 +281,16 @@ pub fn draw_settings(seed: u32) -> Settings {
 }
 
 pub fn Economy.release(self, settings: Settings) -> Release {
-  Release.new(input.read_prices(@prices_csv()), input.read_weights(@weights_csv()), settings)
+  files = GroupFiles {
+    groups: if @groups.is_empty() { none } else { memberships(@groups) },
+    aggregates: memberships(@aggregates),
+  }
+
+  Release.new(input.read_prices(@prices_csv()), input.read_weights(@weights_csv()), settings, files)
+}
+
+fn memberships(groups: Map<Text, List<Text>>) -> input.Memberships {
+  input.read_groups(groups_csv(groups.map((name, members) => "{name} {members.join(" ")}")))
 }
 
 test "a few dozen draws have every shape" {

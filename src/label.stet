@@ -2,7 +2,7 @@
 import ./breakdown { Breakdown }
 import ./figure { Figure }
 import ./period { Period }
-import ./release { Release }
+import ./release { GroupIndex, Release }
 
 pub type Measure = index | short_rate | annual_rate
 
@@ -10,6 +10,7 @@ pub type Measure = index | short_rate | annual_rate
 pub type Subject =
   | headline
   | category(Text)  // Its contribution to the headline's rate.
+  | group(Text)     // A group's or an aggregate's own level or rate.
 
 pub data Label { period: Period, measure: Measure, subject: Subject = :headline }
 
@@ -19,15 +20,16 @@ pub fn Label.is_contribution(self) -> Bool { @subject is :category(_) }
 pub fn Label.subject_name(self) -> Str {
   match @subject {
     :headline => ""
-    :category(name) => name
+    :category(name) | :group(name) => name
   }
 }
 
 pub fn Label.measure_name(self) -> Text {
+  prefix = if @subject is :group(_) { "group " } else { "" }
   match @measure {
-    :index => "index"
-    :short_rate => "{@period.frequency.name} rate"
-    :annual_rate => "annual rate"
+    :index => "{prefix}index"
+    :short_rate => "{prefix}{@period.frequency.name} rate"
+    :annual_rate => "{prefix}annual rate"
   }
 }
 
@@ -62,6 +64,7 @@ pub fn figures(release: Release) -> Map<Label, Figure> {
     }
 
     if release.rates.of_averages.get(period) is some(rate) { all[annual] = rate }
+    for group in release.group_indexes { add_group(edit all, period, group) }
   }
 
   all
@@ -78,5 +81,19 @@ fn add_change(
   all[headline] = change.total
   for at, part in change.parts {
     all[Label { ..headline, subject: :category(categories[at]) }] = part
+  }
+}
+
+fn add_group(edit all: Map<Label, Figure>, period: Period, group: GroupIndex) {
+  claim if are_settled(old all) and group.is_settled() { are_settled(all) }
+
+  index = Label { period, measure: :index, subject: :group(group.name) }
+  if group.levels.get(period) is some(level) { all[index] = level }
+  if group.rates.short.get(period) is some(rate) {
+    all[Label { ..index, measure: :short_rate }] = rate
+  }
+
+  if group.rates.annual.get(period) is some(rate) {
+    all[Label { ..index, measure: :annual_rate }] = rate
   }
 }

@@ -22,34 +22,65 @@ pub fn Truth.digits(self) -> Text { @published.digits(@decimals) }
 // Every figure that a release should have.
 pub fn truths(economy: Economy, settings: Settings) -> Map<Name, Truth> {
   index = Index.new(economy)
-  base = index.averages.get(settings.base_year) else panic("a test's base year is complete")
-
-  var all = Map<Name, Truth>()
+  var all = levels_and_rates(economy, index, settings)
   for to in economy.first..=economy.last {
     period = economy.period_name(to)
-    all[Name { period, measure: "index" }] =
-      round(percent(index.level(to), base), settings.index_decimals)
-
-    for (measure, from) in [(short_rate(economy), to - 1), ("annual rate", to - economy.per_year)] {
-      if from < economy.first { continue }
-      headline = round(rate(index.level(from), index.level(to)), settings.rate_decimals)
-      all[Name { period, measure }] = headline
+    for (measure, from) in spans(economy, to) {
+      headline = copy all.get(Name { period, measure }) else panic("each span has a rate")
       for at, part in share_out(headline, index.contributions(from, to)) {
         all[Name { period, measure, category: index.categories[at] }] = part
       }
     }
   }
 
+  for (group, members) in economy.groups_and_aggregates() {
+    for alone in economy.stretches(members) {
+      for name, truth in levels_and_rates(alone, Index.new(alone), settings) {
+        all[name.in_group(group)] = truth
+      }
+    }
+  }
+
+  all
+}
+
+pub fn Name.in_group(self, group: Str) -> Name {
+  Name { period: @period, measure: "group {@measure}", category: group }
+}
+
+// There are no levels unless the economy holds the whole base year.
+fn levels_and_rates(economy: Economy, index: Index, settings: Settings) -> Map<Name, Truth> {
+  var all = Map<Name, Truth>(), levels = Map<Text, Real>()
+  for to in economy.first..=economy.last {
+    period = economy.period_name(to)
+    levels[period] = index.level(to)
+    for (measure, from) in spans(economy, to) {
+      all[Name { period, measure }] =
+        round(rate(index.level(from), index.level(to)), settings.rate_decimals)
+    }
+  }
+
   for year, average in index.averages {
     period = "{year}"
-    all[Name { period, measure: "index" }] = round(percent(average, base), settings.index_decimals)
+    levels[period] = average
     if index.averages.get(year - 1) is some(before) {
       all[Name { period, measure: "annual rate" }] =
         round(rate(before, average), settings.rate_decimals)
     }
   }
 
+  base = index.averages.get(settings.base_year) else return all
+  for period, level in levels {
+    all[Name { period, measure: "index" }] = round(percent(level, base), settings.index_decimals)
+  }
+
   all
+}
+
+// The rates that end in a period, and where each starts.
+fn spans(economy: Economy, to: Int) -> List<(Text, Int)> {
+  both: List<(Text, Int)> = [(short_rate(economy), to - 1), ("annual rate", to - economy.per_year)]
+  both.filter(((_, from)) => from >= economy.first)
 }
 
 pub fn short_rate(economy: Economy) -> Str {

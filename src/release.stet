@@ -4,7 +4,7 @@ import ./bounds { Bounds, Precision }
 import ./breakdown { Breakdown }
 import ./chain { Chain, percent_change }
 import ./figure { Figure, round }
-import ./grouping { GroupFiles, Grouping }
+import ./grouping { Group, GroupFiles, Grouping }
 import ./input { Basket, Invalid, Prices }
 import ./period { Frequency, Period, Year }
 
@@ -26,6 +26,15 @@ pub data Rates {
   of_averages: Map<Period, Figure>,  // A year's average on the year before's.
 }
 
+// A rate is only given within a stretch.
+pub data GroupRates {
+  short: Map<Period, Figure>,
+  annual: Map<Period, Figure>,  // Those between two years' averages too.
+}
+
+// A group's or an aggregate's own figures. Only a stretch that holds the base year has levels.
+pub data GroupIndex { name: Text, levels: Map<Period, Figure>, rates: GroupRates }
+
 pub data Release {
   settings: Settings,
   frequency: Frequency,
@@ -34,6 +43,7 @@ pub data Release {
   periods: List<Period>,
   levels: Map<Period, Figure>,  // Each period's, and then each complete year's average.
   rates: Rates,
+  group_indexes: List<GroupIndex>,  // The aggregates come last.
 }
 
 pub fn Release.new(
@@ -44,13 +54,8 @@ pub fn Release.new(
 ) -> Release {
   chain = Chain.new(prices, baskets, settings.precision)
   grouping = Grouping.new(files, baskets, chain.categories)
-  base = chain.levels.get(Period.whole_year(settings.base_year)) else fail Invalid {
+  levels = rebased_levels(chain, settings) else fail Invalid {
     message: "the prices don't cover all of the base year, {settings.base_year}",
-  }
-
-  var levels = Map<Period, Figure>()
-  for period, level in chain.levels {
-    levels[period] = round(level.over(base).times(Bounds.whole(100)), settings.index_decimals)
   }
 
   Release {
@@ -61,6 +66,9 @@ pub fn Release.new(
     periods: chain.periods,
     levels,
     rates: Rates.new(chain, prices.first.frequency, settings.rate_decimals),
+    group_indexes: (grouping.groups + grouping.aggregates).map(
+      group => GroupIndex.new(chain, group, settings)
+    ),
   }
 }
 
@@ -69,21 +77,37 @@ pub fn Release.is_settled(self) -> Bool {
     and @rates.of_averages.all((_, rate) => rate.is_settled)
     and @rates.short.all((_, change) => change.is_settled())
     and @rates.annual.all((_, change) => change.is_settled())
+    and @group_indexes.all(group => group.is_settled())
+}
+
+// Returns none unless the chain holds the whole base year.
+fn rebased_levels(chain: Chain, settings: Settings) -> Map<Period, Figure>? {
+  base = try chain.levels.get(Period.whole_year(settings.base_year))
+  var levels = Map<Period, Figure>()
+  for period, level in chain.levels {
+    levels[period] = round(level.over(base).times(Bounds.whole(100)), settings.index_decimals)
+  }
+
+  levels
 }
 
 fn Rates.new(chain: Chain, frequency: Frequency, decimals: Decimals) -> Rates {
-  var of_averages = Map<Period, Figure>()
-  for period, level in chain.levels {
-    if period.frequency is :annual and chain.levels.get(period.plus(-1)) is some(before) {
-      of_averages[period] = round(percent_change(before, level), decimals)
-    }
-  }
-
   Rates {
     short: changes(chain, 1, decimals),
     annual: changes(chain, frequency.per_year, decimals),
-    of_averages,
+    of_averages: rates_of_averages(chain, decimals),
   }
+}
+
+fn rates_of_averages(chain: Chain, decimals: Decimals) -> Map<Period, Figure> {
+  var by_year = Map<Period, Figure>()
+  for period, level in chain.levels {
+    if period.frequency is :annual and chain.levels.get(period.plus(-1)) is some(before) {
+      by_year[period] = round(percent_change(before, level), decimals)
+    }
+  }
+
+  by_year
 }
 
 fn changes(chain: Chain, span: Int, decimals: Decimals) -> Map<Period, Breakdown> {
@@ -95,6 +119,41 @@ fn changes(chain: Chain, span: Int, decimals: Decimals) -> Map<Period, Breakdown
   }
 
   by_period
+}
+
+fn GroupIndex.new(chain: Chain, group: Group, settings: Settings) -> GroupIndex {
+  stretches = chain.stretches(group.members)
+  GroupIndex {
+    name: group.name,
+    levels: stretches.filter_map(stretch => rebased_levels(stretch, settings)).first() else Map(),
+    rates: GroupRates.new(stretches, settings.rate_decimals),
+  }
+}
+
+pub fn GroupIndex.is_settled(self) -> Bool {
+  @levels.all((_, level) => level.is_settled)
+    and @rates.short.all((_, rate) => rate.is_settled)
+    and @rates.annual.all((_, rate) => rate.is_settled)
+}
+
+fn GroupRates.new(stretches: [Chain], decimals: Decimals) -> GroupRates {
+  var short = Map<Period, Figure>(), annual = Map<Period, Figure>()
+  for stretch in stretches {
+    for at, period in stretch.periods {
+      if at >= 1 {
+        short[period] = round(stretch.movement(period.plus(-1), period).rate, decimals)
+      }
+
+      span = period.frequency.per_year
+      if at >= span {
+        annual[period] = round(stretch.movement(period.plus(-span), period).rate, decimals)
+      }
+    }
+
+    for year, rate in rates_of_averages(stretch, decimals) { annual[year] = rate }
+  }
+
+  GroupRates { short, annual }
 }
 
 pub proof fn base_year_changes_no_rate(

@@ -22,6 +22,10 @@ test "every figure's bounds and digits agree with the model" (seed: u32) {
   _ = check_against_model(Economy.new(seed), draw_settings(seed))
 }
 
+test "so do those of an edition with groups" (seed: u32) {
+  _ = check_against_model(Economy.grouped(seed), draw_settings(seed))
+}
+
 test "each kind of tie is drawn, and is either rounded as the model says or flagged" {
   set_time_limit(120s)
   var seen = Set<Text>()

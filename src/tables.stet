@@ -23,6 +23,12 @@ pub fn as_text(release: Release) -> Text {
   var out = "Consumer price index, {release.settings.base_year} = 100\n"
   out += page.grid("Index and rates of change (%)", release.periods, [index, short, annual])
   out += page.grid("Annual averages", years, [index, annual])
+  for group in release.group_indexes {
+    own = [index, short, annual].map(column => Column { ..column, subject: :group(group.name) })
+    out += page.grid("{group.name}: Index and rates of change (%)", release.periods, own)
+    out += page.grid("{group.name}: Annual averages", years, [own[0], own[2]])
+  }
+
   for rate in [short, annual] {
     parts = release.categories.map(name => Column { ..rate, title: name, subject: :category(name) })
     out += page.grid(
