@@ -15,8 +15,8 @@ pub type Chain {
   pub readonly periods: List<Period>,
   // The first period's level is 1. Each complete year has one too, which is its average.
   pub readonly levels: Map<Period, Bounds>,
+  pub readonly precision: Precision,
   links: List<Link>,
-  precision: Precision,
 }
 
 // A change in percent, and each category's part of it in percentage points.

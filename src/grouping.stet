@@ -8,14 +8,21 @@ pub data GroupFiles { groups: Memberships? = none, aggregates: Memberships = Map
 pub data Group { name: Text, members: List<Int> }
 
 // The groups and aggregates that are shown, in their files' order.
-pub type Grouping { pub readonly groups: List<Group>, pub readonly aggregates: List<Group> }
+pub type Grouping {
+  pub readonly groups: List<Group>,
+  pub readonly aggregates: List<Group>,
+  seats: Map<Int, Seat>,
+}
+
+// Which group a category is in, and which of its members it is.
+pub data Seat { group: Int, member: Int }
 
 // `categories` are those that aren't waiting.
 pub fn Grouping.new(files: GroupFiles, baskets: [Basket], categories: [Text]) -> Grouping {
   listed = Set.of(baskets.flat_map(basket => basket.weights.keys()))
   check_known(files.aggregates, "aggregates.csv", listed)
   aggregates = shown(files.aggregates, categories)
-  groups = files.groups else return Grouping { groups: [], aggregates }
+  groups = files.groups else return Grouping { groups: [], aggregates, seats: Map() }
 
   check_known(groups, "groups.csv", listed)
   check_one_group_each(groups, listed)
@@ -25,7 +32,12 @@ pub fn Grouping.new(files: GroupFiles, baskets: [Basket], categories: [Text]) ->
     }
   }
 
-  Grouping { groups: shown(groups, categories), aggregates }
+  partition = shown(groups, categories)
+  Grouping { groups: partition, aggregates, seats: seats(partition) }
+}
+
+pub fn Grouping.seat(self, category: Int) -> Seat {
+  @seats.get(category) else panic("if there are groups, each category is in one")
 }
 
 fn check_known(groups: Memberships, file: Str, listed: Set<Text>) {
@@ -66,4 +78,13 @@ fn shown(groups: Memberships, categories: [Text]) -> List<Group> {
       members: members.filter_map(category => positions.get(category)).sorted(),
     })
     .filter(group => not group.members.is_empty())
+}
+
+fn seats(groups: [Group]) -> Map<Int, Seat> {
+  var by_category = Map<Int, Seat>()
+  for at, group in groups {
+    for member, category in group.members { by_category[category] = Seat { group: at, member } }
+  }
+
+  by_category
 }

@@ -1,5 +1,5 @@
 // Names each figure of a release.
-import ./breakdown { Breakdown }
+import ./change { Change }
 import ./figure { Figure }
 import ./period { Period }
 import ./release { GroupIndex, Release }
@@ -9,27 +9,29 @@ pub type Measure = index | short_rate | annual_rate
 // Whose figure it is.
 pub type Subject =
   | headline
-  | category(Text)  // Its contribution to the headline's rate.
-  | group(Text)     // A group's or an aggregate's own level or rate.
+  | category(Text)            // Its contribution to the headline's rate.
+  | group(Text)               // A group's or an aggregate's own level or rate.
+  | group_contribution(Text)  // A group's part of the headline's rate.
 
 pub data Label { period: Period, measure: Measure, subject: Subject = :headline }
 
-pub fn Label.is_contribution(self) -> Bool { @subject is :category(_) }
+pub fn Label.is_contribution(self) -> Bool { @subject is :category(_) | :group_contribution(_) }
 
 // What goes in the `category` column.
 pub fn Label.subject_name(self) -> Str {
   match @subject {
     :headline => ""
-    :category(name) | :group(name) => name
+    :category(name) | :group(name) | :group_contribution(name) => name
   }
 }
 
 pub fn Label.measure_name(self) -> Text {
-  prefix = if @subject is :group(_) { "group " } else { "" }
+  prefix = if @subject is :group(_) | :group_contribution(_) { "group " } else { "" }
+  kind = if @subject is :group_contribution(_) { "contribution" } else { "rate" }
   match @measure {
     :index => "{prefix}index"
-    :short_rate => "{prefix}{@period.frequency.name} rate"
-    :annual_rate => "{prefix}annual rate"
+    :short_rate => "{prefix}{@period.frequency.name} {kind}"
+    :annual_rate => "{prefix}annual {kind}"
   }
 }
 
@@ -56,31 +58,39 @@ pub fn figures(release: Release) -> Map<Label, Figure> {
 
     all[Label { period, measure: :index }] = level
     if release.rates.short.get(period) is some(change) {
-      add_change(edit all, short, change, release.categories)
+      add_change(edit all, short, change, release)
     }
 
     if release.rates.annual.get(period) is some(change) {
-      add_change(edit all, annual, change, release.categories)
+      add_change(edit all, annual, change, release)
     }
 
     if release.rates.of_averages.get(period) is some(rate) { all[annual] = rate }
-    for group in release.group_indexes { add_group(edit all, period, group) }
+    for at, group in release.group_indexes {
+      add_group(edit all, period, group)
+
+      // Aggregates come after the groups, so they find no contribution.
+      subject = Subject.group_contribution(group.name)
+      if release.rates.short.get(period)?.groups.get(at) is some(row) {
+        all[Label { ..short, subject }] = row.total
+      }
+
+      if release.rates.annual.get(period)?.groups.get(at) is some(row) {
+        all[Label { ..annual, subject }] = row.total
+      }
+    }
   }
 
   all
 }
 
-fn add_change(
-  edit all: Map<Label, Figure>,
-  headline: Label,
-  change: Breakdown,
-  categories: [Text],
-) {
+fn add_change(edit all: Map<Label, Figure>, headline: Label, change: Change, release: Release) {
   claim if are_settled(old all) and change.is_settled() { are_settled(all) }
 
-  all[headline] = change.total
-  for at, part in change.parts {
-    all[Label { ..headline, subject: :category(categories[at]) }] = part
+  all[headline] = change.headline.total
+  for at, category in release.categories {
+    all[Label { ..headline, subject: :category(category) }] =
+      change.of_category(at, release.grouping)
   }
 }
 

@@ -26,10 +26,7 @@ pub fn truths(economy: Economy, settings: Settings) -> Map<Name, Truth> {
   for to in economy.first..=economy.last {
     period = economy.period_name(to)
     for (measure, from) in spans(economy, to) {
-      headline = copy all.get(Name { period, measure }) else panic("each span has a rate")
-      for at, part in share_out(headline, index.contributions(from, to)) {
-        all[Name { period, measure, category: index.categories[at] }] = part
-      }
+      add_contributions(edit all, Name { period, measure }, economy, index.contributions(from, to))
     }
   }
 
@@ -42,6 +39,29 @@ pub fn truths(economy: Economy, settings: Settings) -> Map<Name, Truth> {
   }
 
   all
+}
+
+// The groups share out the headline, and each one's categories then share out what it got.
+fn add_contributions(edit all: Map<Name, Truth>, rate: Name, economy: Economy, values: [Part]) {
+  headline = copy all.get(rate) else panic("each span has a rate")
+  if economy.groups.is_empty() { return add_categories(edit all, rate, headline, values) }
+
+  groups = economy.groups
+    .map((name, members) => (copy name, values.filter(part => members.has(part.category))))
+    .filter(((_, parts)) => not parts.is_empty())
+  sums = groups.map(((_, parts)) => real.sum(parts.map(part => part.value)))
+  for at, total in share_out(headline, sums) {
+    (group, parts) = groups[at]
+    all[Name { ..rate, measure: rate.measure.replace("rate", "contribution") }.in_group(group)] =
+      total
+    add_categories(edit all, rate, total, parts)
+  }
+}
+
+fn add_categories(edit all: Map<Name, Truth>, rate: Name, total: Truth, parts: [Part]) {
+  for at, truth in share_out(total, parts.map(part => part.value)) {
+    all[Name { ..rate, category: parts[at].category }] = truth
+  }
 }
 
 pub fn Name.in_group(self, group: Str) -> Name {
@@ -198,9 +218,12 @@ fn Index.points_by(self, period: Int) -> [Real] {
 
 fn Index.level(self, period: Int) -> Real { Real(1).plus(real.sum(@points_by(period))) }
 
-fn Index.contributions(self, from: Int, to: Int) -> List<Real> {
-  List.filled_by(@categories.size, at => {
-    percent(@points_by(to)[at].minus(@points_by(from)[at]), @level(from))
+data Part { category: Text, value: Real }
+
+fn Index.contributions(self, from: Int, to: Int) -> List<Part> {
+  List.filled_by(@categories.size, at => Part {
+    category: @categories[at],
+    value: percent(@points_by(to)[at].minus(@points_by(from)[at]), @level(from)),
   })
 }
 

@@ -1,8 +1,8 @@
 // The rounded figures of one edition of the index.
 import json { Json }
 import ./bounds { Bounds, Precision }
-import ./breakdown { Breakdown }
 import ./chain { Chain, percent_change }
+import ./change { Change }
 import ./figure { Figure, round }
 import ./grouping { Group, GroupFiles, Grouping }
 import ./input { Basket, Invalid, Prices }
@@ -21,8 +21,8 @@ pub Settings is Json
 
 // Each change is listed under the period that it ends in.
 pub data Rates {
-  short: Map<Period, Breakdown>,     // On the month or quarter before.
-  annual: Map<Period, Breakdown>,    // On the same month or quarter of the year before.
+  short: Map<Period, Change>,        // On the month or quarter before.
+  annual: Map<Period, Change>,       // On the same month or quarter of the year before.
   of_averages: Map<Period, Figure>,  // A year's average on the year before's.
 }
 
@@ -65,7 +65,7 @@ pub fn Release.new(
     grouping,
     periods: chain.periods,
     levels,
-    rates: Rates.new(chain, prices.first.frequency, settings.rate_decimals),
+    rates: Rates.new(chain, grouping, prices.first.frequency, settings.rate_decimals),
     group_indexes: (grouping.groups + grouping.aggregates).map(
       group => GroupIndex.new(chain, group, settings)
     ),
@@ -91,10 +91,10 @@ fn rebased_levels(chain: Chain, settings: Settings) -> Map<Period, Figure>? {
   levels
 }
 
-fn Rates.new(chain: Chain, frequency: Frequency, decimals: Decimals) -> Rates {
+fn Rates.new(chain: Chain, grouping: Grouping, frequency: Frequency, decimals: Decimals) -> Rates {
   Rates {
-    short: changes(chain, 1, decimals),
-    annual: changes(chain, frequency.per_year, decimals),
+    short: changes(chain, grouping, 1, decimals),
+    annual: changes(chain, grouping, frequency.per_year, decimals),
     of_averages: rates_of_averages(chain, decimals),
   }
 }
@@ -110,12 +110,13 @@ fn rates_of_averages(chain: Chain, decimals: Decimals) -> Map<Period, Figure> {
   by_year
 }
 
-fn changes(chain: Chain, span: Int, decimals: Decimals) -> Map<Period, Breakdown> {
-  var by_period = Map<Period, Breakdown>()
+fn changes(chain: Chain, grouping: Grouping, span: Int, decimals: Decimals) -> Map<Period, Change> {
+  var by_period = Map<Period, Change>()
   for at, period in chain.periods {
     if at < span { continue }
     movement = chain.movement(period.plus(-span), period)
-    by_period[period] = Breakdown.new(round(movement.rate, decimals), movement.contributions)
+    rate = round(movement.rate, decimals)
+    by_period[period] = Change.new(rate, movement.contributions, grouping, chain.precision)
   }
 
   by_period

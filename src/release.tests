@@ -79,9 +79,11 @@ test "the unrounded levels give the same rates on either base" (seed: u32) {
     before = found.levels.get(period.plus(-found.frequency.per_year))
       else panic("a rate starts at a level")
     after = found.levels.get(period) else panic("a rate ends at a level")
-    decimals = min(30, 36 - change.total.digits().size)  // The bounds keep 40 digits in all.
+
+    // The bounds keep 40 digits in all.
+    decimals = min(30, 36 - change.headline.total.digits().size)
     gap = round(
-      percent_change(before.unrounded, after.unrounded).minus(change.total.unrounded),
+      percent_change(before.unrounded, after.unrounded).minus(change.headline.total.unrounded),
       decimals,
     )
     expect gap.is_settled and gap.units.is_zero()

@@ -29,20 +29,42 @@ pub fn as_text(release: Release) -> Text {
     out += page.grid("{group.name}: Annual averages", years, [own[0], own[2]])
   }
 
-  for rate in [short, annual] {
-    parts = release.categories.map(name => Column { ..rate, title: name, subject: :category(name) })
-    out += page.grid(
-      "Contributions to the {rate.title.lower_ascii()} (percentage points)",
-      release.periods,
-      parts + [Column { ..rate, title: "Headline" }],
-    )
-  }
+  for rate in [short, annual] { out += page.contributions(release, rate) }
 
   if not page.notes.is_empty() {
     out += "\n* Notes. Every figure is worked out before any rounding.\n"
   }
 
   for label, note in page.notes { out += "{label}: {note}\n" }
+  out
+}
+
+// The headline's table for one rate, and then each group's.
+fn Page.contributions(self, release: Release, rate: Column) -> Text {
+  categories =
+    release.categories.map(name => Column { ..rate, title: name, subject: :category(name) })
+  groups = release.grouping.groups.map(group => Column {
+    ..rate,
+    title: group.name,
+    subject: :group_contribution(group.name),
+  })
+
+  measure = "{rate.title.lower_ascii()} (percentage points)"
+  parts = if groups.is_empty() { categories } else { groups }
+
+  var out = @grid(
+    "Contributions to the {measure}",
+    release.periods,
+    parts + [Column { ..rate, title: "Headline" }],
+  )
+  for at, group in release.grouping.groups {
+    out += @grid(
+      "{group.name}: Contributions to the headline {measure}",
+      release.periods,
+      group.members.map(member => categories[member]) + [Column { ..groups[at], title: "Total" }],
+    )
+  }
+
   out
 }
 
