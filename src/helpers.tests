@@ -2,6 +2,7 @@
 import ./bounds { Bounds }
 import ./chain { Chain }
 import ./fraction { Fraction }
+import ./grouping { GroupFiles }
 import ./input
 import ./period { Period }
 import ./release { Release, Settings }
@@ -73,10 +74,17 @@ pub fn chain_of(
   )
 }
 
-pub fn release_of(first: Str, prices: [Text], weights: [Text], settings: Settings) -> Release {
+pub fn release_of(
+  first: Str,
+  prices: [Text],
+  weights: [Text],
+  settings: Settings,
+  files: GroupFiles = GroupFiles {},
+) -> Release {
   Release.new(
     input.read_prices(prices_csv(first, prices)),
     input.read_weights(weights_csv(weights)),
     settings,
+    files,
   )
 }

@@ -7,7 +7,7 @@ import ./breakdown { Breakdown }
 import ./figure { Figure, round_exact, rounds_to }
 import ./fraction { Fraction }
 import ./input { Invalid }
-import ./label { Label, figures }
+import ./label { Label, Subject, figures }
 import ./period { Period }
 import ./rational { Rational }
 import ./release { Release }
@@ -36,20 +36,24 @@ pub data Difference {
 }
 
 pub data Comparison {
-  reference: Period?,  // Where the editions' levels were matched, if their base years differ.
+  reference: Period?,  // Where the headline's levels were matched, if their base years differ.
   differences: Map<Label, Difference>,
 }
 
 pub fn compare(earlier: Release, later: Release) -> Comparison {
-  reference = reference_period(earlier, later)
-  to_earlier_base = reference.map(period => level(earlier, period).over(level(later, period)))
+  if not earlier.periods.any(period => later.levels.has(period)) {
+    fail Invalid { message: "the editions have no period in common" }
+  }
+
+  matches = match_levels(earlier, later)
   earlier_figures = figures(earlier)
   later_figures = figures(later)
 
   var differences = Map<Label, Difference>()
   for label, was in earlier_figures {
     differences[label] = if later_figures.get(label) is some(now) {
-      explain(was, now, if label.measure is :index { copy to_earlier_base } else { none })
+      factor = matches.get(label.subject)?.to_earlier_base
+      explain(was, now, if label.measure is :index { copy factor } else { none })
     } else {
       Difference { earlier: was, later: none, cause: :withdrawn }
     }
@@ -61,26 +65,43 @@ pub fn compare(earlier: Release, later: Release) -> Comparison {
     }
   }
 
-  Comparison { reference, differences }
+  Comparison { reference: matches.get(:headline)?.reference, differences }
 }
 
-// The earlier base year is the best choice, since a revision then has the size that it would have
-// had with no change of base. But the later edition may have dropped those years.
-fn reference_period(earlier: Release, later: Release) -> Period? {
-  first_shared = earlier.periods.first_where(period => later.levels.has(period))
-    else fail Invalid { message: "the editions have no period in common" }
-  if earlier.settings.base_year == later.settings.base_year { return none }
+data Match { reference: Period, to_earlier_base: Bounds }
 
-  for base_year in [earlier.settings.base_year, later.settings.base_year] {
-    year = Period.whole_year(base_year)
-    if earlier.levels.has(year) and later.levels.has(year) { return year }
+// If the base years differ, the headline and each group are matched on their own levels. A group
+// has no match if it has none in common, and then there are none to restate.
+fn match_levels(earlier: Release, later: Release) -> Map<Subject, Match> {
+  var matches = Map<Subject, Match>()
+  if earlier.settings.base_year == later.settings.base_year { return matches }
+
+  // The earlier base year is the best choice, since a revision then has the size that it would have
+  // had with no change of base. But the later edition may have dropped those years.
+  choices =
+    [earlier.settings.base_year, later.settings.base_year].map(Period.whole_year) + earlier.periods
+  later_levels = levels_by_subject(later)
+  for subject, was in levels_by_subject(earlier) {
+    now = later_levels.get(subject) else continue
+    for reference in choices {
+      if was.get(reference) is some(before) and now.get(reference) is some(after) {
+        matches[subject] = Match {
+          reference,
+          to_earlier_base: before.unrounded.over(after.unrounded),
+        }
+
+        break
+      }
+    }
   }
 
-  first_shared
+  matches
 }
 
-fn level(release: Release, period: Period) -> Bounds {
-  release.levels.get(period)?.unrounded else panic("both editions have the reference period")
+fn levels_by_subject(release: Release) -> Map<Subject, Map<Period, Figure>> {
+  var levels = Map.of_pairs([(Subject.headline, release.levels)])
+  for group in release.group_indexes { levels[:group(group.name)] = group.levels }
+  levels
 }
 
 // How a figure differs between two editions. `restated` is the later one, on the earlier base.

@@ -1,7 +1,8 @@
 import random
 import ./economy { Economy, draw_settings }
 import ./figure { round }
-import ./helpers { between, exact, release_of, when }
+import ./grouping { GroupFiles }
+import ./helpers { between, exact, groups_csv, release_of, when }
 import ./model { Name, Truth }
 import ./real { Real }
 import ./release { Settings }
@@ -40,6 +41,36 @@ test "a new base year alone revises nothing, and only moves levels" (seed: u32) 
   for label, difference in found.differences {
     has_moved = label.measure is :index and difference.earlier?.units != difference.later?.units
     expect difference.cause == if has_moved { :base } else { :unchanged }
+  }
+}
+
+test "a new base year revises nothing of a group's, though its levels may come and go" (seed: u32) {
+  economy = Economy.grouped(seed)
+  found = compare(
+    economy.release(Settings { base_year: 2020 }),
+    economy.release(Settings { base_year: 2021 }),
+  )
+  for label, difference in found.differences {
+    has_moved = label.measure is :index and difference.earlier?.units != difference.later?.units
+    expect difference.cause == match (difference.earlier, difference.later) {
+      _ if not has_moved => :unchanged
+      (none, _) => :added
+      (_, none) => :withdrawn
+      else => :base
+    }
+  }
+}
+
+test "moving categories revises only groups' figures" (seed: u32) {
+  var economy = Economy.grouped(seed)
+  earlier = economy.release(Settings { base_year: 2020 })
+  economy.draw_groups(~seed)
+  for label, difference in compare(earlier, economy.release(Settings {
+    base_year: 2020,
+  })).differences {
+    if label.subject is :group(_) | :group_contribution(_) { continue }
+    has_moved = label.is_contribution() and difference.earlier?.units != difference.later?.units
+    expect difference.cause == if has_moved { :rounding } else { :unchanged }
   }
 }
 
@@ -110,14 +141,18 @@ fn draw_editions(seed: u32, earlier_base: Int, later_base: Int) -> (Economy, Eco
   (earlier, later)
 }
 
-// What the later levels are multiplied by, to put them on the earlier base.
-fn true_factor(was: Map<Name, Truth>, now: Map<Name, Truth>, choices: [Text]) -> Real {
-  factors = choices.filter_map(period => {
-    name = Name { period, measure: "index" }
-    (try was.get(name)).value.over((try now.get(name)).value)
-  })
+// What the later figures under this name's measure and category are multiplied by, to put them on
+// the earlier base.
+fn true_factor(was: Map<Name, Truth>, now: Map<Name, Truth>, of: Name, choices: [Text]) -> Real {
+  if not of.measure.ends_with("index") { return Real(1) }
+  for period in choices {
+    name = Name { ..of, period }
+    if was.get(name) is some(one) and now.get(name) is some(other) {
+      return one.value.over(other.value)
+    }
+  }
 
-  factors[0]
+  panic("this level's own period is one of the choices")
 }
 
 fn true_cause(revision: Real, rebasing: Real, rounding: Real) -> Cause {
@@ -162,19 +197,21 @@ fn check_difference(found: Difference, was: Truth, now: Truth, factor: Real, is_
   }
 }
 
-fn check_against_model(seed: u32) -> Comparison {
+fn check_against_model(seed: u32, is_grouped: Bool = false) -> Comparison {
   first = draw_settings(seed)
   second = draw_settings(~seed)
-  (before, after) = draw_editions(seed, first.base_year, second.base_year)
+  var (before, after) = draw_editions(seed, first.base_year, second.base_year)
+  if is_grouped {
+    before.draw_groups(seed)
+    after.draw_groups(if seed % 3 == 0 { ~seed } else { seed })
+  }
+
   earlier = before.release(first)
   later = after.release(second)
   was = model.truths_as_printed(before, earlier)
   now = model.truths_as_printed(after, later)
-  factor = true_factor(was, now, [
-    "{first.base_year}",
-    "{second.base_year}",
-    after.period_name(after.first),
-  ])
+  periods = List.filled_by(after.last - after.first + 1, at => after.period_name(after.first + at))
+  choices = [first, second].map(settings => "{settings.base_year}") + periods
   is_precise = min(first.precision, second.precision) >= 40
 
   found = compare(earlier, later)
@@ -184,13 +221,7 @@ fn check_against_model(seed: u32) -> Comparison {
     expect difference.earlier?.digits() == was.get(name)?.digits()
     expect difference.later?.digits() == now.get(name)?.digits()
     if was.get(name) is some(one) and now.get(name) is some(other) {
-      check_difference(
-        difference,
-        one,
-        other,
-        if name.measure == "index" { factor } else { Real(1) },
-        is_precise,
-      )
+      check_difference(difference, one, other, true_factor(was, now, name, choices), is_precise)
     } else {
       expect difference.cause == if was.has(name) { :withdrawn } else { :added }
     }
@@ -201,6 +232,10 @@ fn check_against_model(seed: u32) -> Comparison {
 
 test "each difference has the model's cause, and its parts have the model's sizes" (seed: u32) {
   _ = check_against_model(seed)
+}
+
+test "so has each difference between editions with groups, the same or not" (seed: u32) {
+  _ = check_against_model(seed, is_grouped: true)
 }
 
 test "the drawn comparisons have every cause, and every way to match the levels" {
@@ -239,5 +274,35 @@ test "editions that cover different years are matched where they overlap" {
 
   expect compare(earlier, tea("2022-Q1", "1 1 1 1", 2022)) fails Invalid {
     message: "the editions have no period in common",
+  }
+}
+
+// The group Fuel has Coal alone, which has no weight in the quarter that's given.
+fn coal(prices: Str, gap: Str, base_year: period.Year) -> Release {
+  release_of(
+    "2020-Q1",
+    ["Rent flat {"1 ".repeat(12)}", "Coal sack {prices}"],
+    ["2020-Q1 Rent=1 Coal=1", "{gap} Rent=1 Coal=0", "{when(gap).plus(1)} Rent=1 Coal=1"],
+    Settings { base_year },
+    GroupFiles { aggregates: input.read_groups(groups_csv(["Fuel Coal"])) },
+  )
+}
+
+test "a group falls back on its own, even if the headline is matched in the earlier base year" {
+  // Coal's price for 2021-Q1 is corrected, so the causes show where its levels were matched.
+  (earlier_gap, later_gap, later_base, expected) = each(
+    ("2022-Q4", "2020-Q3", 2021, [Cause.revision_and_base, :revision_and_base]),  // In 2021.
+    ("2021-Q4", "2020-Q3", 2022, [Cause.revision_and_base, :base]),               // In 2020-Q3.
+    ("2021-Q1", "2021-Q1", 2022, [Cause.added, :added]),                          // Nowhere.
+  )
+
+  found = compare(
+    coal("1 2 3 4 5 6 7 8 9 10 11 12", earlier_gap, 2020),
+    coal("1 2 3 4 5.5 6 7 8 9 10 11 12", later_gap, later_base),
+  )
+  expect found.reference == Period.whole_year(2020)
+  for at, period in [when("2021-Q1"), when("2021-Q2")] {
+    label = Label { period, measure: :index, subject: :group("Fuel") }
+    expect found.differences.get(label)?.cause == expected[at]
   }
 }
