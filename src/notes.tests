@@ -86,15 +86,20 @@ test "the value in a note rounds to the figure that it explains" (
   expect round_exact(number(shown), found.decimals).digits() == found.digits()
 }
 
-// Someone who does each sum with the model's published figures.
-type Reader { truths: Map<Name, Truth>, remarks: Map<Name, Text> = Map() }
+// Someone who does each sum with the model's published figures, for the headline or for a group.
+type Reader { truths: Map<Name, Truth>, group: Text? = none, remarks: Map<Name, Text> = Map() }
+
+fn Reader.name(self, period: Str, measure: Str) -> Name {
+  name = Name { period, measure }
+  if @group is some(group) { name.in_group(group) } else { name }
+}
 
 fn Reader.figure(self, period: Str, measure: Str) -> Truth {
-  @truths.get(Name { period, measure }) else panic("a reader only uses published figures")
+  @truths.get(@name(period, measure)) else panic("a reader only uses published figures")
 }
 
 fn Reader.remark(edit self, period: Str, measure: Str, finding: Str) {
-  @remarks.get_or_insert(Name { period, measure }, "").add(" The published {finding}.")
+  @remarks.get_or_insert(@name(period, measure), "").add(" The published {finding}.")
 }
 
 fn Reader.check(edit self, period: Str, measure: Str, answer: Real, how: Str) {
@@ -120,17 +125,23 @@ fn Reader.check_change(edit self, from: Str, to: Str, measure: Str) {
   @check(to, measure, model.rate(before.published, after.published), how)
 }
 
-fn Reader.check_all(edit self, economy: Economy) {
+// The economy is the whole edition, or one of a group's stretches.
+fn Reader.check_all(edit self, economy: Economy, base_year: Int) {
   short = model.short_rate(economy)
   frequency = short.trim_suffix(" rate")
+  base = (base_year - 2020) * economy.per_year
+  has_levels = economy.first <= base and base + economy.per_year - 1 <= economy.last
   var averages = List<Real>()
   for at in economy.first + 1..=economy.last {
     period = economy.period_name(at)
     past_year = List.filled_by(economy.per_year, back => economy.period_name(at - back))
-    @check_change(past_year[1], period, short)
+    if has_levels { @check_change(past_year[1], period, short) }
 
     if at - economy.per_year >= economy.first {
-      @check_change(economy.period_name(at - economy.per_year), period, "annual rate")
+      if has_levels {
+        @check_change(economy.period_name(at - economy.per_year), period, "annual rate")
+      }
+
       var grown = Real(100)
       for step in past_year {
         grown = grown.plus(grown.times(@figure(step, short).published).over(Real(100)))
@@ -139,13 +150,15 @@ fn Reader.check_all(edit self, economy: Economy) {
       @check(period, "annual rate", grown.minus(Real(100)), "{frequency} rates compound to")
     }
 
-    if at == economy.per_year - 1 or at == 2 * economy.per_year - 1 {
+    ends_year = (at + 1) % economy.per_year == 0 and at + 1 - economy.per_year >= economy.first
+    if has_levels and ends_year {
       average = real.mean(past_year.map(step => @figure(step, "index").published))
       @check(period[..4], "index", average, "{frequency} levels average")
       averages.push(average)
     }
   }
 
+  if averages.size < 2 { return }
   @check_change("2020", "2021", "annual rate")
   if averages[0].sign() > 0 {
     how = "{frequency} levels, totaled for each year, give"
@@ -154,11 +167,21 @@ fn Reader.check_all(edit self, economy: Economy) {
 }
 
 test "a figure has a note just when a reader's sum gives another answer" (seed: u32) {
-  economy = Economy.new(seed)
-  settings = draw_settings(seed)
+  check_notes(Economy.new(seed), draw_settings(seed))
+}
+
+test "so has a group's, unless the sum needs a figure that's absent" (seed: u32) {
+  check_notes(Economy.grouped(seed), draw_settings(seed))
+}
+
+fn check_notes(economy: Economy, settings: Settings) {
   release = economy.release(settings)
   var reader = Reader { truths: model.truths_as_printed(economy, release) }
-  reader.check_all(economy)
+  reader.check_all(economy, settings.base_year)
+  for (group, members) in economy.groups_and_aggregates() {
+    reader.group = group
+    for stretch in economy.stretches(members) { reader.check_all(stretch, settings.base_year) }
+  }
 
   noted = notes(release)
   for label, figure in figures(release) {

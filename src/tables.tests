@@ -1,10 +1,30 @@
 // Reads the printed tables back, as a person would, and compares them with the model.
+import big { Integer }
 import ./economy { Economy, draw_settings }
 import ./model { Name }
+import ./release { Settings }
+
+// Works out whose figure a cell is, from its table's heading and its column's title.
+fn name_of_cell(heading: Str, title: Str, period: Str, has_groups: Bool) -> Name {
+  (start, rest) = heading.cut_text(": ")
+  group = if rest is none { "" } else { start }
+  rate = (rest else start).strip_prefix("Contributions to the ") else {
+    own = Name { period, measure: title.lower_ascii() }
+    return if group == "" { own } else { own.in_group(group) }
+  }
+
+  measure = rate.trim_prefix("headline ").trim_suffix(" (percentage points)")
+  contribution = Name { period, measure: measure.replace("rate", "contribution") }
+  match title {
+    "Headline" => Name { period, measure }
+    "Total" => contribution.in_group(group)
+    _ if has_groups and group == "" => contribution.in_group(title)
+    else => Name { period, measure, category: title }
+  }
+}
 
 // Finds each cell of one table under the title that it's lined up with.
-fn read_table(lines: [Str]) -> List<(Name, Text)> {
-  rate = lines[0].strip_prefix("Contributions to the ")?.trim_suffix(" (percentage points)")
+fn read_table(lines: [Str], has_groups: Bool) -> List<(Name, Text)> {
   header = lines[1]
   titles = header.split_text("  ").map(title => title.trim()).filter(title => not title.is_empty())
 
@@ -17,15 +37,9 @@ fn read_table(lines: [Str]) -> List<(Name, Text)> {
       end = start + gap + title.size + 1  // A mark hangs past the title.
       cell = Text(row.pad_end(end)[start..end].trim())
       start = end
-      if cell.is_empty() { continue }
-
-      name = if rate is some(measure) {
-        Name { period, measure, category: if title == "Headline" { "" } else { title } }
-      } else {
-        Name { period, measure: title.lower_ascii() }
+      if not cell.is_empty() {
+        cells.push((name_of_cell(lines[0], title, period, has_groups), cell))
       }
-
-      cells.push((name, cell))
     }
   }
 
@@ -35,8 +49,28 @@ fn read_table(lines: [Str]) -> List<(Name, Text)> {
 test "each printed figure has the model's digits under the model's name, or is flagged" (
   seed: u32,
 ) {
-  economy = Economy.new(seed)
-  settings = draw_settings(seed)
+  check_tables(Economy.new(seed), draw_settings(seed))
+}
+
+test "so has each figure of an edition with groups" (seed: u32) {
+  check_tables(Economy.grouped(seed), draw_settings(seed))
+}
+
+// Adds up each row of a table of contributions, as it's printed.
+fn check_rows_add_up(lines: [Str]) {
+  for row in lines[2..] {
+    units = row.words().list()[1..].map(cell => {
+      Integer.parse_decimal(cell.trim_chars(ascii_set("*?")).replace(".", ""))
+        else panic("{cell} is a number")
+    })
+
+    var rest = copy units[units.size - 1]
+    for part in units[..units.size - 1] { rest = rest.sub(part) }
+    expect rest.is_zero()
+  }
+}
+
+fn check_tables(economy: Economy, settings: Settings) {
   release = economy.release(settings)
   truths = model.truths(economy, settings)
 
@@ -64,7 +98,12 @@ test "each printed figure has the model's digits under the model's name, or is f
 
   text = as_text(release)
   (tables, footer) = text.cut_text("\n* Notes. Every figure is worked out before any rounding.\n")
-  cells = tables.split_text("\n\n").list()[1..].flat_map(table => read_table(table.lines()))
+  grids = tables.split_text("\n\n").list()[1..].map(table => table.lines())
+  for lines in grids {
+    if lines[0].contains("Contributions") { check_rows_add_up(lines) }
+  }
+
+  cells = grids.flat_map(lines => read_table(lines, not economy.groups.is_empty()))
   for (name, cell) in cells { expect expected_cells.get(name) == cell }
   expect Map.of_pairs(cells).size == truths.size
   expect (footer else "") == expected_notes
