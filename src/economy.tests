@@ -332,3 +332,38 @@ test "a few dozen draws have every shape" {
     "weights that wait",
   ]
 }
+
+test "the drawn groups have every shape" {
+  var seen = Set<Text>()
+  for seed in 0..100 {
+    economy = Economy.grouped(u32(seed))
+    if economy.groups.is_empty() { seen.add("aggregates alone") }
+    if economy.aggregates.is_empty() { seen.add("groups alone") }
+    for (_, members) in economy.groups_and_aggregates() {
+      stretches = economy.stretches(members)
+      if stretches.is_empty() { seen.add("never any weight") }
+      if not economy.baskets.any(
+        (from, weights) => from <= economy.last and members.any(category => weights.has(category))
+      ) {
+        seen.add("waiting")
+      }
+
+      for stretch in stretches {
+        holds_2021 = stretch.first <= economy.per_year and stretch.last >= 2 * economy.per_year - 1
+        if holds_2021 and stretches.size > 1 { seen.add("a base year in one of several stretches") }
+        if not holds_2021 and stretch.last - stretch.first >= economy.per_year {
+          seen.add("an annual rate with no levels")
+        }
+      }
+    }
+  }
+
+  expect seen.keys().sorted() == [
+    "a base year in one of several stretches",
+    "aggregates alone",
+    "an annual rate with no levels",
+    "groups alone",
+    "never any weight",
+    "waiting",
+  ]
+}

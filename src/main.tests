@@ -1051,3 +1051,21 @@ test "digits that change when categories are grouped are put down to rounding" w
     }
   })
 }
+
+// No drawn edition is long enough for this.
+test "a stretch without the base year has a rate between its averages, but no levels"
+    with scenarios {
+  with_tool(() => {
+    write_edition(
+      "e",
+      ["Rent flat {"1 ".repeat(12)}", "Food tea - - - 9 10 10 10 10 10 11 11 12"],
+      weights: ["2024-Q1 Rent=1", "2025-Q1 Rent=1 Food=1"],
+    )
+    write_file("e/aggregates.csv", groups_csv(["New Food"]))
+    text = run_command("release e").stdout
+    expect text.contains(
+      "New: Annual averages\nPeriod  Index   Annual rate\n2026                   10.0\n\n"
+    )
+    expect not run_command("release e --csv").stdout.contains("group index")
+  })
+}

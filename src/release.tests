@@ -1,8 +1,9 @@
 import random
 import ./economy { Economy, Item, draw_settings }
 import ./helpers { prices_csv, release_of, weights_csv }
-import ./label { Label, figures }
+import ./label { Label, Subject, figures }
 import ./model { Truth }
+import ./notes
 
 data Checked { label: Label, figure: Figure, truth: Truth }
 
@@ -69,8 +70,10 @@ test "a release is settled just when each of its figures is" (seed: u32, index: 
     precision: 8,
   }
 
-  found = Economy.new(seed).release(settings)
-  expect found.is_settled() == figures(found).all((_, figure) => figure.is_settled)
+  for economy in [Economy.new(seed), Economy.grouped(seed)] {
+    found = economy.release(settings)
+    expect found.is_settled() == figures(found).all((_, figure) => figure.is_settled)
+  }
 }
 
 test "the unrounded levels give the same rates on either base" (seed: u32) {
@@ -90,9 +93,10 @@ test "the unrounded levels give the same rates on either base" (seed: u32) {
   }
 }
 
-fn check_later_prices(seed: u32, periods: u8) {
+fn check_later_prices(seed: u32, periods: u8, is_grouped: Bool = false) {
   settings = Settings { ..draw_settings(seed), base_year: 2020 }
   var economy = Economy.new(seed)
+  if is_grouped { economy.draw_groups(seed) }
   later = economy.release(settings)
   later_figures = figures(later)
   economy.end_at(economy.last - 1 - periods % economy.per_year)
@@ -114,6 +118,10 @@ fn check_later_prices(seed: u32, periods: u8) {
 
 test "adding later prices changes no earlier figure, nor its bounds" (seed: u32, periods: u8) {
   check_later_prices(seed, periods)
+}
+
+test "nor does it with groups" (seed: u32, periods: u8) {
+  check_later_prices(seed, periods, is_grouped: true)
 }
 
 test "nor does the new order of the rows, where several prices catch up at once" {
@@ -174,4 +182,68 @@ test "a mistyped character gives a release or a refusal, and never a panic" {
   }
 
   expect 0 < refused < tried
+}
+
+// One subject's figures, with their bounds and notes.
+fn figures_of(release: Release, subject: Subject) -> List<(Period, label.Measure, Figure, Text?)> {
+  noted = notes.notes(release)
+  figures(release).filter_map((label, figure) => if label.subject == subject {
+    (label.period, label.measure, copy figure, copy noted.get(label))
+  } else {
+    none
+  })
+}
+
+test "grouping changes no figure of the headline's, nor its bounds or its note" (seed: u32) {
+  settings = draw_settings(seed)
+  expect figures_of(Economy.grouped(seed).release(settings), :headline)
+    == figures_of(Economy.new(seed).release(settings), :headline)
+}
+
+test "nothing outside a group changes its own figures, nor their bounds or notes" (seed: u32) {
+  var economy = Economy.grouped(seed), rng = random.stream(seed, 5)
+  settings = draw_settings(seed)
+  groups = economy.groups_and_aggregates()
+  (group, members) = groups[rng.below(groups.size)]
+  before = figures_of(economy.release(settings), :group(group))
+
+  for item, edit prices in economy.prices {
+    if members.has(item.category) { continue }
+    for _, edit price in prices { price = rng.between(1, 99_999) }
+  }
+
+  for _, edit weights in economy.baskets {
+    has_weight = weights.any((category, weight) => members.has(category) and weight > 0)
+    for category, edit weight in weights {
+      if not members.has(category) {
+        weight *= rng.between(if has_weight { 0 } else { 1 }, 99)
+      }
+    }
+  }
+
+  expect figures_of(economy.release(settings), :group(group)) == before
+}
+
+test "a group that always has weight is the headline of an edition of its categories alone" {
+  set_time_limit(120s)
+  var compared = 0
+  for seed in 0..60 {
+    economy = Economy.grouped(u32(seed))
+    settings = draw_settings(u32(seed))
+    for (group, members) in economy.groups_and_aggregates() {
+      var alone = Economy.new(u32(seed))
+      alone.prices.retain((item, _) => members.has(item.category))
+      for _, edit weights in alone.baskets {
+        weights.retain((category, _) => members.has(category))
+      }
+
+      if alone.baskets.any((_, weights) => weights.values().sum() == 0) { continue }
+
+      compared += 1
+      expect figures_of(economy.release(settings), :group(group))
+        == figures_of(alone.release(settings), :headline)
+    }
+  }
+
+  expect compared >= 30
 }
