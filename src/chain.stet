@@ -217,6 +217,16 @@ pub fn Chain.movement(self, from: Period, to: Period) -> Movement {
   }
 }
 
+// Each movement over this many periods, under the period that it ends in.
+pub fn Chain.movements(self, span: Int) -> Map<Period, Movement> {
+  var by_period = Map<Period, Movement>()
+  for at, period in @periods {
+    if at >= span { by_period[period] = @movement(period.plus(-span), period) }
+  }
+
+  by_period
+}
+
 pub fn percent_change(before: Bounds, after: Bounds) -> Bounds {
   after.over(before).minus(Bounds.whole(1)).times(Bounds.whole(100))
 }

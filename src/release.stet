@@ -112,9 +112,7 @@ fn rates_of_averages(chain: Chain, decimals: Decimals) -> Map<Period, Figure> {
 
 fn changes(chain: Chain, grouping: Grouping, span: Int, decimals: Decimals) -> Map<Period, Change> {
   var by_period = Map<Period, Change>()
-  for at, period in chain.periods {
-    if at < span { continue }
-    movement = chain.movement(period.plus(-span), period)
+  for period, movement in chain.movements(span) {
     rate = round(movement.rate, decimals)
     by_period[period] = Change.new(rate, movement.contributions, grouping, chain.precision)
   }
@@ -140,15 +138,9 @@ pub fn GroupIndex.is_settled(self) -> Bool {
 fn GroupRates.new(stretches: [Chain], decimals: Decimals) -> GroupRates {
   var short = Map<Period, Figure>(), annual = Map<Period, Figure>()
   for stretch in stretches {
-    for at, period in stretch.periods {
-      if at >= 1 {
-        short[period] = round(stretch.movement(period.plus(-1), period).rate, decimals)
-      }
-
-      span = period.frequency.per_year
-      if at >= span {
-        annual[period] = round(stretch.movement(period.plus(-span), period).rate, decimals)
-      }
+    for period, movement in stretch.movements(1) { short[period] = round(movement.rate, decimals) }
+    for period, movement in stretch.movements(stretch.periods[0].frequency.per_year) {
+      annual[period] = round(movement.rate, decimals)
     }
 
     for year, rate in rates_of_averages(stretch, decimals) { annual[year] = rate }
