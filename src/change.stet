@@ -21,6 +21,13 @@ pub fn Change.new(
 ) -> Change {
   claim result.headline.total == rate and result.groups.size == grouping.groups.size
 
+  // Each category is rounded in its own group's row.
+  claim every at, group in grouping.groups {
+    result.groups[at].parts.size == group.members.size and every member, category in group.members {
+      result.groups[at].parts[member].unrounded == parts[category]
+    }
+  }
+
   if grouping.groups.is_empty() {
     return Change { headline: Breakdown.new(rate, parts), groups: [] }
   }
@@ -42,4 +49,16 @@ pub fn Change.of_category(self, at: Int, grouping: Grouping) -> read Figure {
 
 pub fn Change.is_settled(self) -> Bool {
   @headline.is_settled() and @groups.all(group => group.is_settled())
+}
+
+// The published contributions add up at both levels, and an unsettled group has no settled
+// category.
+pub proof fn both_tiers_add_up(change: Change, at: Int) {
+  require 0 <= at < change.groups.size
+  claim change.groups[at].parts.sum(part => part.units.value())
+    == change.groups[at].total.units.value()
+  claim change.groups.sum(group => group.total.units.value()) == change.headline.total.units.value()
+  claim every part in change.groups[at].parts {
+    change.groups[at].total.is_settled or not part.is_settled
+  }
 }

@@ -17,8 +17,24 @@ pub type Grouping {
 // Which group a category is in, and which of its members it is.
 pub data Seat { group: Int, member: Int }
 
+spec fn have_no_overlap(groups: Memberships) -> Bool {
+  every name, members in groups {
+    every other, others in groups {
+      every category in members { other == name or not others.has(category) }
+    }
+  }
+}
+
 // `categories` are those that aren't waiting.
 pub fn Grouping.new(files: GroupFiles, baskets: [Basket], categories: [Text]) -> Grouping {
+  claim if succeeds and files.groups is some(groups) {
+    have_no_overlap(groups) and every basket in baskets {
+      every category, _ in basket.weights {
+        any _, members in groups { members.has(category) }
+      }
+    }
+  }
+
   listed = Set.of(baskets.flat_map(basket => basket.weights.keys()))
   check_known(files.aggregates, "aggregates.csv", listed)
   aggregates = shown(files.aggregates, categories)
@@ -51,9 +67,40 @@ fn check_known(groups: Memberships, file: Str, listed: Set<Text>) {
 }
 
 fn check_one_group_each(groups: Memberships, listed: Set<Text>) {
+  claim if succeeds {
+    have_no_overlap(groups) and every category in listed {
+      any _, members in groups { members.has(category) }
+    }
+  }
+
+  group_of = by_category(groups)
+  for category in listed {
+    if not group_of.has(category) { fail Invalid { message: "groups.csv leaves out {category}" } }
+  }
+}
+
+fn by_category(groups: Memberships) -> Map<Text, Text> {
+  claim if succeeds {
+    every name, members in groups {
+      every category in members { result.get(category) == name }
+    }
+  }
+
+  claim if succeeds {
+    every category, name in result { groups.get(name) is some(members) and members.has(category) }
+  }
+
   var group_of = Map<Text, Text>()
   for name, members in groups {
+    invariant every done, its in groups {
+      _rest.has(done) or every category in its { group_of.get(category) == done }
+    }
+
+    spec before = group_of
     for category in members {
+      invariant every known, group in before { group_of.get(known) == group }
+      invariant every done in members { _rest.has(done) or group_of.get(done) == name }
+
       if group_of.get(category) is some(other) {
         fail Invalid { message: "groups.csv puts {category} in both {other} and {name}" }
       }
@@ -62,9 +109,7 @@ fn check_one_group_each(groups: Memberships, listed: Set<Text>) {
     }
   }
 
-  for category in listed {
-    if not group_of.has(category) { fail Invalid { message: "groups.csv leaves out {category}" } }
-  }
+  group_of
 }
 
 // Leaves out the categories that are waiting, and any group that has no others.
@@ -81,10 +126,10 @@ fn shown(groups: Memberships, categories: [Text]) -> List<Group> {
 }
 
 fn seats(groups: [Group]) -> Map<Int, Seat> {
-  var by_category = Map<Int, Seat>()
+  var found = Map<Int, Seat>()
   for at, group in groups {
-    for member, category in group.members { by_category[category] = Seat { group: at, member } }
+    for member, category in group.members { found[category] = Seat { group: at, member } }
   }
 
-  by_category
+  found
 }

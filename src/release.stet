@@ -1,7 +1,7 @@
 // The rounded figures of one edition of the index.
 import json { Json }
 import ./bounds { Bounds, Precision }
-import ./chain { Chain, percent_change }
+import ./chain { Chain, Movement, percent_change }
 import ./change { Change }
 import ./figure { Figure, round }
 import ./grouping { Group, GroupFiles, Grouping }
@@ -93,8 +93,8 @@ fn rebased_levels(chain: Chain, settings: Settings) -> Map<Period, Figure>? {
 
 fn Rates.new(chain: Chain, grouping: Grouping, frequency: Frequency, decimals: Decimals) -> Rates {
   Rates {
-    short: changes(chain, grouping, 1, decimals),
-    annual: changes(chain, grouping, frequency.per_year, decimals),
+    short: changes(chain.movements(1), grouping, decimals, chain.precision),
+    annual: changes(chain.movements(frequency.per_year), grouping, decimals, chain.precision),
     of_averages: rates_of_averages(chain, decimals),
   }
 }
@@ -110,11 +110,23 @@ fn rates_of_averages(chain: Chain, decimals: Decimals) -> Map<Period, Figure> {
   by_year
 }
 
-fn changes(chain: Chain, grouping: Grouping, span: Int, decimals: Decimals) -> Map<Period, Change> {
+fn changes(
+  movements: Map<Period, Movement>,
+  grouping: Grouping,
+  decimals: Decimals,
+  precision: Precision,
+) -> Map<Period, Change> {
+  // Neither which periods have a rate, nor what it is, depends on the grouping.
+  claim every period, _ in movements { result.has(period) }
+  claim every period, change in result {
+    movements.get(period) is some(movement)
+      and change.headline.total == round(movement.rate, decimals)
+  }
+
   var by_period = Map<Period, Change>()
-  for period, movement in chain.movements(span) {
+  for period, movement in movements {
     rate = round(movement.rate, decimals)
-    by_period[period] = Change.new(rate, movement.contributions, grouping, chain.precision)
+    by_period[period] = Change.new(rate, movement.contributions, grouping, precision)
   }
 
   by_period
@@ -152,11 +164,42 @@ fn GroupRates.new(stretches: [Chain], decimals: Decimals) -> GroupRates {
 pub proof fn base_year_changes_no_rate(
   prices: Prices,
   baskets: [Basket],
+  files: GroupFiles,
   a: Settings,
   b: Settings,
 ) {
   require a.rate_decimals == b.rate_decimals, a.precision == b.precision
-  claim if Release.new(prices, baskets, a) returns one {
-    if Release.new(prices, baskets, b) returns other { identical(one.rates, other.rates) }
+  claim if Release.new(prices, baskets, a, files) returns one {
+    if Release.new(prices, baskets, b, files) returns other {
+      identical(one.rates, other.rates)
+        and one.group_indexes.size == other.group_indexes.size
+        and every at, group in one.group_indexes {
+          group.name == other.group_indexes[at].name
+            and identical(group.rates, other.group_indexes[at].rates)
+        }
+    }
+  }
+}
+
+spec fn have_same_headlines(a: Map<Period, Change>, b: Map<Period, Change>) -> Bool {
+  every period, change in a {
+    b.get(period) is some(same) and same.headline.total == change.headline.total
+  }
+}
+
+pub proof fn grouping_changes_no_headline(
+  prices: Prices,
+  baskets: [Basket],
+  settings: Settings,
+  a: GroupFiles,
+  b: GroupFiles,
+) {
+  claim if Release.new(prices, baskets, settings, a) returns one {
+    if Release.new(prices, baskets, settings, b) returns other {
+      identical(one.levels, other.levels)
+        and identical(one.rates.of_averages, other.rates.of_averages)
+        and have_same_headlines(one.rates.short, other.rates.short)
+        and have_same_headlines(one.rates.annual, other.rates.annual)
+    }
   }
 }

@@ -44,6 +44,19 @@ pub proof fn settled_parts_are_within_a_unit(found: Breakdown, values: [Rational
   require figure.rounds_to(rational.sum_of(values), found.total.units.value(), found.total.decimals)
   claim found.excess(values, at).top.abs() < values[at].bottom
 
+  parts_of_a_part_are_within_a_unit(found, values, at)
+}
+
+// That still holds if the total was itself moved, as a group's contribution may have been.
+pub proof fn parts_of_a_part_are_within_a_unit(found: Breakdown, values: [Rational], at: Int) {
+  require found.holds(values), 0 <= at < values.size, found.parts[at].is_settled
+
+  spec sum = rational.sum_of(values)
+
+  require excess_of(sum, found.total.units.value(), found.total.decimals).top.abs() < sum.bottom
+
+  claim found.excess(values, at).top.abs() < values[at].bottom
+
   // If it were that far out, no other part could be out the other way, or they'd be contested. So
   // the total would be a whole unit out too.
   given = found.parts.map(part => part.units.value())
