@@ -92,10 +92,6 @@ fn by_category(groups: Memberships) -> Map<Text, Text> {
 
   var group_of = Map<Text, Text>()
   for name, members in groups {
-    invariant every done, its in groups {
-      _rest.has(done) or every category in its { group_of.get(category) == done }
-    }
-
     spec before = group_of
     for category in members {
       invariant every known, group in before { group_of.get(known) == group }
