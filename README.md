@@ -2,7 +2,8 @@
 
 Builds a chained consumer price index from item prices and category weights, and rounds it for
 publication. The tables carry a note wherever a reader of the rounded figures would get another
-answer. It also compares two editions, and tells real revisions from rounding and a new base year.
+answer. It can publish groups of categories and core inflation, as examples/may does. It also compares
+two editions, and tells real revisions from rounding and a new base year.
 
     stet build
     tmp/main release examples/april
@@ -13,13 +14,15 @@ Add `--csv` to either command for one row per figure. A note reads like this:
     2024-Q4 quarterly rate: The figure 1.3 stands for 1.3388. The published index, 103.4 to 104.8, gives 1.4.
 
 ## An edition
-An edition is a folder with three files. Periods are months (`2025-03`) or quarters (`2025-Q1`).
+An edition is a folder with three to five files. Periods are months (`2025-03`) or quarters (`2025-Q1`).
 
 | File | What it holds |
 |-|-|
 | prices.csv | The columns `period`, `category`, `item` and `price`. Leave a missing price's row out. |
 | weights.csv | The columns `from`, `category` and `weight`. The rows with one `from` are a whole basket, on any scale. Weights from 2025-01 are linked in 2024-12, and first apply to the change into January. |
 | settings.json | `base_year`, whose average is 100. Optionally `index_decimals` (1), `rate_decimals` (1), and `precision` (40), the significant digits that the bounds keep. |
+| groups.csv | Optional. The columns `group` and `category`. Each category that any basket lists, waiting or not, is in exactly one group. |
+| aggregates.csv | Optional. The same columns, for sets such as Core, which may overlap and leave categories out. |
 
 A basket covers the periods from its `from` until the next takes over, and is refused if it leaves out
 a category that has a price in one of them. To drop a category on purpose, give it a weight of zero.
@@ -44,6 +47,21 @@ CSV, its `settled` column says `no` in place of the `?`.
 
 A mistake in the input exits with 1. A wrong command line, or a file that can't be read, exits with 2.
 
+## Groups and aggregates
+Each has levels, rates, annual averages and notes, just as the headline would in an edition of its
+categories alone, and an unsettled digit among them withholds the release. If some baskets give it no
+weight, its history falls into stretches, each from the link period where it gets weight to the last
+period that has some. Rates are given only within a stretch, and levels only for a stretch that holds
+the whole base year.
+
+With groups.csv, the groups' contributions are rounded to add up to the published headline, and then
+each group's categories' to add up to its own. So grouping can change a category's last digit, which
+`compare` puts down to rounding. Aggregates have no contributions.
+
+In the CSV, the group's name is under `category`. After a period's usual rows, each group has those
+that exist of `group index`, `group monthly rate`, `group annual rate`, `group monthly contribution`
+and `group annual contribution`, or `quarterly` for `monthly`. Notes and `compare` use the same names.
+
 ## How sure it is
 The prover has no irrational numbers, so in a proof a true value is any fraction inside a figure's
 bounds. That the real index is inside them rests on proved steps, whose assembly is only tested.
@@ -55,13 +73,19 @@ Proved, with where each proof stops:
 - In an accepted edition, a category that has prices in a period and the one before is listed by the
   basket that covers that period. That a lone price is refused too, unless it's one to join with, and
   that no edition is refused needlessly, are only tested. So is putting the baskets in order.
-- Changing the base year changes no rate and no contribution, rounded or unrounded.
+- In an accepted edition with groups.csv, each category that a basket lists is in exactly one group.
+  The other refusals, and that none is needless, are only tested.
+- Changing the base year changes no rate and no contribution, rounded or unrounded, a group's included.
+- Grouping changes none of the headline's levels and rates, rounded or unrounded.
 - Rounding counts a level or a rate as settled just when every fraction inside its bounds gives the
   same digits.
-- The rounded contributions add up exactly to the rounded headline change.
+- The rounded contributions add up exactly to the rounded headline change. With groups, theirs do,
+  and each group's row of categories adds up to its own. If a group's is unsettled, so is its whole
+  row. That each category is in the right row is only tested.
 - A settled contribution is the one that the largest remainder method gives from the true values,
   ties included. Given that those add up to the true headline, it's also less than one unit of its
-  last digit from its own. That it's printed under the right category is only tested.
+  last digit from its own. So is a category's in a group, given that the true values add up to within
+  a unit of the group's figure. That it's printed under the right name is only tested.
 - Without `--allow-unsettled`, `release` prints its tables or CSV just when the search for unsettled
   figures finds none, and that search covers every figure in them. That it never withholds a release
   needlessly is only tested.
@@ -91,13 +115,19 @@ Tested against a separate model (src/model.tests), which is good to 100 decimals
   that reorder, drop and add categories. Decimals go up to 3, and the precision up to 60.
 - Compared editions differ by prices in either base year, weights, settings and the periods covered.
 - The model imputes each missing price, and says when a basket leaves a category out.
+- The editions are drawn again with groups, aggregates or both. Those lose and regain weight, wait,
+  share categories' names, and change between compared editions.
 
 Tested on drawn editions: between two periods with the same items, and no others between, a category's
 change is those items' average whatever went missing. Later prices change no earlier figure, except
 that at too low a precision, a category that joins can move the guess at an unsettled contribution.
+No price or weight outside a group changes its own levels and rates, or their bounds or notes. A new
+base year is never reported as a revision of a group's index, nor moving a category as one of its own
+contribution.
 
 Tested by examples: refusing bad input, the exit codes, and the layout of a comparison.
 
 Ten years of monthly prices for 90 categories of 60 items, with 6% missing, take two or three seconds.
+Twelve groups and ten aggregates add about half a second.
 Four million prices take about six seconds and 1 GB of memory, or ten with gaps or if they're all in
 one category. The greatest precision can take tens of times longer, above all with monthly baskets.

@@ -1,0 +1,3 @@
+group,category
+Core,Housing
+Core,Transport

@@ -1,0 +1,4 @@
+group,category
+Household,Food
+Household,Housing
+Transport,Transport
