@@ -78,6 +78,7 @@ None.
 - A category that groups.csv leaves out or has twice is refused. So are a category that's in no basket,
   a repeated row, and a group that's named in both files. The refusal names it, or of several, one.
 - A groups.csv with no rows leaves every category out. An aggregates.csv with no rows names no sets.
+  Either file counts as absent only if it's missing, or is a link to a missing file in the folder.
 - A group may share a category's name. An aggregate is treated as a group, but has no contributions.
 - While a basket gives a group no weight, it contributes zero and has no change of its own. A rate,
   even between two averages, is given just when both its ends are in one stretch, with or without levels.

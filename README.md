@@ -128,6 +128,6 @@ contribution.
 Tested by examples: refusing bad input, the exit codes, and the layout of a comparison.
 
 Ten years of monthly prices for 90 categories of 60 items, with 6% missing, take two or three seconds.
-Twelve groups and ten aggregates add about half a second.
+Twelve groups and ten aggregates add less than a second.
 Four million prices take about six seconds and 1 GB of memory, or ten with gaps or if they're all in
 one category. The greatest precision can take tens of times longer, above all with monthly baskets.
