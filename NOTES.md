@@ -1,7 +1,9 @@
 # Notes
 
 ## Open questions for the owner
-None.
+- With `--from`, a printed note may quote a level that's left out and unsettled, from up to a year
+  earlier. Should that hold up the bulletin? For now it does, since the digit would go out (rule 2).
+  The alternative is to release it unasked, with the `?` that it already gets in the note.
 
 ## Rules that must always hold
 1. The true value of every figure lies between its bounds.
@@ -20,6 +22,8 @@ None.
 9. No category that still has prices leaves the index unless a weight of zero says so.
 10. Grouping never changes the headline's figures, and a group's own levels and rates never depend on
     prices or weights outside it.
+11. With `--from`, a printed figure has the same digits as in the full release, and has a note just
+    when it has one there. From the edition's first period, it prints exactly the full release.
 
 ## Other rules
 - Weights are spending shares at the link period, which is the one before they take over. They're
@@ -73,6 +77,14 @@ None.
   one, once both editions are on one base.
 - Overlapping bounds count as no revision only if any revision that they could hide would round to
   zero at three more decimals than are published. Otherwise they're "too wide to tell".
+
+### Printing from a period
+- An unsettled figure that's left out withholds the release, and is listed as in doubt, only if a
+  printed note quotes its digits. With `--allow-unsettled`, that note gives them a `?`, since the cell
+  that would flag them is gone. That's the only way in which a note differs from the full release's.
+- A reader's sum that uses such a figure without quoting it, as compounding does, holds nothing up.
+  It goes by the digits that the full release prints.
+- PERIOD can't have spaces around it. If the edition has a mistake too, that's what is reported.
 
 ### Groups
 - A category that groups.csv leaves out or has twice is refused. So are a category that's in no basket,
