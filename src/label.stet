@@ -84,6 +84,13 @@ pub fn figures(release: Release) -> Map<Label, Figure> {
   all
 }
 
+// The figures that are printed, if the release starts at `start`.
+pub fn figures_from(release: Release, start: Period) -> Map<Label, Figure> {
+  var printed = figures(release)
+  printed.retain((label, _) => label.period.is_from(start))
+  printed
+}
+
 fn add_change(edit all: Map<Label, Figure>, headline: Label, change: Change, release: Release) {
   claim if are_settled(old all) and change.is_settled() { are_settled(all) }
 

@@ -7,6 +7,7 @@ import ./grouping { GroupFiles }
 import ./input { Invalid, Memberships }
 import ./label { figures }
 import ./notes
+import ./period { Period }
 import ./release { Release, Settings }
 import ./revision_tables
 import ./revisions
@@ -21,6 +22,7 @@ type Command =
 data ReleaseOptions {
   csv: Bool,              // print CSV, with a row for each figure
   allow_unsettled: Bool,  // release digits that the bounds can't settle, and flag them
+  from: cli.AnyText?,     // print only this month or quarter, and those after it
 }
 
 data CompareOptions {
@@ -28,13 +30,17 @@ data CompareOptions {
 }
 
 Command is cli.Cli
-ReleaseOptions is cli.Cli
+ReleaseOptions is cli.Cli { from as "--from PERIOD" }
 CompareOptions is cli.Cli
 
 // A release has digits that the bounds can't settle.
 type Withheld {}
 
+// What `--from` names isn't one of the edition's periods.
+type UnknownPeriod { message: Text }
+
 const invalid_input = 1
+const wrong_command = 2
 const io_failed = 2
 const withheld = 3
 
@@ -70,7 +76,16 @@ fn parse_file<T: Owned>(edition: cli.File, name: Str, parse: fn(Str) -> T fails 
   }
 }
 
-fn publish(release: Release, options: ReleaseOptions) {
+fn first_printed(release: Release, from: cli.AnyText?) -> Period {
+  first = release.periods[0]
+  text = from?.text() else return first
+  if Period.parse(text) is some(period) and release.periods.has(period) { return period }
+
+  last = release.periods[release.periods.size - 1]
+  fail UnknownPeriod { message: "--from has to be a period from {first} to {last}, not '{text}'" }
+}
+
+fn publish(release: Release, start: Period, options: ReleaseOptions) {
   claim before print(_) { options.allow_unsettled or release.is_settled() }
   claim if options.allow_unsettled or release.is_settled() { print called }
 
@@ -79,7 +94,7 @@ fn publish(release: Release, options: ReleaseOptions) {
     fail Withheld {}
   }
 
-  print(if options.csv { tables.as_csv(release) } else { tables.as_text(release) })
+  print(if options.csv { tables.as_csv(release, start) } else { tables.as_text(release, start) })
 }
 
 fn list_unsettled(release: Release) {
@@ -106,7 +121,10 @@ fn compare(earlier: Release, later: Release, options: CompareOptions) {
 
 fn run(command: Command) {
   match command {
-    :release(edition, options) => publish(load(edition), options)
+    :release(edition, options) => {
+      release = load(edition)
+      publish(release, first_printed(release, options.from), options)
+    }
     :compare(earlier, later, options) => compare(load(earlier), load(later), options)
   }
 }
@@ -122,6 +140,7 @@ fn main() -> u8 {
   run(command) catch e {
     return match e {
       Invalid(problem) => report(invalid_input, problem.message)
+      UnknownPeriod(problem) => report(wrong_command, problem.message)
       Withheld(_) => report(
         withheld,
         "nothing was released. Raise the precision in settings.json, or if a tie remains, pass --allow-unsettled",

@@ -1069,3 +1069,232 @@ test "a stretch without the base year has a rate between its averages, but no le
     expect not run_command("release e --csv").stdout.contains("group index")
   })
 }
+
+// Writes the edition e, whose first year is its base year.
+fn write_edition_from(first: Str, prices: [Text], weights: [Text]) {
+  write_file("e/prices.csv", prices_csv(first, prices))
+  write_file("e/weights.csv", weights_csv(weights))
+  write_file("e/settings.json", "\{\"base_year\": {first[..4]}}")
+}
+
+fn write_nine_quarters() {
+  write_edition_from(
+    "2023-Q1",
+    [
+      "Food bread 2.00 2.04 2.07 2.11 2.15 2.16 2.21 2.26 2.31",
+      "Food milk 1.10 1.11 1.13 1.13 1.17 1.19 1.19 1.22 1.23",
+      "Rent flat 800 800 812 812 830 830 836 841 853",
+    ],
+    ["2023-Q1 Food=40 Rent=60", "2024-Q1 Food=43 Rent=57"],
+  )
+}
+
+test "--from prints the latest periods, with notes that start from earlier ones" with scenarios {
+  with_tool(() => {
+    write_nine_quarters()
+    expect run_command("release e --from 2025-Q1") == CommandResult {
+      stdout: """
+        Consumer price index, 2023 = 100
+
+        Index and rates of change (%)
+        Period   Index   Quarterly rate   Annual rate
+        2025-Q1  108.1*             1.5           4.3*
+
+        Contributions to the quarterly rate (percentage points)
+        Period   Food   Rent   Headline
+        2025-Q1   0.7    0.8        1.5
+
+        Contributions to the annual rate (percentage points)
+        Period   Food   Rent   Headline
+        2025-Q1   2.7    1.6        4.3*
+
+        * Notes. Every figure is worked out before any rounding.
+        2025-Q1 index: The figure 108.1 stands for 108.1097. The published annual rate, 4.3 on 103.7, gives 108.2.
+        2025-Q1 annual rate: The figure 4.3 stands for 4.2836. The published index, 103.7 to 108.1, gives 4.2. The published quarterly rates compound to 4.4.
+
+        """,
+    }
+  })
+}
+
+test "--from keeps the year that it ends, and leaves out a group's empty tables" with scenarios {
+  with_tool(() => {
+    write_edition_from(
+      "2023-Q1",
+      [
+        "Food bread 2.00 2.04 2.07 2.11 2.15 2.16 2.21 2.26 2.31",
+        "Rent flat 800 800 812 812 830 830 836 841 853",
+        "Video tape 9.00 8.90 8.70 8.60",
+      ],
+      ["2023-Q1 Food=35 Rent=60 Video=5", "2024-Q1 Food=43 Rent=57"],
+    )
+    write_file("e/groups.csv", groups_csv(["Home Food Rent", "Leisure Video"]))
+    write_file("e/aggregates.csv", groups_csv(["Core Rent Video"]))
+    expect run_command("release e --from 2024-Q4") == CommandResult {
+      stdout: """
+        Consumer price index, 2023 = 100
+
+        Index and rates of change (%)
+        Period   Index   Quarterly rate   Annual rate
+        2024-Q4  106.4*             1.3*          5.1*
+        2025-Q1  108.3*             1.8           4.8*
+
+        Annual averages
+        Period  Index   Annual rate
+        2024    104.6           4.6
+
+        Home: Index and rates of change (%)
+        Period   Index   Quarterly rate   Annual rate
+        2024-Q4  106.6*             1.3           5.1*
+        2025-Q1  108.5*             1.8           4.8*
+
+        Home: Annual averages
+        Period  Index   Annual rate
+        2024    104.8           4.8
+
+        Core: Index and rates of change (%)
+        Period   Index   Quarterly rate   Annual rate
+        2024-Q4  104.1              0.6           3.6*
+        2025-Q1  105.6              1.4           2.8*
+
+        Core: Annual averages
+        Period  Index   Annual rate
+        2024    103.3           3.3
+
+        Contributions to the quarterly rate (percentage points)
+        Period   Home   Leisure   Headline
+        2024-Q4   1.3       0.0        1.3*
+        2025-Q1   1.8       0.0        1.8
+
+        Home: Contributions to the headline quarterly rate (percentage points)
+        Period   Food   Rent   Total
+        2024-Q4   1.0    0.3     1.3
+        2025-Q1   1.0    0.8     1.8
+
+        Leisure: Contributions to the headline quarterly rate (percentage points)
+        Period   Video   Total
+        2024-Q4    0.0     0.0
+        2025-Q1    0.0     0.0
+
+        Contributions to the annual rate (percentage points)
+        Period   Home   Leisure   Headline
+        2024-Q4   5.1       0.0        5.1*
+        2025-Q1   4.8       0.0        4.8*
+
+        Home: Contributions to the headline annual rate (percentage points)
+        Period   Food   Rent   Total
+        2024-Q4   3.1    2.0     5.1
+        2025-Q1   3.2    1.6     4.8
+
+        Leisure: Contributions to the headline annual rate (percentage points)
+        Period   Video   Total
+        2024-Q4    0.0     0.0
+        2025-Q1    0.0     0.0
+
+        * Notes. Every figure is worked out before any rounding.
+        2024-Q4 index: The figure 106.4 stands for 106.4427. The published quarterly rate, 1.3 on 105.1, gives 106.5. The published annual rate, 5.1 on 101.3, gives 106.5.
+        2024-Q4 quarterly rate: The figure 1.3 stands for 1.3208. The published index, 105.1 to 106.4, gives 1.2.
+        2024-Q4 annual rate: The figure 5.1 stands for 5.0926. The published index, 101.3 to 106.4, gives 5.0.
+        2024-Q4 group index, Home: The figure 106.6 stands for 106.6323. The published annual rate, 5.1 on 101.5, gives 106.7.
+        2024-Q4 group annual rate, Home: The figure 5.1 stands for 5.0926. The published index, 101.5 to 106.6, gives 5.0.
+        2024-Q4 group annual rate, Core: The figure 3.6 stands for 3.5714. The published quarterly rates compound to 3.5.
+        2025-Q1 index: The figure 108.3 stands for 108.3279. The published annual rate, 4.8 on 103.4, gives 108.4.
+        2025-Q1 annual rate: The figure 4.8 stands for 4.7759. The published index, 103.4 to 108.3, gives 4.7.
+        2025-Q1 group index, Home: The figure 108.5 stands for 108.5208. The published annual rate, 4.8 on 103.6, gives 108.6.
+        2025-Q1 group annual rate, Home: The figure 4.8 stands for 4.7759. The published index, 103.6 to 108.5, gives 4.7.
+        2025-Q1 group annual rate, Core: The figure 2.8 stands for 2.7711. The published quarterly rates compound to 2.7.
+
+        """,
+    }
+  })
+}
+
+test "--from cuts the CSV too" with scenarios {
+  with_tool(() => {
+    write_edition_from(
+      "2024-01",
+      [
+        "Food bread 2.00 2.01 2.03 2.03 2.04 2.07 2.07 2.08 2.11 2.11 2.12 2.14 2.17",
+        "Rent flat 801 801 801 806 806 806 811 811 811 819 819 821 826",
+      ],
+      ["2024-01 Food=40 Rent=60"],
+    )
+    expect run_command("release e --from 2024-12 --csv") == CommandResult {
+      stdout: """
+        period,measure,category,value,settled,note
+        2024-12,index,,102.3,yes,"The figure 102.3 stands for 102.2727. The published monthly rate, 0.5 on 101.7, gives 102.2."
+        2024-12,monthly rate,,0.5,yes,"The figure 0.5 stands for 0.5299. The published index, 101.7 to 102.3, gives 0.6."
+        2024-12,monthly rate,Food,0.4,yes,
+        2024-12,monthly rate,Rent,0.1,yes,
+        2025-01,index,,103.2,yes,"The figure 103.2 stands for 103.2283. The published annual rate, 5.3 on 98.1, gives 103.3."
+        2025-01,monthly rate,,0.9,yes,
+        2025-01,monthly rate,Food,0.6,yes,
+        2025-01,monthly rate,Rent,0.3,yes,"The figure 0.3 stands for 0.3591. It's moved from 0.4, so that the contributions add up."
+        2025-01,annual rate,,5.3,yes,"The figure 5.3 stands for 5.2727. The published index, 98.1 to 103.2, gives 5.2."
+        2025-01,annual rate,Food,3.4,yes,
+        2025-01,annual rate,Rent,1.9,yes,
+        2024,index,,100.0,yes,
+
+        """,
+    }
+  })
+}
+
+test "--from the first period prints the full release" with scenarios {
+  format = each("", " --csv")
+  with_tool(() => {
+    write_nine_quarters()
+    full = run_command("release e{format}")
+    expect full.exit_code == 0 and run_command("release e --from 2023-Q1{format}") == full
+  })
+}
+
+test "columns fit the printed rows, and the notes' heading goes with the notes" with scenarios {
+  with_tool(() => {
+    write_edition_from("2024-Q1", ["Food tea 1 100 100 100"], ["2024-Q1 Food=1"])
+    full = run_command("release e").stdout
+    expect full.contains("2024-Q2  9900.0") and full.contains("* Notes.")
+    expect run_command("release e --from 2024-Q3") == CommandResult {
+      stdout: """
+        Consumer price index, 2024 = 100
+
+        Index and rates of change (%)
+        Period   Index   Quarterly rate   Annual rate
+        2024-Q3  132.9              0.0
+        2024-Q4  132.9              0.0
+
+        Annual averages
+        Period  Index   Annual rate
+        2024    100.0
+
+        Contributions to the quarterly rate (percentage points)
+        Period   Food   Headline
+        2024-Q3   0.0        0.0
+        2024-Q4   0.0        0.0
+
+        """,
+    }
+  })
+}
+
+test "--from has to name one of the edition's periods" with scenarios {
+  // 0674-09 is as many months from the year 0 as 2024-Q1 is quarters.
+  text = each("2025-Q2", "2022-Q4", "2024-12", "0674-09", "2024", "2024-q1", "-Q1", "latest")
+  with_tool(() => {
+    write_nine_quarters()
+    expect run_command("release e --from {text}")
+      == refusal(2, "--from has to be a period from 2023-Q1 to 2025-Q1, not '{text}'")
+  })
+}
+
+test "--from hides no mistake in an earlier period, and isn't for compare" with scenarios {
+  with_tool(() => {
+    write_nine_quarters()
+    compared = run_command("compare e e --from 2025-Q1")
+    expect compared.exit_code == 2 and compared.stdout == ""
+
+    write_edition_from("2024-Q1", ["Food tea x 1 1 1"], ["2024-Q1 Food=1"])
+    expect run_command("release e --from 2024-Q4")
+      == refusal(1, "e/prices.csv: line 2: expected a price such as 12 or 3.49, not 'x'")
+  })
+}

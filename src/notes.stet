@@ -3,7 +3,7 @@
 import ./bounds { Precision }
 import ./figure { Figure, decimal_text, round, round_exact, rounds_to }
 import ./fraction { Fraction }
-import ./label { Label, Measure, Subject, figures }
+import ./label { Label, Measure, Subject, figures, figures_from }
 import ./period { Frequency, Period }
 import ./release { Release }
 
@@ -14,13 +14,17 @@ const extra_decimals = 3
 // be done, and so needs no note.
 type Worksheet { published: read Map<Label, Figure>, subject: Subject, frequency: Frequency }
 
-// Only the figures that need a note have an entry.
-pub fn notes(release: Release) -> Map<Label, Text> {
-  claim every label, figure in figures(release) { figure.is_settled or result.has(label) }
+// Only the figures from `start` on that need a note have an entry. Readers have the earlier ones
+// too, so a sum may use any.
+pub fn notes(release: Release, start: Period) -> Map<Label, Text> {
+  claim every label, figure in figures_from(release, start) {
+    figure.is_settled or result.has(label)
+  }
 
   published = figures(release)
   var by_label = Map<Label, Text>()
   for label, figure in published {
+    if not label.period.is_from(start) { continue }
     sheet = Worksheet { published, subject: label.subject, frequency: release.frequency }
     remarks = sheet.remarks_on(label, figure)
     if figure.is_settled and remarks.is_empty() { continue }

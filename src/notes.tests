@@ -8,7 +8,7 @@ import ./release { Settings }
 fn notes_for(first: Str, prices: Str) -> List<Text> {
   release =
     release_of(first, ["Food tea {prices}"], ["{first} Food=1"], Settings { base_year: 2024 })
-  notes(release).map((label, note) => "{label}: {note}")
+  notes(release, release.periods[0]).map((label, note) => "{label}: {note}")
 }
 
 test "figures that a reader can reproduce have no notes" {
@@ -183,7 +183,7 @@ fn check_notes(economy: Economy, settings: Settings) {
     for stretch in economy.stretches(members) { reader.check_all(stretch, settings.base_year) }
   }
 
-  noted = notes(release)
+  noted = notes(release, release.periods[0])
   for label, figure in figures(release) {
     name = model.name_of(label)
     truth = reader.truths.get(name) else panic("the model has no {label}")
@@ -232,7 +232,7 @@ test "a contribution has a note if the bounds can't tell whether it was moved" {
   )
 
   expect release.is_settled()
-  expect notes(release)
+  expect notes(release, release.periods[0])
       .get(Label { period: release.periods[3], measure: :short_rate, subject: :category("Food") })
     == "The figure {digits} stands for 0.1500. It may have been moved, so that the contributions add up."
 }

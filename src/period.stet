@@ -42,6 +42,11 @@ pub fn Period.year(self) -> Period {
 
 pub fn Period.plus(self, periods: Int) -> Period { Period { ..self, ordinal: @ordinal + periods } }
 
+// Whether a release that's printed from `start` has this period. A year goes with its last one.
+pub fn Period.is_from(self, start: Period) -> Bool {
+  @ordinal >= (if @frequency is :annual { start.year() } else { start }).ordinal
+}
+
 pub fn Period.through(self, last: Period) -> List<Period> {
   var periods = List<Period>()
   for ordinal in @ordinal..=last.ordinal { periods.push(Period { ..self, ordinal }) }

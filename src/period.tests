@@ -12,3 +12,9 @@ test "refuses what isn't a month or a quarter" {
     each("", "2024", "2024-1", "2024-00", "2024-13", "2024-Q5", "24-01", "2024-01-01", "+024-01")
   expect Period.parse(text) is none
 }
+
+test "a year goes with its last period" {
+  year = Period.whole_year(2024)
+  expect year.is_from(when(each("2023-12", "2024-01", "2024-12", "2024-Q4")))
+  expect not year.is_from(when(each("2025-01", "2025-Q1")))
+}

@@ -186,7 +186,7 @@ test "a mistyped character gives a release or a refusal, and never a panic" {
 
 // One subject's figures, with their bounds and notes.
 fn figures_of(release: Release, subject: Subject) -> List<(Period, label.Measure, Figure, Text?)> {
-  noted = notes.notes(release)
+  noted = notes.notes(release, release.periods[0])
   figures(release).filter_map((label, figure) => if label.subject == subject {
     (label.period, label.measure, copy figure, copy noted.get(label))
   } else {

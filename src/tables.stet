@@ -1,8 +1,8 @@
-// Lays a release out, as text or as CSV.
+// Lays a release out from one of its periods on, as text or as CSV.
 import csv
 import unicode
 import ./figure { Figure }
-import ./label { Label, Measure, Subject, figures }
+import ./label { Label, Measure, Subject, figures_from }
 import ./notes { notes }
 import ./period { Period }
 import ./release { Release }
@@ -10,11 +10,11 @@ import ./release { Release }
 data Column { title: Text, measure: Measure, subject: Subject = :headline }
 data Page { figures: Map<Label, Figure>, notes: Map<Label, Text> }
 
-pub fn as_text(release: Release) -> Text {
+pub fn as_text(release: Release, start: Period) -> Text {
   // No figure that's written out, in a table or a note, escapes the search for unsettled ones.
   claim before Figure.digits(figure) { figure.is_settled or not release.is_settled() }
 
-  page = Page { figures: figures(release), notes: notes(release) }
+  page = Page { figures: figures_from(release, start), notes: notes(release, start) }
   index = Column { title: "Index", measure: :index }
   short = Column { title: "{release.frequency.title} rate", measure: :short_rate }
   annual = Column { title: "Annual rate", measure: :annual_rate }
@@ -98,13 +98,13 @@ fn Page.cell(self, label: Label) -> Text {
 }
 
 // One row for each figure.
-pub fn as_csv(release: Release) -> Text {
+pub fn as_csv(release: Release, start: Period) -> Text {
   claim before Figure.digits(figure) { figure.is_settled or not release.is_settled() }
 
-  noted = notes(release)
+  noted = notes(release, start)
   var out = csv.Writer.for_people(',', line_ending: :lf)
   out.write_row(["period", "measure", "category", "value", "settled", "note"])
-  for label, figure in figures(release) {
+  for label, figure in figures_from(release, start) {
     out.write_row([
       "{label.period}",
       label.measure_name(),

@@ -72,10 +72,11 @@ fn check_rows_add_up(lines: [Str]) {
 
 fn check_tables(economy: Economy, settings: Settings) {
   release = economy.release(settings)
+  start = release.periods[0]
   truths = model.truths(economy, settings)
 
   var expected_cells = Map<Name, Text>(), expected_notes = ""
-  rows = csv.rows(as_csv(release), ',')
+  rows = csv.rows(as_csv(release, start), ',')
   for row in rows[1..] {
     [period, measure, category, digits, settled, note] = row else panic("a row has six cells")
     name = Name { period, measure, category }
@@ -94,9 +95,9 @@ fn check_tables(economy: Economy, settings: Settings) {
   }
 
   expect rows.size - 1 == expected_cells.size == truths.size
-  expect expected_notes == notes(release).map((label, note) => "{label}: {note}\n").join("")
+  expect expected_notes == notes(release, start).map((label, note) => "{label}: {note}\n").join("")
 
-  text = as_text(release)
+  text = as_text(release, start)
   (tables, footer) = text.cut_text("\n* Notes. Every figure is worked out before any rounding.\n")
   grids = tables.split_text("\n\n").list()[1..].map(table => table.lines())
   for lines in grids {
