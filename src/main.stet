@@ -3,9 +3,12 @@ import cli
 import io
 import json
 import system
+import ./bounds { Precision }
+import ./doubts { doubts }
+import ./figure { Figure }
 import ./grouping { GroupFiles }
 import ./input { Invalid, Memberships }
-import ./label { figures }
+import ./label { Label }
 import ./notes
 import ./period { Period }
 import ./release { Release, Settings }
@@ -86,25 +89,26 @@ fn first_printed(release: Release, from: cli.AnyText?) -> Period {
 }
 
 fn publish(release: Release, start: Period, options: ReleaseOptions) {
-  claim before print(_) { options.allow_unsettled or release.is_settled() }
-  claim if options.allow_unsettled or release.is_settled() { print called }
+  claim before print(_) { options.allow_unsettled or doubts(release, start).is_empty() }
+  claim if options.allow_unsettled or doubts(release, start).is_empty() { print called }
 
-  if not options.allow_unsettled and not release.is_settled() {
-    list_unsettled(release)
-    fail Withheld {}
+  if not options.allow_unsettled {
+    in_doubt = doubts(release, start)
+    if not in_doubt.is_empty() {
+      list_unsettled(in_doubt, start, release.settings.precision)
+      fail Withheld {}
+    }
   }
 
   print(if options.csv { tables.as_csv(release, start) } else { tables.as_text(release, start) })
 }
 
-fn list_unsettled(release: Release) {
-  claim if succeeds {
-    io.print_error.calls.size == figures(release).count((_, figure) => not figure.is_settled)
-  }
+fn list_unsettled(in_doubt: Map<Label, Figure>, start: Period, precision: Precision) {
+  claim if succeeds { io.print_error.calls.size == in_doubt.size }
 
-  for label, figure in figures(release) {
-    if figure.is_settled { continue }
-    io.print_error("{label}: {notes.true_value(label, figure, release.settings.precision)}")
+  for label, figure in in_doubt {
+    reason = if label.period.is_from(start) { "" } else { " A note on a later figure quotes it." }
+    io.print_error("{label}: {notes.true_value(label, figure, precision)}{reason}")
   }
 }
 

@@ -1298,3 +1298,82 @@ test "--from hides no mistake in an earlier period, and isn't for compare" with 
       == refusal(1, "e/prices.csv: line 2: expected a price such as 12 or 3.49, not 'x'")
   })
 }
+
+test "a tie that's left out doesn't withhold the release" with scenarios {
+  with_tool(() => {
+    write_edition_from(
+      "2023-Q1",
+      [
+        "Food tea 4.00 4.03 4.05 4.08 4.09 4.13 4.16",
+        "Food rice 8.00 8.00 8.10 8.11 8.18 8.25 8.37",
+      ],
+      ["2023-Q1 Food=1", "2024-Q1 Food=1"],
+    )
+    expect run_command("release e --from 2024-Q3") == CommandResult {
+      stdout: """
+        Consumer price index, 2023 = 100
+
+        Index and rates of change (%)
+        Period   Index   Quarterly rate   Annual rate
+        2024-Q3  103.5*             1.1*          3.0*
+
+        Contributions to the quarterly rate (percentage points)
+        Period   Food   Headline
+        2024-Q3   1.1        1.1*
+
+        Contributions to the annual rate (percentage points)
+        Period   Food   Headline
+        2024-Q3   3.0        3.0*
+
+        * Notes. Every figure is worked out before any rounding.
+        2024-Q3 index: The figure 103.5 stands for 103.4556. The published quarterly rate, 1.1 on 102.3, gives 103.4. The published annual rate, 3.0 on 100.4, gives 103.4.
+        2024-Q3 quarterly rate: The figure 1.1 stands for 1.0898. The published index, 102.3 to 103.5, gives 1.2.
+        2024-Q3 annual rate: The figure 3.0 stands for 3.0242. The published index, 100.4 to 103.5, gives 3.1.
+
+        """,
+    }
+
+    refused = run_command("release e --from 2024-Q1")
+    expect refused.exit_code == 3 and refused.stdout == ""
+    expect refused.stderr.starts_with("2024-Q1 annual rate: The figure 2.3 isn't settled.")
+  })
+}
+
+// The level for 2025-Q1 is exactly 100.25, so it and its rates are ties.
+fn write_tied_level() {
+  write_file("e/prices.csv", prices_csv("2023-Q4", [
+    "Food tea 200 400 400 400 400 401 402.1 402.1",
+    "Food jam 400 400 400 400 400 401 402.1 402.1",
+  ]))
+  write_file("e/weights.csv", weights_csv(["2023-Q4 Food=1"]))
+  write_file("e/settings.json", `{"base_year": 2024}`)
+}
+
+test "an unsettled level that a note quotes goes out only on request, and flagged" with scenarios {
+  format = each("", " --csv")
+  with_tool(() => {
+    write_tied_level()
+    refused = run_command("release e --from 2025-Q2{format}")
+    expect refused.exit_code == 3 and refused.stdout == ""
+    [doubt, _] = refused.stderr.lines() else panic("the rates that are left out aren't listed")
+    expect doubt.starts_with("2025-Q1 index: The figure 100.3 isn't settled.")
+    expect doubt.ends_with(" A note on a later figure quotes it.")
+
+    allowed = run_command("release e --from 2025-Q2 --allow-unsettled{format}").stdout
+    expect allowed.contains("The published quarterly rate, 0.3 on 100.3?, gives 100.6.")
+    expect allowed.contains("The published index, 100.3? to 100.5, gives 0.2.")
+
+    // Where the level is printed, its own cell or row flags it.
+    expect run_command("release e --from 2025-Q1 --allow-unsettled{format}").stdout
+      .contains("The published index, 100.3 to 100.5, gives 0.2.")
+  })
+}
+
+test "a note that only compounds an unsettled rate holds nothing up" with scenarios {
+  with_tool(() => {
+    write_tied_level()
+    found = run_command("release e --from 2025-Q3")
+    expect found.exit_code == 0 and found.stderr == ""
+    expect found.stdout.ends_with("The published quarterly rates compound to 0.6.\n")
+  })
+}

@@ -12,7 +12,15 @@ const extra_decimals = 3
 
 // One subject's published figures, for a reader to work from. A sum that needs an absent one can't
 // be done, and so needs no note.
-type Worksheet { published: read Map<Label, Figure>, subject: Subject, frequency: Frequency }
+type Worksheet {
+  published: read Map<Label, Figure>,
+  subject: Subject,
+  frequency: Frequency,
+  start: Period,  // The first that's printed.
+}
+
+// A sentence of a note, and the period of the earlier level that it quotes, if any.
+data Remark { text: Text, quoted: Period? = none }
 
 // Only the figures from `start` on that need a note have an entry. Readers have the earlier ones
 // too, so a sum may use any.
@@ -25,13 +33,28 @@ pub fn notes(release: Release, start: Period) -> Map<Label, Text> {
   var by_label = Map<Label, Text>()
   for label, figure in published {
     if not label.period.is_from(start) { continue }
-    sheet = Worksheet { published, subject: label.subject, frequency: release.frequency }
-    remarks = sheet.remarks_on(label, figure)
+    sheet = Worksheet { published, subject: label.subject, frequency: release.frequency, start }
+    remarks = sheet.remarks_on(label, figure).map(remark => remark.text)
     if figure.is_settled and remarks.is_empty() { continue }
     by_label[label] = ([true_value(label, figure, release.settings.precision)] + remarks).join(" ")
   }
 
   by_label
+}
+
+// The earlier levels whose digits are in the notes from `start` on.
+pub fn quoted_levels(release: Release, start: Period) -> Set<Label> {
+  published = figures(release)
+  var quoted = Set<Label>()
+  for label, figure in published {
+    if not label.period.is_from(start) { continue }
+    sheet = Worksheet { published, subject: label.subject, frequency: release.frequency, start }
+    for period in sheet.remarks_on(label, figure).filter_map(remark => remark.quoted) {
+      quoted.add(Label { period, measure: :index, subject: label.subject })
+    }
+  }
+
+  quoted
 }
 
 // Says what's known of the value behind a figure. It starts with a word, since a spreadsheet takes
@@ -74,11 +97,11 @@ fn in_more_detail(figure: Figure) -> Figure {
 }
 
 // No sum uses a later period, so adding one never gives an old figure a note.
-fn Worksheet.remarks_on(self, label: Label, figure: Figure) -> List<Text> {
+fn Worksheet.remarks_on(self, label: Label, figure: Figure) -> List<Remark> {
   period = label.period
   is_average = period.frequency is :annual
   year_before = period.plus(-period.frequency.per_year)
-  remarks: List<Text?> = match label.measure {
+  remarks: List<Remark?> = match label.measure {
     _ if label.is_contribution() => [on_balancing(figure)]
     :index if is_average => [
       @on_averaging(period, figure),
@@ -107,58 +130,72 @@ fn other_answer(figure: Figure, worked_out: Fraction) -> Text? {
   if answer.units.compare(figure.units) == 0 { none } else { answer.digits() }
 }
 
-fn Worksheet.on_dividing(self, from: Period, to: Period, rate: Figure) -> Text? {
+fn Worksheet.on_dividing(self, from: Period, to: Period, rate: Figure) -> Remark? {
   before = try @figure(from, :index)
   after = try @figure(to, :index)
   if before.units.is_zero() {
-    return "The published index for {from} is {before.digits()}, so it gives no rate."
+    text = "The published index for {from} is {@quote(from, before)}, so it gives no rate."
+    return Remark { text, quoted: from }
   }
 
   answer = try other_answer(rate, as_rate(after.published().over(before.published())))
-  "The published index, {before.digits()} to {after.digits()}, gives {answer}."
+  text = "The published index, {@quote(from, before)} to {after.digits()}, gives {answer}."
+  Remark { text, quoted: from }
 }
 
-fn Worksheet.on_applying(self, from: Period, to: Period, measure: Measure, after: Figure) -> Text? {
+fn Worksheet.on_applying(
+  self,
+  from: Period,
+  to: Period,
+  measure: Measure,
+  after: Figure,
+) -> Remark? {
   rate = try @figure(to, measure)
   before = try @figure(from, :index)
   answer = try other_answer(after, before.published().times(as_growth(rate.published())))
   name = Label { period: to, measure }.measure_name()
-  "The published {name}, {rate.digits()} on {before.digits()}, gives {answer}."
+  text = "The published {name}, {rate.digits()} on {@quote(from, before)}, gives {answer}."
+  Remark { text, quoted: from }
 }
 
-fn Worksheet.on_compounding(self, last: Period, rate: Figure) -> Text? {
+// A level that's left out has no cell to flag it in, so the note has to.
+fn Worksheet.quote(self, period: Period, level: Figure) -> Text {
+  if period.is_from(@start) { level.digits() } else { level.flagged_digits() }
+}
+
+fn Worksheet.on_compounding(self, last: Period, rate: Figure) -> Remark? {
   var growth = Fraction.whole(1)
   for period in last.plus(1 - @frequency.per_year).through(last) {
     growth = growth.times(as_growth((try @figure(period, :short_rate)).published()))
   }
 
   answer = try other_answer(rate, as_rate(growth))
-  "The published {@frequency.name} rates compound to {answer}."
+  Remark { text: "The published {@frequency.name} rates compound to {answer}." }
 }
 
-fn Worksheet.on_averaging(self, year: Period, average: Figure) -> Text? {
+fn Worksheet.on_averaging(self, year: Period, average: Figure) -> Remark? {
   total = try @total_of_levels(year)
   answer = try other_answer(average, total.over(Fraction.whole(@frequency.per_year)))
-  "The published {@frequency.name} levels average {answer}."
+  Remark { text: "The published {@frequency.name} levels average {answer}." }
 }
 
-fn Worksheet.on_totaling(self, year: Period, rate: Figure) -> Text? {
+fn Worksheet.on_totaling(self, year: Period, rate: Figure) -> Remark? {
   before = try @total_of_levels(year.plus(-1))
   after = try @total_of_levels(year)
   if before.sign() == 0 { return none }  // Its average is zero too, which `on_dividing` notes.
 
   answer = try other_answer(rate, as_rate(after.over(before)))
-  "The published {@frequency.name} levels, totaled for each year, give {answer}."
+  Remark { text: "The published {@frequency.name} levels, totaled for each year, give {answer}." }
 }
 
-fn on_balancing(contribution: Figure) -> Text? {
+fn on_balancing(contribution: Figure) -> Remark? {
   alone = round(contribution.unrounded, contribution.decimals)
   if not alone.is_settled {
-    return "It may have been moved, so that the contributions add up."
+    return Remark { text: "It may have been moved, so that the contributions add up." }
   }
 
   if alone.units == contribution.units { return none }
-  "It's moved from {alone.digits()}, so that the contributions add up."
+  Remark { text: "It's moved from {alone.digits()}, so that the contributions add up." }
 }
 
 fn Worksheet.figure(self, period: Period, measure: Measure) -> read Figure? {

@@ -1,6 +1,7 @@
 // Lays a release out from one of its periods on, as text or as CSV.
 import csv
 import unicode
+import ./doubts { doubts }
 import ./figure { Figure }
 import ./label { Label, Measure, Subject, figures_from }
 import ./notes { notes }
@@ -12,7 +13,7 @@ data Page { figures: Map<Label, Figure>, notes: Map<Label, Text> }
 
 pub fn as_text(release: Release, start: Period) -> Text {
   // No figure that's written out, in a table or a note, escapes the search for unsettled ones.
-  claim before Figure.digits(figure) { figure.is_settled or not release.is_settled() }
+  claim before Figure.digits(figure) { figure.is_settled or not doubts(release, start).is_empty() }
 
   page = Page { figures: figures_from(release, start), notes: notes(release, start) }
   index = Column { title: "Index", measure: :index }
@@ -99,7 +100,7 @@ fn Page.cell(self, label: Label) -> Text {
 
 // One row for each figure.
 pub fn as_csv(release: Release, start: Period) -> Text {
-  claim before Figure.digits(figure) { figure.is_settled or not release.is_settled() }
+  claim before Figure.digits(figure) { figure.is_settled or not doubts(release, start).is_empty() }
 
   noted = notes(release, start)
   var out = csv.Writer.for_people(',', line_ending: :lf)
