@@ -41,6 +41,18 @@ pub fn truths(economy: Economy, settings: Settings) -> Map<Name, Truth> {
   all
 }
 
+// The periods that are printed from this one on. A year goes with its last period.
+pub fn periods_from(economy: Economy, start: Int) -> Set<Text> {
+  var printed = Set<Text>()
+  for at in start..=economy.last {
+    period = economy.period_name(at)
+    printed.add(period)
+    if (at + 1) % economy.per_year == 0 { printed.add(period[..4]) }
+  }
+
+  printed
+}
+
 // The groups share out the headline, and each one's categories then share out what it got.
 fn add_contributions(edit all: Map<Name, Truth>, rate: Name, economy: Economy, values: [Part]) {
   headline = copy all.get(rate) else panic("each span has a rate")

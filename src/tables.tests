@@ -56,6 +56,11 @@ test "so has each figure of an edition with groups" (seed: u32) {
   check_tables(Economy.grouped(seed), draw_settings(seed))
 }
 
+test "so has each figure from a later period on, and no other is printed" (seed: u32, skip: u8) {
+  economy = if seed % 2 == 0 { Economy.new(seed) } else { Economy.grouped(seed) }
+  check_tables(economy, draw_settings(seed), skip % (economy.last - economy.first + 1))
+}
+
 // Adds up each row of a table of contributions, as it's printed.
 fn check_rows_add_up(lines: [Str]) {
   for row in lines[2..] {
@@ -70,10 +75,11 @@ fn check_rows_add_up(lines: [Str]) {
   }
 }
 
-fn check_tables(economy: Economy, settings: Settings) {
+fn check_tables(economy: Economy, settings: Settings, skipped: Int = 0) {
   release = economy.release(settings)
-  start = release.periods[0]
-  truths = model.truths(economy, settings)
+  start = release.periods[skipped]
+  printed = model.periods_from(economy, economy.first + skipped)
+  truths = model.truths(economy, settings).filter((name, _) => printed.has(name.period))
 
   var expected_cells = Map<Name, Text>(), expected_notes = ""
   rows = csv.rows(as_csv(release, start), ',')
