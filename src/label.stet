@@ -86,6 +86,12 @@ pub fn figures(release: Release) -> Map<Label, Figure> {
 
 // The figures that are printed, if the release starts at `start`.
 pub fn figures_from(release: Release, start: Period) -> Map<Label, Figure> {
+  claim every label, figure in result {
+    label.period.is_from(start) and figures(release).get(label) == figure
+  }
+
+  claim every label, _ in figures(release) { result.has(label) == label.period.is_from(start) }
+
   var printed = figures(release)
   printed.retain((label, _) => label.period.is_from(start))
   printed

@@ -3,7 +3,7 @@
 import ./bounds { Precision }
 import ./figure { Figure, decimal_text, round, round_exact, rounds_to }
 import ./fraction { Fraction }
-import ./label { Label, Measure, Subject, figures, figures_from }
+import ./label { Label, Measure, Subject, figures }
 import ./period { Frequency, Period }
 import ./release { Release }
 
@@ -12,31 +12,37 @@ const extra_decimals = 3
 
 // One subject's published figures, for a reader to work from. A sum that needs an absent one can't
 // be done, and so needs no note.
-type Worksheet {
-  published: read Map<Label, Figure>,
-  subject: Subject,
-  frequency: Frequency,
-  start: Period,  // The first that's printed.
-}
+type Worksheet { published: read Map<Label, Figure>, subject: Subject, frequency: Frequency }
 
-// A sentence of a note, and the period of the earlier level that it quotes, if any.
-data Remark { text: Text, quoted: Period? = none }
+// A sentence of a note. If it quotes an earlier level, those digits go between `text` and `rest`.
+data Remark { text: Text, level: Label? = none, rest: Text = "" }
 
 // Only the figures from `start` on that need a note have an entry. Readers have the earlier ones
 // too, so a sum may use any.
 pub fn notes(release: Release, start: Period) -> Map<Label, Text> {
-  claim every label, figure in figures_from(release, start) {
-    figure.is_settled or result.has(label)
+  claim every label, figure in figures(release) {
+    if label.period.is_from(start) { figure.is_settled or result.has(label) }
+  }
+
+  claim every label, _ in result { figures(release).has(label) and label.period.is_from(start) }
+  claim every label, figure in figures(release) {
+    if label.period.is_from(start) and figure.is_settled {
+      result.has(label)
+        == not remarks(figures(release), release.frequency, label, figure).is_empty()
+    }
   }
 
   published = figures(release)
   var by_label = Map<Label, Text>()
   for label, figure in published {
+    invariant every noted, _ in by_label { not _rest.has(noted) }
+
     if not label.period.is_from(start) { continue }
-    sheet = Worksheet { published, subject: label.subject, frequency: release.frequency, start }
-    remarks = sheet.remarks_on(label, figure).map(remark => remark.text)
-    if figure.is_settled and remarks.is_empty() { continue }
-    by_label[label] = ([true_value(label, figure, release.settings.precision)] + remarks).join(" ")
+    found = remarks(published, release.frequency, label, figure)
+    if figure.is_settled and found.is_empty() { continue }
+    sentences = found.map(remark => remark.sentence(published, start))
+    by_label[label] =
+      ([true_value(label, figure, release.settings.precision)] + sentences).join(" ")
   }
 
   by_label
@@ -48,13 +54,29 @@ pub fn quoted_levels(release: Release, start: Period) -> Set<Label> {
   var quoted = Set<Label>()
   for label, figure in published {
     if not label.period.is_from(start) { continue }
-    sheet = Worksheet { published, subject: label.subject, frequency: release.frequency, start }
-    for period in sheet.remarks_on(label, figure).filter_map(remark => remark.quoted) {
-      quoted.add(Label { period, measure: :index, subject: label.subject })
-    }
+    quoted.extend(
+      remarks(published, release.frequency, label, figure).filter_map(remark => remark.level)
+    )
   }
 
   quoted
+}
+
+fn remarks(
+  published: Map<Label, Figure>,
+  frequency: Frequency,
+  label: Label,
+  figure: Figure,
+) -> List<Remark> {
+  Worksheet { published, subject: label.subject, frequency }.remarks_on(label, figure)
+}
+
+// A level that's left out has no cell to flag it in, so the note has to.
+fn Remark.sentence(self, published: Map<Label, Figure>, start: Period) -> Text {
+  label = @level else return @text
+  level = published.get(label) else panic("a remark quotes a published level")
+  digits = if label.period.is_from(start) { level.digits() } else { level.flagged_digits() }
+  "{@text}{digits}{@rest}"
 }
 
 // Says what's known of the value behind a figure. It starts with a word, since a spreadsheet takes
@@ -101,7 +123,7 @@ fn Worksheet.remarks_on(self, label: Label, figure: Figure) -> List<Remark> {
   period = label.period
   is_average = period.frequency is :annual
   year_before = period.plus(-period.frequency.per_year)
-  remarks: List<Remark?> = match label.measure {
+  found: List<Remark?> = match label.measure {
     _ if label.is_contribution() => [on_balancing(figure)]
     :index if is_average => [
       @on_averaging(period, figure),
@@ -119,7 +141,7 @@ fn Worksheet.remarks_on(self, label: Label, figure: Figure) -> List<Remark> {
     :annual_rate => [@on_dividing(year_before, period, figure), @on_compounding(period, figure)]
   }
 
-  remarks.filter_map(remark => remark)
+  found.filter_map(remark => remark)
 }
 
 // Rounds a reader's result as the figure is rounded, and returns its digits if they differ.
@@ -134,13 +156,11 @@ fn Worksheet.on_dividing(self, from: Period, to: Period, rate: Figure) -> Remark
   before = try @figure(from, :index)
   after = try @figure(to, :index)
   if before.units.is_zero() {
-    text = "The published index for {from} is {@quote(from, before)}, so it gives no rate."
-    return Remark { text, quoted: from }
+    return @quoting("The published index for {from} is ", from, ", so it gives no rate.")
   }
 
   answer = try other_answer(rate, as_rate(after.published().over(before.published())))
-  text = "The published index, {@quote(from, before)} to {after.digits()}, gives {answer}."
-  Remark { text, quoted: from }
+  @quoting("The published index, ", from, " to {after.digits()}, gives {answer}.")
 }
 
 fn Worksheet.on_applying(
@@ -154,13 +174,11 @@ fn Worksheet.on_applying(
   before = try @figure(from, :index)
   answer = try other_answer(after, before.published().times(as_growth(rate.published())))
   name = Label { period: to, measure }.measure_name()
-  text = "The published {name}, {rate.digits()} on {@quote(from, before)}, gives {answer}."
-  Remark { text, quoted: from }
+  @quoting("The published {name}, {rate.digits()} on ", from, ", gives {answer}.")
 }
 
-// A level that's left out has no cell to flag it in, so the note has to.
-fn Worksheet.quote(self, period: Period, level: Figure) -> Text {
-  if period.is_from(@start) { level.digits() } else { level.flagged_digits() }
+fn Worksheet.quoting(self, text: Str, period: Period, rest: Str) -> Remark {
+  Remark { text, level: Label { period, measure: :index, subject: @subject }, rest }
 }
 
 fn Worksheet.on_compounding(self, last: Period, rate: Figure) -> Remark? {
@@ -213,3 +231,17 @@ fn as_rate(growth: Fraction) -> Fraction {
 }
 
 fn as_growth(rate: Fraction) -> Fraction { rate.over(Fraction.whole(100)).plus(Fraction.whole(1)) }
+
+pub proof fn start_changes_no_mark(release: Release, a: Period, b: Period) {
+  claim if figures(release) returns all {
+    if notes(release, a) returns one {
+      if notes(release, b) returns other {
+        every label, _ in all {
+          if label.period.is_from(a) and label.period.is_from(b) {
+            one.has(label) == other.has(label)
+          }
+        }
+      }
+    }
+  }
+}

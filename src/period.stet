@@ -44,6 +44,11 @@ pub fn Period.plus(self, periods: Int) -> Period { Period { ..self, ordinal: @or
 
 // Whether a release that's printed from `start` has this period. A year goes with its last one.
 pub fn Period.is_from(self, start: Period) -> Bool {
+  claim if @frequency == start.frequency { result == (@ordinal >= start.ordinal) }
+  claim if @frequency is :annual {
+    result == ((@ordinal + 1) * start.frequency.per_year - 1 >= start.ordinal)
+  }
+
   @ordinal >= (if @frequency is :annual { start.year() } else { start }).ordinal
 }
 

@@ -13,7 +13,9 @@ data Page { figures: Map<Label, Figure>, notes: Map<Label, Text> }
 
 pub fn as_text(release: Release, start: Period) -> Text {
   // No figure that's written out, in a table or a note, escapes the search for unsettled ones.
-  claim before Figure.digits(figure) { figure.is_settled or not doubts(release, start).is_empty() }
+  claim before Figure.digits(figure) {
+    if doubts(release, start) returns in_doubt { figure.is_settled or not in_doubt.is_empty() }
+  }
 
   page = Page { figures: figures_from(release, start), notes: notes(release, start) }
   index = Column { title: "Index", measure: :index }
@@ -100,7 +102,9 @@ fn Page.cell(self, label: Label) -> Text {
 
 // One row for each figure.
 pub fn as_csv(release: Release, start: Period) -> Text {
-  claim before Figure.digits(figure) { figure.is_settled or not doubts(release, start).is_empty() }
+  claim before Figure.digits(figure) {
+    if doubts(release, start) returns in_doubt { figure.is_settled or not in_doubt.is_empty() }
+  }
 
   noted = notes(release, start)
   var out = csv.Writer.for_people(',', line_ending: :lf)
