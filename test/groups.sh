@@ -69,6 +69,12 @@ awk '
   END { exit good != 13 * (119 + 108) }
 ' tables
 
+# From the first period, that's the full release. From the last, it's that month's rows and its year's.
+timeout 60 "$PROGRAM" release first --from 2016-01 > from_first
+cmp tables from_first
+timeout 60 "$PROGRAM" release first --from 2025-12 --csv > latest
+grep -E '^"?(period|2025-12|2025)"?,' figures | diff - latest
+
 # A new base year moves 130 levels of the headline and of each group and aggregate, and nothing else.
 cp -R first rebased
 echo '{"base_year": 2025, "rate_decimals": 4}' > rebased/settings.json
