@@ -7,11 +7,22 @@ two editions, and tells real revisions from rounding and a new base year.
 
     stet build
     tmp/main release examples/april
+    tmp/main release examples/may --from 2025-Q1
     tmp/main compare examples/april examples/may
 
 Add `--csv` to either command for one row per figure. A note reads like this:
 
     2024-Q4 quarterly rate: The figure 1.3 stands for 1.3388. The published index, 103.4 to 104.8, gives 1.4.
+
+## Printing only the latest periods
+`release --from PERIOD` prints the figures of one of the edition's months or quarters and all later
+ones, as text or CSV. A year's average and its rate go with its last period, so `--from 2024-12` prints
+those for 2024, and `--from 2025-01` doesn't. Any other PERIOD, such as a bare year, exits with 2.
+
+The index is still worked out from the whole edition, and each printed figure keeps its digits, its
+mark and its note. A table with no rows is left out. An unsettled figure that's left out doesn't
+withhold the release, unless it's a level that a printed note quotes. Then it's listed as in doubt,
+and `--allow-unsettled` releases the note with a `?` on that level.
 
 ## An edition
 An edition is a folder with three to five files. Periods are months (`2025-03`) or quarters (`2025-Q1`).
@@ -87,11 +98,17 @@ Proved, with where each proof stops:
   last digit from its own. So is a category's in a group, given that the true values add up to within
   a unit of the group's figure. That it's printed under the right name is only tested.
 - Without `--allow-unsettled`, `release` prints its tables or CSV just when the search for unsettled
-  figures finds none, and that search covers every figure in them. That it never withholds a release
-  needlessly is only tested.
-- An unsettled figure has a note, and a `?` in its cell of the release tables. A refusal prints as
-  many messages as there are such figures. Their wording, and the CSV's `settled` column, are only
-  tested. `compare` never writes an unsettled figure without its `?`.
+  figures finds none, and that search covers every figure in them. No note then quotes an unsettled
+  figure without a `?`. That it never withholds a release needlessly is only tested.
+- With `--from`, the figures kept are just those of that period and later, and of the years that end
+  in them. Each is the full release's, and has a note just when it has one there. Reading PERIOD, the
+  notes' words, the layout, and that the first period gives the full release are only tested.
+- The search finds only unsettled figures, and one that's left out only if it's among the levels that
+  notes were found to quote. Finding those levels, and that each unsettled one withholds the release,
+  are only tested.
+- A printed figure that's unsettled has a note, and a `?` in its cell of the release tables. A refusal
+  prints a message for each figure that the search finds. Their wording, and the CSV's `settled`
+  column, are only tested. `compare` never writes an unsettled figure without its `?`.
 - A reader's result counts as another answer just when it rounds to other digits. Working out the
   reader's sums, and writing the notes, are only tested.
 - The longer value that a note gives for a settled figure rounds to the same digits as the true
@@ -123,7 +140,8 @@ change is those items' average whatever went missing. Later prices change no ear
 that at too low a precision, a category that joins can move the guess at an unsettled contribution.
 No price or weight outside a group changes its own levels and rates, or their bounds or notes. A new
 base year is never reported as a revision of a group's index, nor moving a category as one of its own
-contribution.
+contribution. From a later period, the tables match the model, and the CSV's rows and notes are the
+full release's, apart from the `?` on a quoted level.
 
 Tested by examples: refusing bad input, the exit codes, and the layout of a comparison.
 
