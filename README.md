@@ -74,55 +74,69 @@ that exist of `group index`, `group monthly rate`, `group annual rate`, `group m
 and `group annual contribution`, or `quarterly` for `monthly`. Notes and `compare` use the same names.
 
 ## How sure it is
-The prover has no irrational numbers, so in a proof a true value is any fraction inside a figure's
-bounds. That the real index is inside them rests on proved steps, whose assembly is only tested.
-The proofs are about a figure's number. Writing that as text, with its sign and point, is only tested.
+The proofs are about the arithmetic, the rounding and the decision to release. Three things around
+them are only tested:
+- Reading the files and the command line.
+- That the true index is inside its bounds. The steps are proved or checked, but not how they're put
+  together. Below, a "true value" is any fraction inside a figure's bounds.
+- Printing: that every figure and note appears, in the right place and under the right name, with the
+  right sign, decimal point and words.
 
-Proved, with where each proof stops:
-- Adding, subtracting, multiplying, inverting and shortening bounds never loses a true value. Nor do the
-  powers and roots of bounds by which a price catches up.
-- In an accepted edition, a category that has prices in a period and the one before is listed by the
-  basket that covers that period. That a lone price is refused too, unless it's one to join with, and
-  that no edition is refused needlessly, are only tested. So is putting the baskets in order.
-- In an accepted edition with groups.csv, each category that a basket lists is in exactly one group.
-  The other refusals, and that none is needless, are only tested.
+Proved of the input:
+- A basket can't leave out a category that has prices in both a period that it covers and the one
+  before. The case of a price with none before it, and putting the baskets in order, are only tested.
+- With groups.csv, each category that a basket lists is in exactly one group.
+
+The other refusals, and that no good edition is refused, are only tested.
+
+Proved of the figures:
+- Adding, subtracting, multiplying, inverting and shortening bounds, and raising them to a power, never
+  loses a true value.
 - Changing the base year changes no rate and no contribution, rounded or unrounded, a group's included.
 - Grouping changes none of the headline's levels and rates, rounded or unrounded.
-- Rounding counts a level or a rate as settled just when every fraction inside its bounds gives the
-  same digits.
-- The rounded contributions add up exactly to the rounded headline change. With groups, theirs do,
-  and each group's row of categories adds up to its own. If a group's is unsettled, so is its whole
-  row. That each category is in the right row is only tested.
+- Rounding calls a level or a rate settled just when every value inside its bounds gives the same digits.
+- The rounded contributions add up exactly to the rounded headline change. With groups, the groups'
+  add up to the headline, and each group's categories' add up to the group's. If a group's
+  contribution is unsettled, so are its categories'.
 - A settled contribution is the one that the largest remainder method gives from the true values,
-  ties included. Given that those add up to the true headline, it's also less than one unit of its
-  last digit from its own. So is a category's in a group, given that the true values add up to within
-  a unit of the group's figure. That it's printed under the right name is only tested.
-- Without `--allow-unsettled`, `release` prints its tables or CSV just when the search for unsettled
-  figures finds none, and that search covers every figure in them. No note then quotes an unsettled
-  figure without a `?`. That it never withholds a release needlessly is only tested.
-- With `--from`, the figures kept are just those of that period and later, and of the years that end
-  in them. Each is the full release's, and has a note just when it has one there. Reading PERIOD, the
-  notes' words, the layout, and that the first period gives the full release are only tested.
-- The search finds only unsettled figures, and one that's left out only if it's among the levels that
-  notes were found to quote. Finding those levels, and that each unsettled one withholds the release,
-  are only tested.
-- A printed figure that's unsettled has a note, and a `?` in its cell of the release tables. A refusal
-  prints a message for each figure that the search finds. Their wording, and the CSV's `settled`
-  column, are only tested. `compare` never writes an unsettled figure without its `?`.
-- A reader's result counts as another answer just when it rounds to other digits. Working out the
-  reader's sums, and writing the notes, are only tested.
-- The longer value that a note gives for a settled figure rounds to the same digits as the true
-  value, if the bounds settle those. That the search for its length ends is only tested.
-- A difference is called a revision just when the bounds don't overlap, once the later ones are on
-  the earlier base, and then the true values do differ. It's called rounding, a new base year or
-  unchanged only if the true revision rounds to zero at three more decimals than are published.
-  Choosing among those three, or among the kinds of revision, is only tested.
-- A difference's revision, base year and rounding have their true sizes inside their bounds, and are
-  rounded as contributions are. Pairing the editions' figures, and finding the factor between their
-  bases, are only tested.
+  ties included. It's less than one unit of its last digit from its true value, provided that the true
+  contributions add up to the true headline, and within a group to the group's. That proviso is only
+  tested.
 
-Checked on every call, by a check that's proved: the bounds of each geometric average, raised to the
-number of items, are on either side of the product of what's averaged.
+Proved of a release:
+- Without `--allow-unsettled`, nothing is released if a figure in the tables or CSV would be unsettled,
+  and no note quotes an unsettled figure without a `?`.
+- If every figure is settled, the release goes out. With `--from`, an unsettled figure that's left out
+  can withhold it only as a level that a note quotes. Finding those levels, and that each unsettled one
+  does withhold it, are only tested.
+- A printed figure that's unsettled has a note, and a `?` in its cell of the text tables. The CSV's
+  `settled` column, and that a withheld release lists the figures in doubt, are only tested.
+- `--from` keeps just the figures of that period and later, and of the years that end in them. Each is
+  the same as in the full release, and has a note just when it has one there. That the first period
+  gives exactly the full release is only tested.
+- A reader's result counts as another answer just when it rounds to other digits. Doing the reader's
+  sums is only tested, and so is the rule that each one that comes out differently gets a note.
+- In "The figure 1.3 stands for 1.3388", the longer value rounds to the same digits as the true value,
+  if the bounds settle those. That such a value is always found is only tested.
+
+Proved of `compare`, once it has paired two figures and put them on one base:
+- A difference is called a revision just when their bounds don't overlap, and then the true values do
+  differ.
+- It's called rounding, a new base year or unchanged only if the true revision rounds to zero at three
+  more decimals than are published. Choosing among those three, or among the kinds of revision, is
+  only tested.
+- Its parts, which are revision, base year and rounding, have their true sizes inside their bounds, and
+  are rounded as contributions are.
+- An unsettled figure is never written without its `?`.
+
+Pairing the figures and putting them on one base are only tested. If the base years differ, the two
+editions are taken to agree in one year or period, which the comparison's last line names for the
+headline. So even if a price in it was corrected, the level for that year or period is never called a
+revision. The other levels show the revision instead.
+
+Checked on every call, by a check that's proved: the bounds of each root hold the true root. That goes
+for each geometric average, and for the root by which a price catches up. If the check ever failed, the
+program would stop.
 
 Tested against a separate model (src/model.tests), which is good to 100 decimals:
 - Every figure's bounds and digits, each cell of the release tables and CSV, the notes, and each
