@@ -44,3 +44,49 @@ These follow README.md and NOTES.md or lie outside them, but could hurt a user. 
    NOTES.md, and the program does as that says. With the prices of `write_tied_level` in src/main.tests,
    `--from 2025-Q2` exits with 3 and lists 2025-Q1's level, since a note quotes it. The ticket says that
    a figure that's left out isn't listed.
+
+## 2027-01-08, at afced69, a second review: no bug found
+
+### What was tried
+- 2,400 drawn editions against another new model, aimed at ties and long gaps: up to eight years of
+  round prices that seldom change, with up to half missing, and items that keep being replaced. All
+  857,000 figures were there, and every settled digit agreed. Of 4,808 true ties, 614 were unsettled,
+  and nothing else was. Four of those, all contributions, guessed against the rule for ties, with their flag.
+- Each was compared with itself, with the rows shuffled, each item's prices and each basket rescaled,
+  and a base year, decimals and precision drawn again. No revision was reported.
+- Each was run through earlier builds, for the tickets' promises that output stays as it was. Releases
+  matched those from before `--from`, and if they had no groups, from before groups. In 325 where no
+  price returns, every digit that was settled before imputing came in is still settled, and the same.
+- About 60 odd command lines, folder names, settings, headers and quotes. Also a reader that waits two
+  minutes, a release fed back in as input, and an edition that's replaced while it's read.
+- Large editions of other shapes: hyperinflation with long gaps, 30% of items replaced each month,
+  prices with 50 decimals, 100 published decimals, 700 categories of one item, 100 years on one basket,
+  and 300 aggregates. At the default precision the slowest took 40 s, for 21 MB of tables.
+
+### For the owner to decide
+These are beside the six above, which still stand. Worst first.
+
+7. **Dropping old years from an edition can change later rates.** Food and Fuel weigh 1 and 1 from both
+   2023-Q1 and 2024-Q1. Fuel stays at 100, and Food is 100 in 2023, 150 in 2024-Q1 and then 180. On base
+   2024, the rate for 2024-Q2 is 12.0. Delete 2023 from both files, and it's 10.0, with no message.
+   Weights that start in the first period are linked in it, though README.md and NOTES.md say that they're
+   linked in the one before. `compare` does report the revision. Keeping the link period's prices avoids
+   it. Should README.md say so?
+8. **Two ditto marks in an extra column swallow a row.** Give examples/may/prices.csv a `remark` column,
+   blank but for a `"` in each of the last two rows. That's valid CSV, in which the bus fare's row is part
+   of petrol's remark. So the fare is imputed, and 2025-Q1's annual rate is 3.7, not 4.1, with exit 0.
+   It takes a file that's edited by hand. Should a line break in an ignored cell be refused?
+9. **An edition that's replaced during a run can be released half old and half new.** Take two editions
+   of ten years, whose last annual rates are 3.2 and 3.5. A tenth of a second into `release` on the first,
+   rename the second's prices.csv and weights.csv over its own. The rate was 3.3, with exit 0. Switching a
+   link to the folder mixes them too. Should a file that changes during the run be refused?
+10. **In the CSV, a category's contribution is called a rate.** examples/may gives
+    `2025-Q1,annual rate,Transport,0.3`, though transport prices rose 1.3%. The notes use the same name.
+    README.md doesn't say that such a row is in percentage points of the headline. Should it, or should
+    the measure be renamed?
+11. **A misnamed optional file is ignored.** With `Groups.csv` or `aggregate.csv`, examples/may is released
+    without its groups or without Core, with exit 0 and no message. Should other CSV files be reported?
+12. **Raising the precision to clear a tie can take minutes.** Ten years of 90 categories of 60 items, with
+    groups and monthly baskets, take 3 s at the default precision and 236 s at 1,000. With yearly baskets
+    it's 50 s. README.md warns of this, but a withheld release says to raise the precision, and not how
+    far. Should it name a value, such as 100, after which a doubt can be taken for a tie?
