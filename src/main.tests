@@ -1377,3 +1377,39 @@ test "a note that only compounds an unsettled rate holds nothing up" with scenar
     expect found.stdout.ends_with("The published quarterly rates compound to 0.6.\n")
   })
 }
+
+// The edition in examples/may, whose last row is the bus fare for 2025-Q1.
+fn write_may(last_fare: Str) {
+  write_file("e/prices.csv", prices_csv("2023-Q1", [
+    "Food bread 1.39 1.42 1.45 1.45 1.49 1.52 1.52 1.55 1.59",
+    "Food milk 1.15 1.19 1.19 1.22 1.20 1.20 1.25 1.25 1.27",
+    "Housing rent 820 825 835 842 850 861 870 878 890",
+    "Housing electricity 0.285 0.285 0.279 0.291 0.296 0.288 0.288 0.301 0.305",
+    "Transport petrol 1.479 1.452 1.508 1.531 1.467 1.493 1.449 1.421 1.438",
+    "Transport bus 2.00 2.00 2.00 2.00 2.10 2.10 2.10 2.10 {last_fare}",
+  ]))
+  write_file("e/weights.csv", weights_csv([
+    "2023-Q1 Food=310 Housing=450 Transport=240",
+    "2024-Q1 Food=325 Housing=455 Transport=220",
+    "2025-Q1 Food=318 Housing=470 Transport=212",
+  ]))
+  write_file("e/settings.json", `{"base_year": 2024}`)
+  write_file("e/groups.csv", groups_csv(["Household Food Housing", "Transport Transport"]))
+  write_file("e/aggregates.csv", groups_csv(["Core Housing Transport"]))
+}
+
+test "a category's contribution isn't called its rate" with scenarios {
+  with_tool(() => {
+    write_may(last_fare: "2.20")
+    rows = csv.rows(run_command("release e --csv --from 2025-Q1").stdout, ',')
+    expect rows.filter(row => row[2] == "Transport").map(row => "{row[1]} {row[3]}") == [
+      "quarterly contribution 0.6",
+      "annual contribution 0.3",
+      "group index 101.7",
+      "group quarterly rate 3.0",
+      "group annual rate 1.3",
+      "group quarterly contribution 0.6",
+      "group annual contribution 0.3",
+    ]
+  })
+}
