@@ -26,6 +26,10 @@ pub fn Label.subject_name(self) -> Str {
 }
 
 pub fn Label.measure_name(self) -> Text {
+  // Only the headline's or a group's own change is called a rate. A part of one is a contribution.
+  claim result.ends_with("rate") == (@measure is not :index and @subject is :headline | :group(_))
+  claim result.ends_with("contribution") == (@measure is not :index and @is_contribution())
+
   prefix = if @subject is :group(_) | :group_contribution(_) { "group " } else { "" }
   kind = if @subject is :group_contribution(_) { "contribution" } else { "rate" }
   match @measure {

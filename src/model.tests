@@ -56,7 +56,10 @@ pub fn periods_from(economy: Economy, start: Int) -> Set<Text> {
 // The groups share out the headline, and each one's categories then share out what it got.
 fn add_contributions(edit all: Map<Name, Truth>, rate: Name, economy: Economy, values: [Part]) {
   headline = copy all.get(rate) else panic("each span has a rate")
-  if economy.groups.is_empty() { return add_categories(edit all, rate, headline, values) }
+  contribution = rate.as_contribution()
+  if economy.groups.is_empty() {
+    return add_categories(edit all, contribution, headline, values)
+  }
 
   groups = economy.groups
     .map((name, members) => (copy name, values.filter(part => members.has(part.category))))
@@ -64,16 +67,19 @@ fn add_contributions(edit all: Map<Name, Truth>, rate: Name, economy: Economy, v
   sums = groups.map(((_, parts)) => real.sum(parts.map(part => part.value)))
   for at, total in share_out(headline, sums) {
     (group, parts) = groups[at]
-    all[Name { ..rate, measure: rate.measure.replace("rate", "contribution") }.in_group(group)] =
-      total
-    add_categories(edit all, rate, total, parts)
+    all[contribution.in_group(group)] = total
+    add_categories(edit all, contribution, total, parts)
   }
 }
 
-fn add_categories(edit all: Map<Name, Truth>, rate: Name, total: Truth, parts: [Part]) {
+fn add_categories(edit all: Map<Name, Truth>, name: Name, total: Truth, parts: [Part]) {
   for at, truth in share_out(total, parts.map(part => part.value)) {
-    all[Name { ..rate, category: parts[at].category }] = truth
+    all[Name { ..name, category: parts[at].category }] = truth
   }
+}
+
+pub fn Name.as_contribution(self) -> Name {
+  Name { ..self, measure: @measure.replace("rate", "contribution") }
 }
 
 pub fn Name.in_group(self, group: Str) -> Name {

@@ -14,12 +14,12 @@ fn name_of_cell(heading: Str, title: Str, period: Str, has_groups: Bool) -> Name
   }
 
   measure = rate.trim_prefix("headline ").trim_suffix(" (percentage points)")
-  contribution = Name { period, measure: measure.replace("rate", "contribution") }
+  contribution = Name { period, measure }.as_contribution()
   match title {
     "Headline" => Name { period, measure }
     "Total" => contribution.in_group(group)
     _ if has_groups and group == "" => contribution.in_group(title)
-    else => Name { period, measure, category: title }
+    else => Name { ..contribution, category: title }
   }
 }
 
