@@ -24,6 +24,7 @@
     prices or weights outside it.
 11. With `--from`, a printed figure has the same digits as in the full release, and has a note just
     when it has one there. From the edition's first period, it prints exactly the full release.
+12. No contribution is ever named as a rate.
 
 ## Other rules
 - Weights are spending shares at the link period, which is the one before they take over. They're

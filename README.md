@@ -14,6 +14,9 @@ Add `--csv` to either command for one row per figure. A note reads like this:
 
     2024-Q4 quarterly rate: The figure 1.3 stands for 1.3388. The published index, 103.4 to 104.8, gives 1.4.
 
+A category's figures are its `monthly contribution` or `quarterly contribution`, and its `annual
+contribution`. They're percentage points of the headline's rate, and not the change in its own prices.
+
 ## Printing only the latest periods
 `release --from PERIOD` prints the figures of one of the edition's months or quarters and all later
 ones, as text or CSV. A year's average and its rate go with its last period, so `--from 2024-12` prints

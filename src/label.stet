@@ -31,7 +31,7 @@ pub fn Label.measure_name(self) -> Text {
   claim result.ends_with("contribution") == (@measure is not :index and @is_contribution())
 
   prefix = if @subject is :group(_) | :group_contribution(_) { "group " } else { "" }
-  kind = if @subject is :group_contribution(_) { "contribution" } else { "rate" }
+  kind = if @is_contribution() { "contribution" } else { "rate" }
   match @measure {
     :index => "{prefix}index"
     :short_rate => "{prefix}{@period.frequency.name} {kind}"

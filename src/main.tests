@@ -56,12 +56,12 @@ test "prints the release tables" with scenarios {
         * Notes. Every figure is worked out before any rounding.
         2024-Q2 index: The figure 100.0 stands for 99.9600. The published quarterly rate, 0.3 on 99.6, gives 99.9.
         2024-Q2 quarterly rate: The figure 0.3 stands for 0.3212. The published index, 99.6 to 100.0, gives 0.4.
-        2024-Q2 quarterly rate, Rent: The figure 0.1 stands for 0.1505. It's moved from 0.2, so that the contributions add up.
-        2024-Q3 quarterly rate, Rent: The figure 0.0 stands for 0.0500. It's moved from 0.1, so that the contributions add up.
+        2024-Q2 quarterly contribution, Rent: The figure 0.1 stands for 0.1505. It's moved from 0.2, so that the contributions add up.
+        2024-Q3 quarterly contribution, Rent: The figure 0.0 stands for 0.0500. It's moved from 0.1, so that the contributions add up.
         2024-Q4 index: The figure 100.2 stands for 100.2400. The published quarterly rate, 0.1 on 100.2, gives 100.3.
         2024-Q4 quarterly rate: The figure 0.1 stands for 0.0799. The published index, 100.2 to 100.2, gives 0.0.
-        2024-Q4 quarterly rate, Rent: The figure 0.1 stands for 0.0499. It's moved from 0.0, so that the contributions add up.
-        2025-Q1 quarterly rate, Rent: The figure 0.5 stands for 0.4290. It's moved from 0.4, so that the contributions add up.
+        2024-Q4 quarterly contribution, Rent: The figure 0.1 stands for 0.0499. It's moved from 0.0, so that the contributions add up.
+        2025-Q1 quarterly contribution, Rent: The figure 0.5 stands for 0.4290. It's moved from 0.4, so that the contributions add up.
 
         """,
     }
@@ -115,8 +115,8 @@ test "CSV carries the same figures, notes and flags" with scenarios {
     expect rows.last_items(5).map(cells => cells.join("|")) == [
       "2024-Q4|index||99.8|yes|",
       "2024-Q4|quarterly rate||-0.3|yes|",
-      "2024-Q4|quarterly rate|Food|-0.1|yes|",
-      "2024-Q4|quarterly rate|Rent|-0.2|yes|The figure -0.2 stands for -0.1400. "
+      "2024-Q4|quarterly contribution|Food|-0.1|yes|",
+      "2024-Q4|quarterly contribution|Rent|-0.2|yes|The figure -0.2 stands for -0.1400. "
         + "It's moved from -0.1, so that the contributions add up.",
       "2024|index||100.0|yes|",
     ]
@@ -141,12 +141,12 @@ test "compares two editions" with scenarios {
         14  unchanged
 
         Difference = revision + base year + rounding
-        Period   Measure         Category  Earlier  Later  Difference  Revision  Base year  Rounding  Cause
-        2025-Q1  index                       101.0  101.2      0.2000    0.2100     0.0000   -0.0100  revision
-        2025-Q1  quarterly rate                1.0    1.2      0.2000    0.2100     0.0000   -0.0100  revision
-        2025-Q1  quarterly rate  Food          1.0    1.2      0.2000    0.2000     0.0000    0.0000  revision
-        2025-Q1  annual rate                   1.0    1.2      0.2000    0.2100     0.0000   -0.0100  revision
-        2025-Q1  annual rate     Food          1.0    1.2      0.2000    0.2000     0.0000    0.0000  revision
+        Period   Measure                 Category  Earlier  Later  Difference  Revision  Base year  Rounding  Cause
+        2025-Q1  index                               101.0  101.2      0.2000    0.2100     0.0000   -0.0100  revision
+        2025-Q1  quarterly rate                        1.0    1.2      0.2000    0.2100     0.0000   -0.0100  revision
+        2025-Q1  quarterly contribution  Food          1.0    1.2      0.2000    0.2000     0.0000    0.0000  revision
+        2025-Q1  annual rate                           1.0    1.2      0.2000    0.2100     0.0000   -0.0100  revision
+        2025-Q1  annual contribution     Food          1.0    1.2      0.2000    0.2000     0.0000    0.0000  revision
 
         """,
     }
@@ -154,7 +154,7 @@ test "compares two editions" with scenarios {
     rows = csv.rows(run_command("compare may june --csv").stdout, ',').map(cells => cells.join("|"))
     expect rows.size == 1 + 28
     expect rows.has(
-      "2025-Q1|annual rate|Rent|0.0|0.0|0.0000|0.0100|0.0000|-0.0100|revision hidden by rounding"
+      "2025-Q1|annual contribution|Rent|0.0|0.0|0.0000|0.0100|0.0000|-0.0100|revision hidden by rounding"
     )
     expect rows.has("2025-Q2|index|||100.0|||||added")
   })
@@ -260,7 +260,7 @@ test "a gap may cross a change of weights" with scenarios {
 
         * Notes. Every figure is worked out before any rounding.
         2025-Q2 annual rate: The figure 9.2 stands for 9.2433. The published quarterly rates compound to 9.3.
-        2025-Q2 annual rate, Food: The figure 6.5 stands for 6.5670. It's moved from 6.6, so that the contributions add up.
+        2025-Q2 annual contribution, Food: The figure 6.5 stands for 6.5670. It's moved from 6.6, so that the contributions add up.
 
         """,
     }
@@ -312,7 +312,7 @@ test "a category starts afresh after a weight of zero" with scenarios {
         2025-Q1 index: The figure 107.4 stands for 107.4004. The published quarterly rate, 2.8 on 104.4, gives 107.3.
         2025-Q1 quarterly rate: The figure 2.8 stands for 2.8354. The published index, 104.4 to 107.4, gives 2.9.
         2025-Q2 annual rate: The figure 13.6 stands for 13.5860. The published quarterly rates compound to 13.5.
-        2025-Q2 annual rate, Drinks: The figure 2.9 stands for 2.8436. It's moved from 2.8, so that the contributions add up.
+        2025-Q2 annual contribution, Drinks: The figure 2.9 stands for 2.8436. It's moved from 2.8, so that the contributions add up.
 
         """,
     }
@@ -336,14 +336,14 @@ test "a late price revises its own period, and not the level after it" with scen
         14  unchanged
 
         Difference = revision + base year + rounding
-        Period   Measure         Category  Earlier  Later  Difference  Revision  Base year  Rounding  Cause
-        2025-Q1  index                       110.0  117.3      7.3000    7.2604     0.0000    0.0396  revision
-        2025-Q1  quarterly rate               10.0   17.3      7.3000    7.2604     0.0000    0.0396  revision
-        2025-Q1  quarterly rate  Drinks       10.0   17.3      7.3000    7.2604     0.0000    0.0396  revision
-        2025-Q1  annual rate                  10.0   17.3      7.3000    7.2604     0.0000    0.0396  revision
-        2025-Q1  annual rate     Drinks       10.0   17.3      7.3000    7.2604     0.0000    0.0396  revision
-        2025-Q2  quarterly rate                8.7    2.0     -6.7000   -6.7311     0.0000    0.0311  revision
-        2025-Q2  quarterly rate  Drinks        8.7    2.0     -6.7000   -6.7311     0.0000    0.0311  revision
+        Period   Measure                 Category  Earlier  Later  Difference  Revision  Base year  Rounding  Cause
+        2025-Q1  index                               110.0  117.3      7.3000    7.2604     0.0000    0.0396  revision
+        2025-Q1  quarterly rate                       10.0   17.3      7.3000    7.2604     0.0000    0.0396  revision
+        2025-Q1  quarterly contribution  Drinks       10.0   17.3      7.3000    7.2604     0.0000    0.0396  revision
+        2025-Q1  annual rate                          10.0   17.3      7.3000    7.2604     0.0000    0.0396  revision
+        2025-Q1  annual contribution     Drinks       10.0   17.3      7.3000    7.2604     0.0000    0.0396  revision
+        2025-Q2  quarterly rate                        8.7    2.0     -6.7000   -6.7311     0.0000    0.0311  revision
+        2025-Q2  quarterly contribution  Drinks        8.7    2.0     -6.7000   -6.7311     0.0000    0.0311  revision
 
         """,
     }
@@ -577,15 +577,15 @@ test "aggregates have their own tables, and leave the contributions alone" with 
         2025-Q1    1.3*   1.9     1.0     1.6        5.8
 
         * Notes. Every figure is worked out before any rounding.
-        2024-Q2 quarterly rate, Rent: The figure 0.4 stands for 0.4550. It's moved from 0.5, so that the contributions add up.
+        2024-Q2 quarterly contribution, Rent: The figure 0.4 stands for 0.4550. It's moved from 0.5, so that the contributions add up.
         2024-Q3 index: The figure 100.5 stands for 100.5476. The published quarterly rate, 1.8 on 98.8, gives 100.6.
         2024-Q3 quarterly rate: The figure 1.8 stands for 1.7731. The published index, 98.8 to 100.5, gives 1.7.
         2024-Q3 group index, All but energy: The figure 101.1 stands for 101.1265. The published quarterly rate, 1.8 on 99.4, gives 101.2.
         2024-Q3 group quarterly rate, All but energy: The figure 1.8 stands for 1.7525. The published index, 99.4 to 101.1, gives 1.7.
-        2024-Q4 quarterly rate, Fruit: The figure -0.5 stands for -0.4427. It's moved from -0.4, so that the contributions add up.
+        2024-Q4 quarterly contribution, Fruit: The figure -0.5 stands for -0.4427. It's moved from -0.4, so that the contributions add up.
         2025-Q1 index: The figure 104.2 stands for 104.1781. The published quarterly rate, 2.0 on 102.1, gives 104.1.
         2025-Q1 quarterly rate: The figure 2.0 stands for 1.9875. The published index, 102.1 to 104.2, gives 2.1.
-        2025-Q1 annual rate, Bread: The figure 1.3 stands for 1.2392. It's moved from 1.2, so that the contributions add up.
+        2025-Q1 annual contribution, Bread: The figure 1.3 stands for 1.2392. It's moved from 1.2, so that the contributions add up.
         2025-Q1 group index, All but energy: The figure 103.3 stands for 103.2560. The published quarterly rate, 1.8 on 101.4, gives 103.2.
         2025-Q1 group quarterly rate, All but energy: The figure 1.8 stands for 1.8132. The published index, 101.4 to 103.3, gives 1.9.
         2025-Q1 group index, Fruit: The figure 104.6 stands for 104.5822. The published quarterly rate, 3.8 on 100.7, gives 104.5.
@@ -688,15 +688,15 @@ test "prints each group's tables, and contributions in two tiers" with scenarios
         2025-Q1    1.3*    1.0     2.3*
 
         * Notes. Every figure is worked out before any rounding.
-        2024-Q2 quarterly rate, Rent: The figure 0.4 stands for 0.4550. It's moved from 0.5, so that the contributions add up.
+        2024-Q2 quarterly contribution, Rent: The figure 0.4 stands for 0.4550. It's moved from 0.5, so that the contributions add up.
         2024-Q3 index: The figure 100.5 stands for 100.5476. The published quarterly rate, 1.8 on 98.8, gives 100.6.
         2024-Q3 quarterly rate: The figure 1.8 stands for 1.7731. The published index, 98.8 to 100.5, gives 1.7.
-        2024-Q4 quarterly rate, Rent: The figure 0.7 stands for 0.7642. It's moved from 0.8, so that the contributions add up.
+        2024-Q4 quarterly contribution, Rent: The figure 0.7 stands for 0.7642. It's moved from 0.8, so that the contributions add up.
         2024-Q4 group index, Food: The figure 101.1 stands for 101.0982. The published quarterly rate, -2.1 on 103.2, gives 101.0.
         2024-Q4 group quarterly rate, Food: The figure -2.1 stands for -2.0682. The published index, 103.2 to 101.1, gives -2.0.
         2025-Q1 index: The figure 104.2 stands for 104.1781. The published quarterly rate, 2.0 on 102.1, gives 104.1.
         2025-Q1 quarterly rate: The figure 2.0 stands for 1.9875. The published index, 102.1 to 104.2, gives 2.1.
-        2025-Q1 annual rate, Bread: The figure 1.3 stands for 1.2392. It's moved from 1.2, so that the contributions add up.
+        2025-Q1 annual contribution, Bread: The figure 1.3 stands for 1.2392. It's moved from 1.2, so that the contributions add up.
         2025-Q1 group index, Housing: The figure 103.8 stands for 103.7878. The published quarterly rate, 1.2 on 102.5, gives 103.7.
         2025-Q1 group quarterly rate, Housing: The figure 1.2 stands for 1.2499. The published index, 102.5 to 103.8, gives 1.3.
         2025-Q1 group annual rate, Food: The figure 8.7 stands for 8.6887. The published quarterly rates compound to 8.6.
@@ -722,10 +722,10 @@ test "the CSV has each group's measures after a period's usual rows" with scenar
         2024-Q1,group index,Core,98.4,yes,
         2024-Q2,index,,98.8,yes,
         2024-Q2,quarterly rate,,0.3,yes,
-        2024-Q2,quarterly rate,Bread,0.3,yes,
-        2024-Q2,quarterly rate,Rent,0.4,yes,"The figure 0.4 stands for 0.4550. It's moved from 0.5, so that the contributions add up."
-        2024-Q2,quarterly rate,Fruit,0.3,yes,
-        "2024-Q2","quarterly rate","Power","-0.7","yes",""
+        2024-Q2,quarterly contribution,Bread,0.3,yes,
+        2024-Q2,quarterly contribution,Rent,0.4,yes,"The figure 0.4 stands for 0.4550. It's moved from 0.5, so that the contributions add up."
+        2024-Q2,quarterly contribution,Fruit,0.3,yes,
+        "2024-Q2","quarterly contribution","Power","-0.7","yes",""
         2024-Q2,group index,Food,98.9,yes,
         2024-Q2,group quarterly rate,Food,2.3,yes,
         2024-Q2,group quarterly contribution,Food,0.6,yes,
@@ -739,10 +739,10 @@ test "the CSV has each group's measures after a period's usual rows" with scenar
         2024-Q2,group quarterly rate,Core,1.1,yes,
         2024-Q3,index,,100.5,yes,"The figure 100.5 stands for 100.5476. The published quarterly rate, 1.8 on 98.8, gives 100.6."
         2024-Q3,quarterly rate,,1.8,yes,"The figure 1.8 stands for 1.7731. The published index, 98.8 to 100.5, gives 1.7."
-        2024-Q3,quarterly rate,Bread,0.4,yes,
-        2024-Q3,quarterly rate,Rent,0.3,yes,
-        2024-Q3,quarterly rate,Fruit,0.7,yes,
-        2024-Q3,quarterly rate,Power,0.4,yes,
+        2024-Q3,quarterly contribution,Bread,0.4,yes,
+        2024-Q3,quarterly contribution,Rent,0.3,yes,
+        2024-Q3,quarterly contribution,Fruit,0.7,yes,
+        2024-Q3,quarterly contribution,Power,0.4,yes,
         2024-Q3,group index,Food,103.2,yes,
         2024-Q3,group quarterly rate,Food,4.3,yes,
         2024-Q3,group quarterly contribution,Food,1.1,yes,
@@ -756,10 +756,10 @@ test "the CSV has each group's measures after a period's usual rows" with scenar
         2024-Q3,group quarterly rate,Core,1.0,yes,
         2024-Q4,index,,102.1,yes,
         2024-Q4,quarterly rate,,1.6,yes,
-        "2024-Q4","quarterly rate","Bread","-0.1","yes",""
-        2024-Q4,quarterly rate,Rent,0.8,yes,
-        "2024-Q4","quarterly rate","Fruit","-0.5","yes","The figure -0.5 stands for -0.4427. It's moved from -0.4, so that the contributions add up."
-        2024-Q4,quarterly rate,Power,1.4,yes,
+        "2024-Q4","quarterly contribution","Bread","-0.1","yes",""
+        2024-Q4,quarterly contribution,Rent,0.8,yes,
+        "2024-Q4","quarterly contribution","Fruit","-0.5","yes","The figure -0.5 stands for -0.4427. It's moved from -0.4, so that the contributions add up."
+        2024-Q4,quarterly contribution,Power,1.4,yes,
         "2024-Q4","group index","Food","101.1","yes","The figure 101.1 stands for 101.0982. The published quarterly rate, -2.1 on 103.2, gives 101.0."
         "2024-Q4","group quarterly rate","Food","-2.1","yes","The figure -2.1 stands for -2.0682. The published index, 103.2 to 101.1, gives -2.0."
         "2024-Q4","group quarterly contribution","Food","-0.6","yes","The figure -0.6 stands for -0.5407. It's moved from -0.5, so that the contributions add up."
@@ -773,15 +773,15 @@ test "the CSV has each group's measures after a period's usual rows" with scenar
         2024-Q4,group quarterly rate,Core,1.0,yes,
         2025-Q1,index,,104.2,yes,"The figure 104.2 stands for 104.1781. The published quarterly rate, 2.0 on 102.1, gives 104.1."
         2025-Q1,quarterly rate,,2.0,yes,"The figure 2.0 stands for 1.9875. The published index, 102.1 to 104.2, gives 2.1."
-        2025-Q1,quarterly rate,Bread,0.6,yes,
-        2025-Q1,quarterly rate,Rent,0.4,yes,
-        2025-Q1,quarterly rate,Fruit,0.5,yes,
-        2025-Q1,quarterly rate,Power,0.5,yes,
+        2025-Q1,quarterly contribution,Bread,0.6,yes,
+        2025-Q1,quarterly contribution,Rent,0.4,yes,
+        2025-Q1,quarterly contribution,Fruit,0.5,yes,
+        2025-Q1,quarterly contribution,Power,0.5,yes,
         2025-Q1,annual rate,,5.8,yes,
-        2025-Q1,annual rate,Bread,1.3,yes,"The figure 1.3 stands for 1.2392. It's moved from 1.2, so that the contributions add up."
-        2025-Q1,annual rate,Rent,1.9,yes,
-        2025-Q1,annual rate,Fruit,1.0,yes,
-        2025-Q1,annual rate,Power,1.6,yes,
+        2025-Q1,annual contribution,Bread,1.3,yes,"The figure 1.3 stands for 1.2392. It's moved from 1.2, so that the contributions add up."
+        2025-Q1,annual contribution,Rent,1.9,yes,
+        2025-Q1,annual contribution,Fruit,1.0,yes,
+        2025-Q1,annual contribution,Power,1.6,yes,
         2025-Q1,group index,Food,105.1,yes,
         2025-Q1,group quarterly rate,Food,4.0,yes,
         2025-Q1,group annual rate,Food,8.7,yes,The figure 8.7 stands for 8.6887. The published quarterly rates compound to 8.6.
@@ -955,12 +955,12 @@ test "a group has figures of its own only while it has weight" with scenarios {
         * Notes. Every figure is worked out before any rounding.
         2025-Q2 index: The figure 102.8 stands for 102.8466. The published annual rate, 3.0 on 99.9, gives 102.9.
         2025-Q2 annual rate: The figure 3.0 stands for 2.9628. The published index, 99.9 to 102.8, gives 2.9. The published quarterly rates compound to 2.9.
-        2025-Q2 annual rate, Rent: The figure 3.9 stands for 3.8418. It's moved from 3.8, so that the contributions add up.
+        2025-Q2 annual contribution, Rent: The figure 3.9 stands for 3.8418. It's moved from 3.8, so that the contributions add up.
         2025-Q2 group index, Housing: The figure 103.7 stands for 103.6717. The published quarterly rate, 1.3 on 102.3, gives 103.6.
         2025-Q2 group quarterly rate, Housing: The figure 1.3 stands for 1.3269. The published index, 102.3 to 103.7, gives 1.4.
         2025-Q2 group annual contribution, Housing: The figure 3.9 stands for 3.8418. It's moved from 3.8, so that the contributions add up.
         2025-Q3 index: The figure 105.1 stands for 105.1070. The published annual rate, 3.3 on 101.8, gives 105.2.
-        2025-Q3 quarterly rate, Courses: The figure 0.1 stands for 0.0490. It's moved from 0.0, so that the contributions add up.
+        2025-Q3 quarterly contribution, Courses: The figure 0.1 stands for 0.0490. It's moved from 0.0, so that the contributions add up.
         2025-Q3 annual rate: The figure 3.3 stands for 3.2591. The published index, 101.8 to 105.1, gives 3.2. The published quarterly rates compound to 3.2.
         2025-Q3 group quarterly contribution, Education: The figure 0.1 stands for 0.0490. It's moved from 0.0, so that the contributions add up.
         2025-Q4 group index, Housing: The figure 105.0 stands for 105.0293. The published annual rate, 3.4 on 101.6, gives 105.1.
@@ -1043,9 +1043,9 @@ test "digits that change when categories are grouped are put down to rounding" w
         29  unchanged
 
         Difference = revision + base year + rounding
-        Period   Measure         Category  Earlier  Later  Difference  Revision  Base year  Rounding  Cause
-        2024-Q4  quarterly rate  Rent          0.8    0.7     -0.1000    0.0000     0.0000   -0.1000  rounding
-        2024-Q4  quarterly rate  Fruit        -0.5   -0.4      0.1000    0.0000     0.0000    0.1000  rounding
+        Period   Measure                 Category  Earlier  Later  Difference  Revision  Base year  Rounding  Cause
+        2024-Q4  quarterly contribution  Rent          0.8    0.7     -0.1000    0.0000     0.0000   -0.1000  rounding
+        2024-Q4  quarterly contribution  Fruit        -0.5   -0.4      0.1000    0.0000     0.0000    0.1000  rounding
 
         """,
     }
@@ -1224,15 +1224,15 @@ test "--from cuts the CSV too" with scenarios {
         period,measure,category,value,settled,note
         2024-12,index,,102.3,yes,"The figure 102.3 stands for 102.2727. The published monthly rate, 0.5 on 101.7, gives 102.2."
         2024-12,monthly rate,,0.5,yes,"The figure 0.5 stands for 0.5299. The published index, 101.7 to 102.3, gives 0.6."
-        2024-12,monthly rate,Food,0.4,yes,
-        2024-12,monthly rate,Rent,0.1,yes,
+        2024-12,monthly contribution,Food,0.4,yes,
+        2024-12,monthly contribution,Rent,0.1,yes,
         2025-01,index,,103.2,yes,"The figure 103.2 stands for 103.2283. The published annual rate, 5.3 on 98.1, gives 103.3."
         2025-01,monthly rate,,0.9,yes,
-        2025-01,monthly rate,Food,0.6,yes,
-        2025-01,monthly rate,Rent,0.3,yes,"The figure 0.3 stands for 0.3591. It's moved from 0.4, so that the contributions add up."
+        2025-01,monthly contribution,Food,0.6,yes,
+        2025-01,monthly contribution,Rent,0.3,yes,"The figure 0.3 stands for 0.3591. It's moved from 0.4, so that the contributions add up."
         2025-01,annual rate,,5.3,yes,"The figure 5.3 stands for 5.2727. The published index, 98.1 to 103.2, gives 5.2."
-        2025-01,annual rate,Food,3.4,yes,
-        2025-01,annual rate,Rent,1.9,yes,
+        2025-01,annual contribution,Food,3.4,yes,
+        2025-01,annual contribution,Rent,1.9,yes,
         2024,index,,100.0,yes,
 
         """,
