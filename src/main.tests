@@ -1413,3 +1413,47 @@ test "a category's contribution isn't called its rate" with scenarios {
     ]
   })
 }
+
+// Food alone rises, by 20% in 2024-Q1, which is the last period.
+fn write_new_weights(folder: Str, from: Str) {
+  write_file("{folder}/prices.csv", prices_csv("2023-Q1", [
+    "Food bread 100 100 100 100 120",
+    "Fuel petrol 100 100 100 100 100",
+  ]))
+  write_file("{folder}/weights.csv", weights_csv(["2023-Q1 Food=1 Fuel=1", "{from} Food=3 Fuel=1"]))
+  write_file("{folder}/settings.json", `{"base_year": 2023}`)
+}
+
+test "either command refuses a basket that's more than a year off" with scenarios {
+  from = each("2042-Q1", "2025-Q2")
+  with_tool(() => {
+    write_new_weights("meant", "2024-Q1")
+    write_new_weights("typo", from)
+    expect run_command("release meant --csv").stdout.contains("2024-Q1,annual rate,,15.0,")
+    for command in ["release typo", "compare meant typo", "compare typo meant"] {
+      expect run_command(command) == refusal(
+        1,
+        "typo: the weights from {from} start more than a year after the prices end, in 2024-Q1",
+      )
+    }
+  })
+}
+
+test "a basket that's just a year off still waits" with scenarios {
+  with_tool(() => {
+    write_new_weights("e", "2025-Q1")
+    expect run_command("release e --csv --from 2024-Q1") == CommandResult {
+      stdout: """
+        period,measure,category,value,settled,note
+        2024-Q1,index,,110.0,yes,
+        2024-Q1,quarterly rate,,10.0,yes,
+        2024-Q1,quarterly contribution,Food,10.0,yes,
+        2024-Q1,quarterly contribution,Fuel,0.0,yes,
+        2024-Q1,annual rate,,10.0,yes,
+        2024-Q1,annual contribution,Food,10.0,yes,
+        2024-Q1,annual contribution,Fuel,0.0,yes,
+
+        """,
+    }
+  })
+}
