@@ -45,6 +45,14 @@ pub fn Chain.new(prices: Prices, baskets: [Basket], precision: Precision) -> Cha
   require baskets.size > 0
   claim if succeeds { keeps_priced_categories(prices, baskets) }
 
+  // No basket is left waiting for more than a year.
+  claim if succeeds {
+    every basket in baskets {
+      basket.from.frequency == prices.first.frequency
+        and basket.from.ordinal - prices.last.ordinal <= basket.from.frequency.per_year
+    }
+  }
+
   check_coverage(prices, baskets)
   check_omissions(prices, baskets)
   in_force = baskets.filter(basket => basket.from.ordinal <= prices.last.ordinal)

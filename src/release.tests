@@ -132,6 +132,53 @@ test "nor does a category that joins, apart from flagged guesses at too low a pr
   check_later_prices(1_306_304_706, 17)
 }
 
+// The words with which each category that's wrongly left out could be refused.
+fn omissions(economy: Economy) -> List<Text> {
+  periods = List.filled_by(economy.last - economy.first + 1, at => economy.first + at)
+  economy.categories().flat_map(category => {
+    periods
+      .filter(period => economy.is_omitted(category, period))
+      .map(
+        period => "from {economy.period_name(economy.basket_start(period))} leave out {category},"
+      )
+  })
+}
+
+fn refusal_of(economy: Economy) -> Text? {
+  _ = economy.release(Settings { base_year: 2020 }) catch e { return e.message }
+  none
+}
+
+test "a basket may wait for a year and no longer" (seed: u32, wait: u8) {
+  var economy = Economy.new(seed)
+  expected = economy.release(Settings { base_year: 2020 })
+  from = economy.last + 3 + wait % (2 * economy.per_year)
+  economy.baskets[from] = Map.of_pairs([("Pets", 1)])
+  if from > economy.last + economy.per_year {
+    expect (refusal_of(economy) else "").contains(
+      "from {economy.period_name(from)} start more than"
+    )
+  } else {
+    expect economy.release(Settings { base_year: 2020 }) == expected
+  }
+}
+
+test "any basket with a far-off year is named, unless a category is left out" (seed: u32, at: u8) {
+  var economy = Economy.new(seed)
+  from = economy.baskets.keys()[at % economy.baskets.size]
+  mistyped = from + 18 * economy.per_year
+  economy.baskets[mistyped] =
+    economy.baskets.swap_remove(from) else panic("this is one of its keys")
+
+  var reasons = omissions(economy)
+  if reasons.is_empty() {
+    reasons.push("from {economy.period_name(mistyped)} start more than")
+  }
+
+  message = refusal_of(economy) else ""
+  expect reasons.any(words => message.contains(words))
+}
+
 test "a stray price or a mistyped year is refused just when it leaves a category out" (seed: u32) {
   var economy = Economy.new(seed), rng = random.stream(seed, 3)
   categories = economy.categories()
