@@ -29,8 +29,10 @@
 ## Other rules
 - Weights are spending shares at the link period, which is the one before they take over. They're
   already price-updated, so they aren't adjusted.
-- The first weights start in the first or second period of the prices. Weights that start after the
-  last price wait, and change nothing.
+- The first weights start in the first or second period of the prices. Weights that start up to a
+  year after the last price wait, and change nothing.
+- A basket that starts later than that is named even if it leaves the first prices without weights.
+  Of several, the earliest is named.
 - A category that a basket leaves out, or gives a weight of zero, needs no prices and contributes
   nothing while that basket lasts. Any other needs prices from the link period on, with an item that
   has real prices in both each period and the next.

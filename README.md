@@ -43,6 +43,10 @@ a category that has a price in one of them. To drop a category on purpose, give 
 So that a category can join, a price in the link period of a basket that lists it doesn't count, if
 it has none in the period before. That basket may still be waiting for its first period.
 
+A basket may wait for up to a year after the last price. A later one is refused, since its year is
+probably mistyped: if the prices end in 2024-Q1, one from 2025-Q1 waits, and one from 2025-Q2 is
+refused. A smaller slip in a year, such as 2025-Q1 for 2024-Q1 there, isn't seen.
+
 Each category is a geometric average of its items' price changes (a Jevons index), and the headline
 is the weighted arithmetic average of the categories. A contribution that spans a change of weights
 is split there, by Ribe's method. Ties round away from zero. Contributions are rounded by largest
@@ -88,6 +92,7 @@ them are only tested:
 Proved of the input:
 - A basket can't leave out a category that has prices in both a period that it covers and the one
   before. The case of a price with none before it, and putting the baskets in order, are only tested.
+- No basket starts more than a year after the last period. Finding that period is only tested.
 - With groups.csv, each category that a basket lists is in exactly one group.
 
 The other refusals, and that no good edition is refused, are only tested.

@@ -55,6 +55,12 @@ pub fn Chain.new(prices: Prices, baskets: [Basket], precision: Precision) -> Cha
 
   check_coverage(prices, baskets)
   check_omissions(prices, baskets)
+  if baskets.first_where(basket => is_far_off(basket, prices)) is some(basket) {
+    fail Invalid {
+      message: "the weights from {basket.from} start more than a year after the prices end, in {prices.last}",
+    }
+  }
+
   in_force = baskets.filter(basket => basket.from.ordinal <= prices.last.ordinal)
   categories = Set.of(in_force.flat_map(basket => basket.weights.keys())).keys()
 
@@ -70,6 +76,10 @@ pub fn Chain.new(prices: Prices, baskets: [Basket], precision: Precision) -> Cha
   Chain { categories, periods: prices.first.through(prices.last), levels, links, precision }
 }
 
+fn is_far_off(basket: Basket, prices: Prices) -> Bool {
+  basket.from.ordinal > prices.last.ordinal + prices.first.frequency.per_year
+}
+
 fn check_coverage(prices: Prices, baskets: [Basket]) {
   if baskets.any(basket => basket.from.frequency != prices.first.frequency) {
     fail Invalid {
@@ -78,7 +88,10 @@ fn check_coverage(prices: Prices, baskets: [Basket]) {
   }
 
   second = prices.first.plus(1)
-  if baskets[0].from != prices.first and baskets[0].from != second {
+  starts_on_time = baskets[0].from == prices.first or baskets[0].from == second
+
+  // A far-off basket may be the first one with its year mistyped, so it's the one to name.
+  if not starts_on_time and not baskets.any(basket => is_far_off(basket, prices)) {
     fail Invalid {
       message: "the first weights have to start with the prices, in {prices.first} or {second}",
     }

@@ -237,9 +237,18 @@ pub fn Economy.start_at(edit self, first: Int) {
   for _, edit prices in @prices { prices.retain((period, _) => period >= first) }
 }
 
+// No basket may wait for more than a year, so any later ones become one that waits just that long.
 pub fn Economy.end_at(edit self, last: Int) {
   @last = last
   for _, edit prices in @prices { prices.retain((period, _) => period <= last) }
+
+  limit = last + @per_year
+  far_off = @baskets.filter((from, _) => from > limit)
+  @baskets.retain((from, _) => from <= limit)
+  for _, weights in far_off {
+    edit merged = @baskets.get_or_insert(limit, Map())
+    for category, weight in weights { merged.get_or_insert(category, 0) += weight }
+  }
 }
 
 // The rows are in no order.

@@ -461,7 +461,11 @@ test "either command refuses a basket that leaves out a category with prices" wi
   (from, last) = each(("2025-Q1", "2052-Q1 Housing=7"), ("2024-Q4", "2025-Q1 Food=4 Housing=7"))
   with_tool(() => {
     write_edition("typo", prices, weights: [first, "{from} Food=4", last])
-    write_edition("zero", prices, weights: [first, "{from} Food=4 Housing=0", last])
+    write_edition("zero", prices, weights: [
+      first,
+      "{from} Food=4 Housing=0",
+      last.replace("2052", "2026"),
+    ])
     for command in ["release typo", "compare typo zero", "compare zero typo"] {
       expect run_command(command) == refusal(
         1,

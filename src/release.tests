@@ -132,21 +132,28 @@ test "nor does a category that joins, apart from flagged guesses at too low a pr
   check_later_prices(1_306_304_706, 17)
 }
 
-// The words with which each category that's wrongly left out could be refused.
-fn omissions(economy: Economy) -> List<Text> {
-  periods = List.filled_by(economy.last - economy.first + 1, at => economy.first + at)
-  economy.categories().flat_map(category => {
-    periods
-      .filter(period => economy.is_omitted(category, period))
-      .map(
-        period => "from {economy.period_name(economy.basket_start(period))} leave out {category},"
-      )
-  })
-}
+// A category that's left out comes first, and then a far-off basket. With neither, it's accepted.
+fn check_refusal(economy: Economy) {
+  var reasons = List<Text>()
+  for category in economy.categories() {
+    for period in economy.first..=economy.last {
+      if not economy.is_omitted(category, period) { continue }
+      reasons.push("from {economy.period_name(economy.basket_start(period))} leave out {category},")
+    }
+  }
 
-fn refusal_of(economy: Economy) -> Text? {
-  _ = economy.release(Settings { base_year: 2020 }) catch e { return e.message }
-  none
+  if reasons.is_empty() {
+    reasons = economy.baskets.keys()
+      .filter(from => from > economy.last + economy.per_year)
+      .map(from => "from {economy.period_name(from)} start more than a year after")
+  }
+
+  _ = economy.release(Settings { base_year: 2020 }) catch e {
+    expect reasons.any(words => e.message.contains(words))
+    return
+  }
+
+  expect reasons == []
 }
 
 test "a basket may wait for a year and no longer" (seed: u32, wait: u8) {
@@ -154,11 +161,8 @@ test "a basket may wait for a year and no longer" (seed: u32, wait: u8) {
   expected = economy.release(Settings { base_year: 2020 })
   from = economy.last + 3 + wait % (2 * economy.per_year)
   economy.baskets[from] = Map.of_pairs([("Pets", 1)])
-  if from > economy.last + economy.per_year {
-    expect (refusal_of(economy) else "").contains(
-      "from {economy.period_name(from)} start more than"
-    )
-  } else {
+  check_refusal(economy)
+  if from <= economy.last + economy.per_year {
     expect economy.release(Settings { base_year: 2020 }) == expected
   }
 }
@@ -166,20 +170,12 @@ test "a basket may wait for a year and no longer" (seed: u32, wait: u8) {
 test "any basket with a far-off year is named, unless a category is left out" (seed: u32, at: u8) {
   var economy = Economy.new(seed)
   from = economy.baskets.keys()[at % economy.baskets.size]
-  mistyped = from + 18 * economy.per_year
-  economy.baskets[mistyped] =
-    economy.baskets.swap_remove(from) else panic("this is one of its keys")
-
-  var reasons = omissions(economy)
-  if reasons.is_empty() {
-    reasons.push("from {economy.period_name(mistyped)} start more than")
-  }
-
-  message = refusal_of(economy) else ""
-  expect reasons.any(words => message.contains(words))
+  weights = economy.baskets.swap_remove(from) else panic("this is one of its keys")
+  economy.baskets[from + 18 * economy.per_year] = weights
+  check_refusal(economy)
 }
 
-test "a stray price or a mistyped year is refused just when it leaves a category out" (seed: u32) {
+test "a stray price or a mistyped year is refused for any category that it leaves out" (seed: u32) {
   var economy = Economy.new(seed), rng = random.stream(seed, 3)
   categories = economy.categories()
   category = categories[rng.below(categories.size)]
@@ -196,16 +192,7 @@ test "a stray price or a mistyped year is refused just when it leaves a category
     economy.baskets[30 * economy.per_year] = Map.of_pairs([(category, 1)])
   }
 
-  omissions = List
-    .filled_by(economy.last - economy.first + 1, at => economy.first + at)
-    .filter(period => economy.is_omitted(category, period))
-    .map(period => "from {economy.period_name(economy.basket_start(period))} leave out {category},")
-  _ = economy.release(Settings { base_year: 2020 }) catch e {
-    expect omissions.any(words => e.message.contains(words))
-    return
-  }
-
-  expect omissions == []
+  check_refusal(economy)
 }
 
 test "a mistyped character gives a release or a refusal, and never a panic" {
