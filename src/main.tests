@@ -1461,3 +1461,58 @@ test "a basket that's just a year off still waits" with scenarios {
     }
   })
 }
+
+test "a release warns that half of a category's prices are lost, and goes out" with scenarios {
+  with_tool(() => {
+    write_may(last_fare: "2.20")
+    expect run_command("release e --csv --from 2025-Q1").stderr == ""
+
+    write_may(last_fare: "-")
+    expect run_command("release e --csv --from 2025-Q1") == CommandResult {
+      stdout: """
+        period,measure,category,value,settled,note
+        2025-Q1,index,,102.9,yes,
+        2025-Q1,quarterly rate,,1.6,yes,
+        2025-Q1,quarterly contribution,Food,0.7,yes,
+        2025-Q1,quarterly contribution,Housing,0.6,yes,
+        2025-Q1,quarterly contribution,Transport,0.3,yes,
+        2025-Q1,annual rate,,3.7,yes,
+        2025-Q1,annual contribution,Food,2.0,yes,
+        2025-Q1,annual contribution,Housing,1.8,yes,
+        "2025-Q1","annual contribution","Transport","-0.1","yes",""
+        2025-Q1,group index,Household,103.7,yes,
+        2025-Q1,group quarterly rate,Household,1.6,yes,
+        2025-Q1,group annual rate,Household,4.9,yes,
+        2025-Q1,group quarterly contribution,Household,1.3,yes,
+        2025-Q1,group annual contribution,Household,3.8,yes,
+        2025-Q1,group index,Transport,99.9,yes,
+        2025-Q1,group quarterly rate,Transport,1.2,yes,
+        "2025-Q1","group annual rate","Transport","-0.4","yes",""
+        2025-Q1,group quarterly contribution,Transport,0.3,yes,
+        "2025-Q1","group annual contribution","Transport","-0.1","yes",""
+        2025-Q1,group index,Core,102.3,yes,
+        2025-Q1,group quarterly rate,Core,1.3,yes,
+        2025-Q1,group annual rate,Core,2.5,yes,
+
+        """,
+      stderr: "2025-Q1: Transport has no price for 1 of the 2 items priced in 2024-Q4\n",
+    }
+
+    expect run_command("compare e e").stderr == ""
+  })
+}
+
+test "one price in sixty doesn't move its category in silence" with scenarios {
+  (lost, warning) = each(
+    (29, ""),
+    (30, "2024-Q4: Food has no price for 30 of the 60 items priced in 2024-Q3\n"),
+    (59, "2024-Q4: Food has no price for 59 of the 60 items priced in 2024-Q3\n"),
+  )
+
+  with_tool(() => {
+    prices = List.filled_by(60, item => "Food {item} 2 2 2 {if item < lost { "-" } else { "3" }}")
+    write_edition("e", prices, weights: ["2024-Q1 Food=1"])
+    found = run_command("release e")
+    expect found.exit_code == 0 and found.stderr == warning
+  })
+}
