@@ -1,4 +1,5 @@
 // Draws an edition's prices and weights, in any shape that the program accepts.
+import json
 import random { Rng }
 import ./grouping { GroupFiles }
 import ./helpers { groups_csv }
@@ -251,6 +252,17 @@ pub fn Economy.end_at(edit self, last: Int) {
   }
 }
 
+// What an edition's folder holds, by name.
+pub fn Economy.files(self, settings: Settings) -> Map<Text, Text> {
+  var files = Map<Text, Text>()
+  files["settings.json"] = json.encode(settings)
+  files["prices.csv"] = @prices_csv()
+  files["weights.csv"] = @weights_csv()
+  files["aggregates.csv"] = memberships_csv(@aggregates)
+  if not @groups.is_empty() { files["groups.csv"] = memberships_csv(@groups) }
+  files
+}
+
 // The rows are in no order.
 fn Economy.prices_csv(self) -> Text {
   var rows = List<Text>(), rng = random.new(0)
@@ -299,7 +311,11 @@ pub fn Economy.release(self, settings: Settings) -> Release {
 }
 
 fn memberships(groups: Map<Text, List<Text>>) -> input.Memberships {
-  input.read_groups(groups_csv(groups.map((name, members) => "{name} {members.join(" ")}")))
+  input.read_groups(memberships_csv(groups))
+}
+
+fn memberships_csv(groups: Map<Text, List<Text>>) -> Text {
+  groups_csv(groups.map((name, members) => "{name} {members.join(" ")}"))
 }
 
 test "a few dozen draws have every shape" {

@@ -1,7 +1,9 @@
 // These tests run the real main on a simulated machine.
 import csv
 import server/scenarios { CommandResult, run_command, write_file }
+import ./economy { Economy, draw_settings }
 import ./helpers { groups_csv, prices_csv, weights_csv }
+import ./model
 
 fn with_tool(scene: fn()) { scenarios.run(main, autostart: false, scene) }
 
@@ -1515,4 +1517,38 @@ test "one price in sixty doesn't move its category in silence" with scenarios {
     found = run_command("release e")
     expect found.exit_code == 0 and found.stderr == warning
   })
+}
+
+fn write_economy(folder: Str, economy: Economy, settings: Settings) {
+  for name, text in economy.files(settings) { write_file("{folder}/{name}", text) }
+}
+
+test "with any options, each category that lost half its prices is named if a release goes out"
+    with scenarios {
+  set_time_limit(120s)
+  var seen = Set<Text>()
+  with_tool(
+    () => for seed in 0..80 {
+      economy = Economy.grouped(u32(seed))
+      write_economy("e{seed}", economy, draw_settings(u32(seed)))
+      var command = "release e{seed}"
+      if seed % 2 == 0 { command += " --csv" }
+      if seed % 3 == 0 { command += " --allow-unsettled" }
+      if seed % 5 < 2 {
+        command += " --from {economy.period_name(economy.last - seed % 7)}"
+      }
+
+      found = run_command(command)
+      expected = model.losses(economy)
+      if found.exit_code == 0 {
+        expect found.stderr.lines().map(line => Text(line)).sorted() == expected.sorted()
+        seen.add(["none", "one", "several"][min(expected.size, 2)])
+      } else {
+        expect found.exit_code == 3 and not found.stderr.contains("has no price")
+        if not expected.is_empty() { seen.add("withheld") }
+      }
+    }
+  )
+
+  expect seen.keys().sorted() == ["none", "one", "several", "withheld"]
 }

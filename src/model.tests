@@ -53,6 +53,27 @@ pub fn periods_from(economy: Economy, start: Int) -> Set<Text> {
   printed
 }
 
+// What a release should say of lost prices, in no order.
+pub fn losses(economy: Economy) -> List<Text> {
+  var lines = List<Text>()
+  for category in economy.categories() {
+    var lost = 0, kept = 0
+    for item, prices in economy.prices {
+      if item.category != category or not prices.has(economy.last - 1) { continue }
+      if prices.has(economy.last) { kept += 1 } else { lost += 1 }
+    }
+
+    if economy.weight(category, economy.last) > 0 and lost >= kept {
+      lines.push(
+        "{economy.period_name(economy.last)}: {category} has no price for {lost} of the "
+          + "{lost + kept} items priced in {economy.period_name(economy.last - 1)}"
+      )
+    }
+  }
+
+  lines
+}
+
 // The groups share out the headline, and each one's categories then share out what it got.
 fn add_contributions(edit all: Map<Name, Truth>, rate: Name, economy: Economy, values: [Part]) {
   headline = copy all.get(rate) else panic("each span has a rate")
