@@ -25,6 +25,7 @@
 11. With `--from`, a printed figure has the same digits as in the full release, and has a note just
     when it has one there. From the edition's first period, it prints exactly the full release.
 12. No contribution is ever named as a rate.
+13. No release goes out in silence when half of a weighted category's prices have just gone missing.
 
 ## Other rules
 - Weights are spending shares at the link period, which is the one before they take over. They're
@@ -39,6 +40,8 @@
 - A category that was left out or had a weight of zero starts afresh when it gets a weight: prices
   before that link period are forgotten.
 - Imputing adds no mark or note, and has no setting.
+- The warnings of lost prices come before the release, in the order of the last period's basket. A new
+  item doesn't make up for a lost one, and a release that's withheld or refused has no warnings.
 - An exact tie may be unsettled once a price has caught up, as it may after any uneven price change.
 - A category that has prices but is in no basket is refused, since it's probably misspelled. So are a
   price of zero and a repeated row.

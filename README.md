@@ -56,7 +56,17 @@ Once an item has had a price, a missing one is imputed: it's the price in the pe
 imputed, times the category's unrounded change. That change is averaged over the items that have a
 real price now, and a real or imputed one in the period before. So a price catches up when it returns,
 after a gap of any length, as long as its category has kept a weight. A respelled item, as from `tea`
-to `Tea`, is a new item, so its change from the old spelling to the new is lost, with no warning.
+to `Tea`, is a new item, so its change from the old spelling to the new is lost. Only the next
+paragraph's warning could show that.
+
+Take a category with a weight above zero in the edition's last period, and its items that had a real
+price in the period before. If half or more of them have none now, `release` warns on standard error,
+with any options. The figures, marks, notes and exit code stay the same, and `compare` doesn't warn.
+
+    2025-Q1: Transport has no price for 1 of the 2 items priced in 2024-Q4
+
+Fewer lost prices aren't seen, and nor are those of earlier periods. Nor is every file that's cut
+short: it may have lost only a few rows, a whole period, or the last digits of a price.
 
 Every figure is held between two exact fractions. If those can't settle a digit, `release` prints no
 tables, lists the figures in doubt, and exits with 3. Raise `precision`. If the doubt stays, it's
@@ -117,6 +127,9 @@ Proved of a release:
 - If every figure is settled, the release goes out. With `--from`, an unsettled figure that's left out
   can withhold it only as a level that a note quotes. Finding those levels, and that each unsettled one
   does withhold it, are only tested.
+- A category with weight in the last period is found to have lost its prices just when half or more are
+  gone, and no release is printed until there's been a warning for each. The warning's words and
+  counts are only tested.
 - A printed figure that's unsettled has a note, and a `?` in its cell of the text tables. The CSV's
   `settled` column, and that a withheld release lists the figures in doubt, are only tested.
 - `--from` keeps just the figures of that period and later, and of the years that end in them. Each is
@@ -153,7 +166,8 @@ Tested against a separate model (src/model.tests), which is good to 100 decimals
   categories over up to four years. They have missing prices, wild prices, exact ties, and baskets
   that reorder, drop and add categories. Decimals go up to 3, and the precision up to 60.
 - Compared editions differ by prices in either base year, weights, settings and the periods covered.
-- The model imputes each missing price, and says when a basket leaves a category out.
+- The model imputes each missing price, and says when a basket leaves a category out or waits too long,
+  and which categories have lost their prices.
 - The editions are drawn again with groups, aggregates or both. Those lose and regain weight, wait,
   share categories' names, and change between compared editions.
 

@@ -150,7 +150,7 @@ fn Series.level(self, period: Period) -> read Level {
   @levels.get(period) else panic("a series has a level for each period so far")
 }
 
-fn quotes(prices: Prices, category: Str, period: Period) -> read Quotes {
+pub fn quotes(prices: Prices, category: Str, period: Period) -> read Quotes {
   prices.by_category.get(category)?.get(period)
     else fail Invalid { message: "{category} has no prices for {period}" }
 }

@@ -91,6 +91,9 @@ fn first_printed(release: Release, from: cli.AnyText?) -> Period {
 fn publish(release: Release, start: Period, options: ReleaseOptions) {
   claim before print(_) { options.allow_unsettled or doubts(release, start).is_empty() }
   claim if options.allow_unsettled or doubts(release, start).is_empty() { print called }
+  claim before print(_) {
+    any warn_of_losses(warned) returned _ { identical(warned, release) }
+  }
 
   if not options.allow_unsettled {
     in_doubt = doubts(release, start)
@@ -100,7 +103,14 @@ fn publish(release: Release, start: Period, options: ReleaseOptions) {
     }
   }
 
+  warn_of_losses(release)  // This comes first, since a closed pipe ends the program.
   print(if options.csv { tables.as_csv(release, start) } else { tables.as_text(release, start) })
+}
+
+fn warn_of_losses(release: Release) {
+  claim io.print_error.calls.size == release.losses.size
+
+  for category, loss in release.losses { io.print_error(loss.warning(category)) }
 }
 
 fn list_unsettled(in_doubt: Map<Label, Figure>, start: Period, precision: Precision) {

@@ -6,6 +6,7 @@ import ./change { Change }
 import ./figure { Figure, round }
 import ./grouping { Group, GroupFiles, Grouping }
 import ./input { Basket, Invalid, Prices }
+import ./losses { Loss, losses }
 import ./period { Frequency, Period, Year }
 
 pub type Decimals = Int where 0 <= it <= 100
@@ -44,6 +45,7 @@ pub data Release {
   levels: Map<Period, Figure>,  // Each period's, and then each complete year's average.
   rates: Rates,
   group_indexes: List<GroupIndex>,  // The aggregates come last.
+  losses: Map<Text, Loss>,          // By category.
 }
 
 pub fn Release.new(
@@ -52,6 +54,10 @@ pub fn Release.new(
   settings: Settings,
   files: GroupFiles = GroupFiles {},
 ) -> Release {
+  claim if succeeds {
+    losses(prices, baskets) returns found and result.losses == found
+  }
+
   chain = Chain.new(prices, baskets, settings.precision)
   grouping = Grouping.new(files, baskets, chain.categories)
   levels = rebased_levels(chain, settings) else fail Invalid {
@@ -69,6 +75,7 @@ pub fn Release.new(
     group_indexes: (grouping.groups + grouping.aggregates).map(
       group => GroupIndex.new(chain, group, settings)
     ),
+    losses: losses(prices, baskets),
   }
 }
 
