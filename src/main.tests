@@ -1552,3 +1552,96 @@ test "with any options, each category that lost half its prices is named if a re
 
   expect seen.keys().sorted() == ["none", "one", "several", "withheld"]
 }
+
+fn matching_warning(level: Str) -> Text {
+  "{level}: The levels are matched in this period, since neither base year has a level in both "
+    + "editions. A correction in it would show as a new base year there, and as a revision of the "
+    + "other levels.\n"
+}
+
+test "a comparison warns when it takes the first shared period to be uncorrected" with scenarios {
+  with_tool(() => {
+    for (folder, first, price, base_year) in [
+      ("a", "2023-Q1", 100, 2023),
+      ("b", "2024-Q1", 110, 2025),
+    ] {
+      write_file("{folder}/prices.csv", prices_csv(first, [
+        "Food bread {price} {"100 ".repeat(7)}",
+      ]))
+      write_file("{folder}/weights.csv", weights_csv(["{first} Food=1"]))
+      write_file("{folder}/settings.json", "\{\"base_year\": {base_year}}")
+    }
+
+    expect run_command("compare a b") == CommandResult {
+      stdout: """
+        Figures by cause
+         2  revision
+         4  revision and new base year
+         1  new base year
+        22  withdrawn
+        22  added
+         4  unchanged
+
+        Difference = revision + base year + rounding
+        Period   Measure                 Category  Earlier  Later  Difference  Revision  Base year  Rounding  Cause
+        2023-Q1  index                               100.0                                                    withdrawn
+        2023-Q2  index                               100.0                                                    withdrawn
+        2023-Q2  quarterly rate                        0.0                                                    withdrawn
+        2023-Q2  quarterly contribution  Food          0.0                                                    withdrawn
+        2023-Q3  index                               100.0                                                    withdrawn
+        2023-Q3  quarterly rate                        0.0                                                    withdrawn
+        2023-Q3  quarterly contribution  Food          0.0                                                    withdrawn
+        2023-Q4  index                               100.0                                                    withdrawn
+        2023-Q4  quarterly rate                        0.0                                                    withdrawn
+        2023-Q4  quarterly contribution  Food          0.0                                                    withdrawn
+        2024-Q1  index                               100.0  110.0     10.0000    0.0000    10.0000    0.0000  new base year
+        2024-Q1  quarterly rate                        0.0                                                    withdrawn
+        2024-Q1  quarterly contribution  Food          0.0                                                    withdrawn
+        2024-Q1  annual rate                           0.0                                                    withdrawn
+        2024-Q1  annual contribution     Food          0.0                                                    withdrawn
+        2024-Q2  index                               100.0  100.0      0.0000   -9.0909     9.0909    0.0000  revision and new base year
+        2024-Q2  quarterly rate                        0.0   -9.1     -9.1000   -9.0909     0.0000   -0.0091  revision
+        2024-Q2  quarterly contribution  Food          0.0   -9.1     -9.1000   -9.0909     0.0000   -0.0091  revision
+        2024-Q2  annual rate                           0.0                                                    withdrawn
+        2024-Q2  annual contribution     Food          0.0                                                    withdrawn
+        2024-Q3  index                               100.0  100.0      0.0000   -9.0909     9.0909    0.0000  revision and new base year
+        2024-Q3  annual rate                           0.0                                                    withdrawn
+        2024-Q3  annual contribution     Food          0.0                                                    withdrawn
+        2024-Q4  index                               100.0  100.0      0.0000   -9.0909     9.0909    0.0000  revision and new base year
+        2024-Q4  annual rate                           0.0                                                    withdrawn
+        2024-Q4  annual contribution     Food          0.0                                                    withdrawn
+        2023     index                               100.0                                                    withdrawn
+        2024     index                               100.0  102.5      2.5000   -6.8182     9.3182    0.0000  revision and new base year
+        2024     annual rate                           0.0                                                    withdrawn
+
+        The base years differ, so revisions are measured with the levels matched in 2024-Q1.
+
+        """,
+      stderr: matching_warning("2024-Q1 index"),
+    }
+
+    expect run_command("compare a b --csv").stderr == matching_warning("2024-Q1 index")
+  })
+}
+
+// The headline is matched in 2024. Fuel's levels end in 2025-Q3 in a, and start in 2024-Q3 in b.
+test "it warns too if only a group is matched there" with scenarios {
+  prices: List<Text> = ["Rent flat {"1 ".repeat(12)}", "Coal sack 1 2 3 4 5 6 7 8 9 10 11 12"]
+  with_tool(() => {
+    for (folder, gap, after, base_year) in [
+      ("a", "2025-Q4", "2026-Q1", 2024),
+      ("b", "2024-Q3", "2024-Q4", 2026),
+    ] {
+      write_edition(folder, prices, "\{\"base_year\": {base_year}}", [
+        "2024-Q1 Rent=1 Coal=1",
+        "{gap} Rent=1 Coal=0",
+        "{after} Rent=1 Coal=1",
+      ])
+      write_file("{folder}/aggregates.csv", groups_csv(["Fuel Coal", "Heating Coal"]))
+    }
+
+    found = run_command("compare a b")
+    expect found.exit_code == 0 and found.stdout.ends_with("the levels matched in 2024.\n")
+    expect found.stderr == matching_warning("2024-Q3 group index, Fuel")
+  })
+}
