@@ -286,6 +286,29 @@ fn Economy.weights_csv(self) -> Text {
   "from,category,weight\n{baskets.reversed().join("")}"
 }
 
+// Draws two editions, with any mix of corrections between them. They may cover different periods.
+pub fn draw_editions(seed: u32, earlier_base: Int, later_base: Int) -> (Economy, Economy) {
+  var rng = random.stream(seed, 2), earlier = Economy.new(seed), later = Economy.new(seed)
+  per_year = earlier.per_year
+  if rng.chance(0.3) { _ = later.correct_price(rng.between(1, per_year - 1), 25) }     // In 2020.
+  if rng.chance(0.3) { _ = later.correct_price(per_year + rng.below(per_year), 500) }  // In 2021.
+  if rng.chance(0.3) {
+    _ = later.correct_price(rng.between(later.first + 1, later.last), 1)
+  }
+
+  if rng.chance(0.3) {
+    later.correct_weight(rng.between(later.first + 1, later.last))
+  }
+
+  if rng.chance(0.2) { later.renew_basket(rng.between(later.first + 1, later.last)) }
+  if earlier_base == 2020 and rng.chance(0.5) {
+    earlier.end_at(rng.between(per_year, earlier.last))
+  }
+
+  if later_base == 2021 and rng.chance(0.5) { later.start_at(rng.between(0, per_year)) }
+  (earlier, later)
+}
+
 // Half of these have the default precision, and many have too little to settle every figure.
 pub fn draw_settings(seed: u32) -> Settings {
   var rng = random.stream(seed, 1)

@@ -1,7 +1,7 @@
 // These tests run the real main on a simulated machine.
 import csv
 import server/scenarios { CommandResult, run_command, write_file }
-import ./economy { Economy, draw_settings }
+import ./economy { Economy, draw_editions, draw_settings }
 import ./helpers { groups_csv, prices_csv, weights_csv }
 import ./model
 
@@ -1644,4 +1644,40 @@ test "it warns too if only a group is matched there" with scenarios {
     expect found.exit_code == 0 and found.stdout.ends_with("the levels matched in 2024.\n")
     expect found.stderr == matching_warning("2024-Q3 group index, Fuel")
   })
+}
+
+test "a comparison warns once just when it has to take a period's level on trust" with scenarios {
+  set_time_limit(120s)
+  var seen = Set<Text>()
+  with_tool(
+    () => for seed in 0..60 {
+      first = Settings { base_year: if seed % 5 == 0 { 2021 } else { 2020 } }
+      second = Settings { base_year: if seed % 7 == 0 { 2020 } else { 2021 } }
+      var (earlier, later) = draw_editions(u32(seed), first.base_year, second.base_year)
+      earlier.draw_groups(u32(seed))
+      later.draw_groups(if seed % 3 == 0 { u32(seed) } else { ~u32(seed) })
+      write_economy("a{seed}", earlier, first)
+      write_economy("b{seed}", later, second)
+
+      spots = model.blind_spots(model.truths(earlier, first), model.truths(later, second), [
+        first.base_year,
+        second.base_year,
+      ])
+      found = run_command("compare a{seed} b{seed}{if seed % 2 == 0 { " --csv" } else { "" }}")
+      expect found.exit_code == 0
+      if spots.is_empty() {
+        expect found.stderr == ""
+        seen.add("none")
+      } else {
+        expect spots.any(
+          name => found.stderr
+            == matching_warning("{name.period} {name.measure}, {name.category}".trim_suffix(", "))
+        )
+        seen.add(if spots[0].category == "" { "the headline" } else { "groups alone" })
+        if spots.size > 1 { seen.add("several") }
+      }
+    }
+  )
+
+  expect seen.keys().sorted() == ["groups alone", "none", "several", "the headline"]
 }

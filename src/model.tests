@@ -53,6 +53,17 @@ pub fn periods_from(economy: Economy, start: Int) -> Set<Text> {
   printed
 }
 
+// The first level that two editions share, for the headline and each group that has no base year's
+// average in both. Nothing could show a correction to one of those for what it is.
+pub fn blind_spots(was: Map<Name, Truth>, now: Map<Name, Truth>, base_years: [Int]) -> List<Name> {
+  shared = was.keys().filter(name => name.measure.ends_with("index") and now.has(name))
+  shared
+    .group_by(name => copy name.category)
+    .values()
+    .filter(levels => not base_years.any(year => levels.any(name => name.period == "{year}")))
+    .map(levels => copy levels[0])
+}
+
 // What a release should say of lost prices, in no order.
 pub fn losses(economy: Economy) -> List<Text> {
   var lines = List<Text>()
