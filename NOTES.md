@@ -14,7 +14,8 @@
    reported as a revision of a group's index.
 5. Wherever a reader who works from the rounded figures would get another answer, a note says so.
    The sums that count are listed below.
-6. A real revision is never passed off as rounding or a new base year, nor the other way round.
+6. A real revision is never passed off as rounding or a new base year, nor the other way round. Where
+   levels have to be matched in a single period, that can't be told, so `compare` warns of it.
 7. If a category stays weighted, has the same items priced in two periods, and no others between, its
    change between them is the geometric average of those items' price changes, whatever went missing.
 8. Adding a later period's prices never changes an earlier period's figure. A category that joins may
@@ -74,7 +75,8 @@
   all. It exits with 0 whatever it finds.
 - A revision is measured on the earlier base. So if the base years differ, the levels are matched in
   the earlier edition's base year. If one edition lacks that, it's the later's base year, or failing
-  that, the first period that they share.
+  that, the first period that they share. The warning of that names the headline's period if it was
+  matched so, and otherwise the first such group and its period.
 - A price that's revised in the base year revises every level, since each is measured against it.
   If the base years differ, that goes for the year in which the levels are matched, and not the other.
   So a price that's corrected in the new base year doesn't revise the levels before it, since on the

@@ -153,7 +153,9 @@ Proved of `compare`, once it has paired two figures and put them on one base:
 Pairing the figures and putting them on one base are only tested. If the base years differ, the two
 editions are taken to agree in one year or period, which the comparison's last line names for the
 headline. So even if a price in it was corrected, the level for that year or period is never called a
-revision. The other levels show the revision instead.
+revision. The other levels show the revision instead. If neither base year has a level in both editions,
+for the headline or for a group, it's the first period that they share. Then `compare` warns once on
+standard error, with `--csv` too, and names that period, or one of several. The warning is only tested.
 
 Checked on every call, by a check that's proved: the bounds of each root hold the true root. That goes
 for each geometric average, and for the root by which a price catches up. If the check ever failed, the
@@ -167,7 +169,7 @@ Tested against a separate model (src/model.tests), which is good to 100 decimals
   that reorder, drop and add categories. Decimals go up to 3, and the precision up to 60.
 - Compared editions differ by prices in either base year, weights, settings and the periods covered.
 - The model imputes each missing price, and says when a basket leaves a category out or waits too long,
-  and which categories have lost their prices.
+  which categories have lost their prices, and when a comparison has to warn.
 - The editions are drawn again with groups, aggregates or both. Those lose and regain weight, wait,
   share categories' names, and change between compared editions.
 

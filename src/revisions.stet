@@ -37,6 +37,9 @@ pub data Difference {
 
 pub data Comparison {
   reference: Period?,  // Where the headline's levels were matched, if their base years differ.
+  // A level that was matched for want of a shared base year. Of several, the headline's comes
+  // first.
+  fallback: Label?,
   differences: Map<Label, Difference>,
 }
 
@@ -65,7 +68,14 @@ pub fn compare(earlier: Release, later: Release) -> Comparison {
     }
   }
 
-  Comparison { reference: matches.get(:headline)?.reference, differences }
+  fallbacks = matches
+    .map((subject, found) => Label { period: found.reference, measure: :index, subject })
+    .filter(level => level.period.frequency is not :annual)
+  Comparison {
+    reference: matches.get(:headline)?.reference,
+    fallback: fallbacks.first(),
+    differences,
+  }
 }
 
 data Match { reference: Period, to_earlier_base: Bounds }
