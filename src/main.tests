@@ -1681,3 +1681,68 @@ test "a comparison warns once just when it has to take a period's level on trust
 
   expect seen.keys().sorted() == ["groups alone", "none", "several", "the headline"]
 }
+
+// Expects a release to be withheld for just one figure, which is left out of it.
+fn expect_withheld_for(figure: Str, found: CommandResult) {
+  expect found.exit_code == 3 and found.stdout == ""
+  [doubt, _] = found.stderr.lines() else panic("one figure is listed, and then what to do")
+  expect doubt.starts_with("{figure}: The figure ") and doubt.contains(" isn't settled.")
+  expect doubt.ends_with(" A reader's sum for a later figure uses it.")
+}
+
+test "a bulletin doesn't lose a note to a wrong guess at an earlier level" with scenarios {
+  prices: List<Text> = ["Food bread 3.45 3.51 3.54 3.57 3.63", "Food milk 1.71 1.71 1.71 1.75 1.77"]
+  with_tool(() => {
+    write_edition("e", prices, weights: ["2024-Q1 Food=1"])
+    expect run_command("release e --from 2025-Q1").stdout
+      .contains("The published index, 98.7 to 103.1, gives 4.5.")
+
+    write_edition("e", prices, `{"base_year": 2024, "precision": 5}`, ["2024-Q1 Food=1"])
+    expect_withheld_for("2024-Q1 index", run_command("release e --from 2025-Q1"))
+
+    allowed = run_command("release e --from 2025-Q1 --allow-unsettled")
+    expect allowed.exit_code == 0 and not allowed.stdout.contains("98.7")
+  })
+}
+
+// The level for 2024-Q2 is exactly 100.25.
+fn write_old_tie(last_tea: Str, last_rice: Str) {
+  write_edition_from(
+    "2023-Q1",
+    [
+      "Food tea 4 4 4 4 4.1 4.01 4.07 4.11 4.16 4.19 4.23 {last_tea}",
+      "Food rice 8 8 8 8 8 8.02 8.17 8.2 8.31 8.36 8.47 {last_rice}",
+    ],
+    ["2023-Q1 Food=1", "2024-Q2 Food=1"],
+  )
+}
+
+test "an old tie holds up just the bulletin whose year's totals use it" with scenarios {
+  with_tool(() => {
+    write_old_tie("-", "-")
+    expect run_command("release e --from 2025-Q3") == CommandResult {
+      stdout: """
+        Consumer price index, 2023 = 100
+
+        Index and rates of change (%)
+        Period   Index   Quarterly rate   Annual rate
+        2025-Q3  105.8              1.1           3.8*
+
+        Contributions to the quarterly rate (percentage points)
+        Period   Food   Headline
+        2025-Q3   1.1        1.1
+
+        Contributions to the annual rate (percentage points)
+        Period   Food   Headline
+        2025-Q3   3.8        3.8*
+
+        * Notes. Every figure is worked out before any rounding.
+        2025-Q3 annual rate: The figure 3.8 stands for 3.8015. The published quarterly rates compound to 3.9.
+
+        """,
+    }
+
+    write_old_tie("4.29", "8.52")
+    expect_withheld_for("2024-Q2 index", run_command("release e --from 2025-Q4"))
+  })
+}
