@@ -2,6 +2,7 @@
 import csv
 import ./economy { Economy, draw_settings }
 import ./model { Name }
+import ./reader { Reader }
 import ./release { Settings }
 import ./tables
 
@@ -64,25 +65,42 @@ fn check_from(economy: Economy, settings: Settings, skip: Int) -> Set<Text> {
   found = read_rows(release, release.periods[skipped])
   expect found == expected and found.keys() == expected.keys()
 
+  // This reader has the true digits, and not the program's guesses.
+  reader = Reader.new(economy, model.truths(economy, settings), settings.base_year)
+  var used = Set<Name>()
+  for name, inputs in reader.inputs {
+    if printed.has(name.period) { used.add_all(inputs) }
+  }
+
+  in_doubt = doubts(release, release.periods[skipped]).keys().map(label => model.name_of(label))
+  if in_doubt.is_empty() {
+    for name, row in found {
+      needed = reader.remarks.get(name) else ""
+      expect row.note.ends_with(needed) and row.note.count("published") == needed.count("published")
+    }
+  }
+
   unsettled = full.filter((_, row) => not row.is_settled).keys()
-  expect doubts(release, release.periods[skipped]).keys().map(label => model.name_of(label))
-    == unsettled.filter(name => printed.has(name.period) or quoted.has(name))
+  expect in_doubt == unsettled.filter(name => printed.has(name.period) or used.has(name))
+  expect used.has_all(quoted)
 
   Set.of(unsettled.map(name => {
     if printed.has(name.period) { return Text("printed") }
-    if not quoted.has(name) { return Text("left out") }
-    "quoted {if name.period.size == 4 { "average " } else { "" }}{name.measure}"
+    if not used.has(name) { return Text("left out") }
+    if not name.measure.ends_with("index") { return Text("compounded") }
+    level = "{if name.period.size == 4 { "average " } else { "" }}{name.measure}"
+    if quoted.has(name) { "quoted {level}" } else { "unquoted {level}" }
   }))
 }
 
-test "rows are as in the full release, and in doubt just when they'd go out unsettled" (
+test "rows are as in the full release, and in doubt just when a reader would use a guess" (
   seed: u32,
   skip: u8,
 ) {
   _ = check_from(Economy.grouped(seed), draw_settings(seed), skip)
 }
 
-test "so are they at a low precision, where notes quote every kind of unsettled level" {
+test "so are they at a low precision, where sums use every kind of unsettled figure" {
   set_time_limit(120s)
   var seen = Set<Text>()
   for seed in 0..40 {
@@ -91,11 +109,33 @@ test "so are they at a low precision, where notes quote every kind of unsettled 
   }
 
   expect seen.keys().sorted() == [
+    "compounded",
     "left out",
     "printed",
     "quoted average group index",
     "quoted average index",
     "quoted group index",
     "quoted index",
+    "unquoted average group index",
+    "unquoted average index",
+    "unquoted group index",
+    "unquoted index",
   ]
+}
+
+// A bulletin goes out despite an earlier guess only if the precision is just short of enough.
+test "a bulletin that goes out at the least precision has the notes that the true digits need" (
+  seed: u32,
+  skip: u8,
+) {
+  economy = Economy.grouped(seed)
+  skipped = economy.last - economy.first - skip % economy.per_year
+  for precision in 3..12 {
+    settings = Settings { ..draw_settings(seed), precision }
+    release = economy.release(settings)
+    if doubts(release, release.periods[skipped]).is_empty() {
+      _ = check_from(economy, settings, skipped)
+      return
+    }
+  }
 }
