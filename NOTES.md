@@ -1,9 +1,7 @@
 # Notes
 
 ## Open questions for the owner
-- With `--from`, a printed note may quote a level that's left out and unsettled, from up to a year
-  earlier. Should that hold up the bulletin? For now it does, since the digit would go out (rule 2).
-  The alternative is to release it unasked, with the `?` that it already gets in the note.
+None.
 
 ## Rules that must always hold
 1. The true value of every figure lies between its bounds.
@@ -27,6 +25,8 @@
     when it has one there. From the edition's first period, it prints exactly the full release.
 12. No contribution is ever named as a rate.
 13. No release goes out in silence when half of a weighted category's prices have just gone missing.
+14. Unless unsettled figures are allowed, a bulletin has every note that a reader with the true earlier
+    digits needs.
 
 ## Other rules
 - Weights are spending shares at the link period, which is the one before they take over. They're
@@ -87,11 +87,12 @@
   zero at three more decimals than are published. Otherwise they're "too wide to tell".
 
 ### Printing from a period
-- An unsettled figure that's left out withholds the release, and is listed as in doubt, only if a
-  printed note quotes its digits. With `--allow-unsettled`, that note gives them a `?`, since the cell
-  that would flag them is gone. That's the only way in which a note differs from the full release's.
-- A reader's sum that uses such a figure without quoting it, as compounding does, holds nothing up.
-  It goes by the digits that the full release prints.
+- An unsettled figure that's left out withholds the release, and is listed as in doubt, just when a
+  reader's sum for a printed figure uses it, whether or not a note results. A sum that needs an absent
+  figure uses none, and no sum uses a contribution.
+- With `--allow-unsettled`, the sums go by the digits that the full release prints. A note that quotes
+  an unsettled level that's left out gives it a `?`, since the cell that would flag it is gone. That's
+  the only way in which a note differs from the full release's.
 - PERIOD can't have spaces around it. If the edition has a mistake too, that's what is reported.
 
 ### Groups

@@ -23,9 +23,11 @@ ones, as text or CSV. A year's average and its rate go with its last period, so 
 those for 2024, and `--from 2025-01` doesn't. Any other PERIOD, such as a bare year, exits with 2.
 
 The index is still worked out from the whole edition, and each printed figure keeps its digits, its
-mark and its note. A table with no rows is left out. An unsettled figure that's left out doesn't
-withhold the release, unless it's a level that a printed note quotes. Then it's listed as in doubt,
-and `--allow-unsettled` releases the note with a `?` on that level.
+mark and its note. A table with no rows is left out. An unsettled figure that's left out
+withholds the release, and is listed as in doubt, just when a reader's sum for a printed figure uses
+it, since a wrong guess at its digits could lose a note. Those sums reach back a year, or for the rate
+between two years' averages, to the start of the earlier one. With `--allow-unsettled` they go by the
+guess, and a note that quotes such a level gives it a `?`.
 
 ## An edition
 An edition is a folder with three to five files. Periods are months (`2025-03`) or quarters (`2025-Q1`).
@@ -125,8 +127,8 @@ Proved of a release:
 - Without `--allow-unsettled`, nothing is released if a figure in the tables or CSV would be unsettled,
   and no note quotes an unsettled figure without a `?`.
 - If every figure is settled, the release goes out. With `--from`, an unsettled figure that's left out
-  can withhold it only as a level that a note quotes. Finding those levels, and that each unsettled one
-  does withhold it, are only tested.
+  withholds it just when it's among those that the reader's sums were found to use. Finding those is
+  only tested.
 - A category with weight in the last period is found to have lost its prices just when half or more are
   gone, and no release is printed until there's been a warning for each. The warning's words and
   counts are only tested.
@@ -179,7 +181,8 @@ that at too low a precision, a category that joins can move the guess at an unse
 No price or weight outside a group changes its own levels and rates, or their bounds or notes. A new
 base year is never reported as a revision of a group's index, nor moving a category as one of its own
 contribution. From a later period, the tables match the model, and the CSV's rows and notes are the
-full release's, apart from the `?` on a quoted level.
+full release's, apart from the `?` on a quoted level. A bulletin with nothing in doubt has just the notes
+that a reader with the true earlier digits needs.
 
 Tested by examples: refusing bad input, the exit codes, and the layout of a comparison.
 

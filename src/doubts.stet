@@ -1,12 +1,12 @@
 // Finds the figures that withhold a release.
 import ./figure { Figure }
 import ./label { Label, figures }
-import ./notes { quoted_levels }
+import ./notes { used_in_sums }
 import ./period { Period }
 import ./release { Release }
 
-// The unsettled figures whose digits would go out, if the release is printed from `start`. One
-// that's left out of the tables counts only if a note quotes it.
+// The unsettled figures that matter, if the release is printed from `start`. One that's left out
+// counts if a reader's sum for a printed figure uses it, since a wrong guess could lose a note.
 pub fn doubts(release: Release, start: Period) -> Map<Label, Figure> {
   claim if figures(release) returns all {
     every label, figure in all {
@@ -18,8 +18,14 @@ pub fn doubts(release: Release, start: Period) -> Map<Label, Figure> {
     not figure.is_settled and figures(release).get(label) == figure
   }
 
-  claim every label, _ in result {
-    label.period.is_from(start) or quoted_levels(release, start).has(label)
+  claim if figures(release) returns all {
+    if used_in_sums(release, start) returns used {
+      every label, figure in all {
+        if not label.period.is_from(start) {
+          result.has(label) == (not figure.is_settled and used.has(label))
+        }
+      }
+    }
   }
 
   if release.is_settled() { return Map() }
@@ -27,6 +33,6 @@ pub fn doubts(release: Release, start: Period) -> Map<Label, Figure> {
   unsettled = figures(release).filter((_, figure) => not figure.is_settled)
   if unsettled.all((label, _) => label.period.is_from(start)) { return unsettled }
 
-  quoted = quoted_levels(release, start)
-  unsettled.filter((label, _) => label.period.is_from(start) or quoted.has(label))
+  used = used_in_sums(release, start)
+  unsettled.filter((label, _) => label.period.is_from(start) or used.has(label))
 }

@@ -103,8 +103,8 @@ test "rows are as in the full release, and in doubt just when a reader would use
 test "so are they at a low precision, where sums use every kind of unsettled figure" {
   set_time_limit(120s)
   var seen = Set<Text>()
-  for seed in 0..40 {
-    settings = Settings { ..draw_settings(u32(seed)), precision: 3 + seed % 4 }
+  for seed in 0..300 {
+    settings = Settings { ..draw_settings(u32(seed)), precision: 3 + seed % 5 }
     seen.add_all(check_from(Economy.grouped(u32(seed)), settings, 7 * seed))
   }
 

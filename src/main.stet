@@ -117,7 +117,12 @@ fn list_unsettled(in_doubt: Map<Label, Figure>, start: Period, precision: Precis
   claim if succeeds { io.print_error.calls.size == in_doubt.size }
 
   for label, figure in in_doubt {
-    reason = if label.period.is_from(start) { "" } else { " A note on a later figure quotes it." }
+    reason = if label.period.is_from(start) {
+      ""
+    } else {
+      " A reader's sum for a later figure uses it."
+    }
+
     io.print_error("{label}: {notes.true_value(label, figure, precision)}{reason}")
   }
 }

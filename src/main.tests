@@ -1361,9 +1361,10 @@ test "an unsettled level that a note quotes goes out only on request, and flagge
     write_tied_level()
     refused = run_command("release e --from 2025-Q2{format}")
     expect refused.exit_code == 3 and refused.stdout == ""
-    [doubt, _] = refused.stderr.lines() else panic("the rates that are left out aren't listed")
-    expect doubt.starts_with("2025-Q1 index: The figure 100.3 isn't settled.")
-    expect doubt.ends_with(" A note on a later figure quotes it.")
+    [level, rate, _] = refused.stderr.lines() else panic("no sum uses the other ties")
+    expect level.starts_with("2025-Q1 index: The figure 100.3 isn't settled.")
+    expect rate.starts_with("2025-Q1 quarterly rate: The figure 0.3 isn't settled.")
+    expect [level, rate].all(line => line.ends_with(" A reader's sum for a later figure uses it."))
 
     allowed = run_command("release e --from 2025-Q2 --allow-unsettled{format}").stdout
     expect allowed.contains("The published quarterly rate, 0.3 on 100.3?, gives 100.6.")
@@ -1375,10 +1376,12 @@ test "an unsettled level that a note quotes goes out only on request, and flagge
   })
 }
 
-test "a note that only compounds an unsettled rate holds nothing up" with scenarios {
+test "a note that compounds an unsettled rate goes out only on request" with scenarios {
   with_tool(() => {
     write_tied_level()
-    found = run_command("release e --from 2025-Q3")
+    expect_withheld_for("2025-Q1 quarterly rate", run_command("release e --from 2025-Q3"))
+
+    found = run_command("release e --from 2025-Q3 --allow-unsettled")
     expect found.exit_code == 0 and found.stderr == ""
     expect found.stdout.ends_with("The published quarterly rates compound to 0.6.\n")
   })

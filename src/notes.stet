@@ -3,16 +3,23 @@
 import ./bounds { Precision }
 import ./figure { Figure, decimal_text, round, round_exact, rounds_to }
 import ./fraction { Fraction }
-import ./label { Label, Measure, Subject, figures }
+import ./label { Label, figures }
 import ./period { Frequency, Period }
 import ./release { Release }
 
 // How many more decimals a note shows than the tables do, at least.
 const extra_decimals = 3
 
-// One subject's published figures, for a reader to work from. A sum that needs an absent one can't
-// be done, and so needs no note.
-type Worksheet { published: read Map<Label, Figure>, subject: Subject, frequency: Frequency }
+// A sum that a reader can do to check a figure, with the figures that it takes.
+type Sum =
+  | dividing(before: Label, after: Label)
+  | applying(before: Label, rate: Label)
+  | compounding(rates: List<Label>)
+  | averaging(levels: List<Label>)
+  | totaling(before: List<Label>, after: List<Label>)
+
+// The published figures, for a reader to work from.
+type Worksheet { published: read Map<Label, Figure>, frequency: Frequency }
 
 // A sentence of a note. If it quotes an earlier level, those digits go between `text` and `rest`.
 data Remark { text: Text, level: Label? = none, rest: Text = "" }
@@ -48,18 +55,17 @@ pub fn notes(release: Release, start: Period) -> Map<Label, Text> {
   by_label
 }
 
-// The earlier levels whose digits are in the notes from `start` on.
-pub fn quoted_levels(release: Release, start: Period) -> Set<Label> {
+// The figures that a reader's sums for those from `start` on use, whether or not a note results.
+pub fn used_in_sums(release: Release, start: Period) -> Set<Label> {
   published = figures(release)
-  var quoted = Set<Label>()
-  for label, figure in published {
+  sheet = Worksheet { published, frequency: release.frequency }
+  var used = Set<Label>()
+  for label, _ in published {
     if not label.period.is_from(start) { continue }
-    quoted.extend(
-      remarks(published, release.frequency, label, figure).filter_map(remark => remark.level)
-    )
+    for sum in sheet.sums_for(label) { used.extend(sum.inputs()) }
   }
 
-  quoted
+  used
 }
 
 fn remarks(
@@ -68,7 +74,9 @@ fn remarks(
   label: Label,
   figure: Figure,
 ) -> List<Remark> {
-  Worksheet { published, subject: label.subject, frequency }.remarks_on(label, figure)
+  if label.is_contribution() { return [on_balancing(figure)].filter_map(remark => remark) }
+  sheet = Worksheet { published, frequency }
+  sheet.sums_for(label).filter_map(sum => sheet.remark_on(figure, sum))
 }
 
 // A level that's left out has no cell to flag it in, so the note has to.
@@ -118,30 +126,60 @@ fn in_more_detail(figure: Figure) -> Figure {
   }
 }
 
-// No sum uses a later period, so adding one never gives an old figure a note.
-fn Worksheet.remarks_on(self, label: Label, figure: Figure) -> List<Remark> {
+// No sum uses a later period, so adding one never gives an old figure a note. A sum that needs an
+// absent figure can't be done, and is left out.
+fn Worksheet.sums_for(self, label: Label) -> List<Sum> {
   period = label.period
   is_average = period.frequency is :annual
-  year_before = period.plus(-period.frequency.per_year)
-  found: List<Remark?> = match label.measure {
-    _ if label.is_contribution() => [on_balancing(figure)]
-    :index if is_average => [
-      @on_averaging(period, figure),
-      @on_applying(year_before, period, :annual_rate, figure),
-    ]
-    :index => [
-      @on_applying(period.plus(-1), period, :short_rate, figure),
-      @on_applying(year_before, period, :annual_rate, figure),
-    ]
-    :short_rate => [@on_dividing(period.plus(-1), period, figure)]
+  level = Label { ..label, measure: :index }
+  short_rate = Label { ..label, measure: :short_rate }
+  annual_rate = Label { ..label, measure: :annual_rate }
+  previous = Label { ..level, period: period.plus(-1) }
+  year_before = Label { ..level, period: period.plus(-period.frequency.per_year) }
+  var sums: List<Sum> = match label.measure {
+    _ if label.is_contribution() => []
+    :index if is_average => [:averaging(@levels_of(level)), :applying(year_before, annual_rate)]
+    :index => [:applying(previous, short_rate), :applying(year_before, annual_rate)]
+    :short_rate => [:dividing(previous, level)]
     :annual_rate if is_average => [
-      @on_dividing(year_before, period, figure),
-      @on_totaling(period, figure),
+      :dividing(year_before, level),
+      :totaling(@levels_of(year_before), @levels_of(level)),
     ]
-    :annual_rate => [@on_dividing(year_before, period, figure), @on_compounding(period, figure)]
+    :annual_rate => [
+      :dividing(year_before, level),
+      :compounding(in_periods(short_rate, year_before.period.plus(1).through(period))),
+    ]
   }
 
-  found.filter_map(remark => remark)
+  sums.retain(sum => sum.inputs().all(input => @published.has(input)))
+  sums
+}
+
+// The months' or quarters' levels behind a year's average.
+fn Worksheet.levels_of(self, average: Label) -> List<Label> {
+  in_periods(average, average.period.split(@frequency))
+}
+
+fn in_periods(label: Label, periods: [Period]) -> List<Label> {
+  periods.map(period => Label { ..label, period })
+}
+
+fn Sum.inputs(self) -> List<Label> {
+  match self {
+    :dividing(before, other) | :applying(before, other) => [before, other]
+    :compounding(labels) | :averaging(labels) => labels
+    :totaling(before, after) => before + after
+  }
+}
+
+fn Worksheet.remark_on(self, figure: Figure, sum: Sum) -> Remark? {
+  match sum {
+    :dividing(before, after) => @on_dividing(before, after, figure)
+    :applying(before, rate) => @on_applying(before, rate, figure)
+    :compounding(rates) => @on_compounding(rates, figure)
+    :averaging(levels) => @on_averaging(levels, figure)
+    :totaling(before, after) => @on_totaling(before, after, figure)
+  }
 }
 
 // Rounds a reader's result as the figure is rounded, and returns its digits if they differ.
@@ -152,54 +190,42 @@ fn other_answer(figure: Figure, worked_out: Fraction) -> Text? {
   if answer.units.compare(figure.units) == 0 { none } else { answer.digits() }
 }
 
-fn Worksheet.on_dividing(self, from: Period, to: Period, rate: Figure) -> Remark? {
-  before = try @figure(from, :index)
-  after = try @figure(to, :index)
+fn Worksheet.on_dividing(self, from: Label, to: Label, rate: Figure) -> Remark? {
+  before = @figure(from)
+  after = @figure(to)
   if before.units.is_zero() {
-    return @quoting("The published index for {from} is ", from, ", so it gives no rate.")
+    return quoting("The published index for {from.period} is ", from, ", so it gives no rate.")
   }
 
   answer = try other_answer(rate, as_rate(after.published().over(before.published())))
-  @quoting("The published index, ", from, " to {after.digits()}, gives {answer}.")
+  quoting("The published index, ", from, " to {after.digits()}, gives {answer}.")
 }
 
-fn Worksheet.on_applying(
-  self,
-  from: Period,
-  to: Period,
-  measure: Measure,
-  after: Figure,
-) -> Remark? {
-  rate = try @figure(to, measure)
-  before = try @figure(from, :index)
-  answer = try other_answer(after, before.published().times(as_growth(rate.published())))
-  name = Label { period: to, measure }.measure_name()
-  @quoting("The published {name}, {rate.digits()} on ", from, ", gives {answer}.")
+fn Worksheet.on_applying(self, from: Label, change: Label, after: Figure) -> Remark? {
+  rate = @figure(change)
+  answer = try other_answer(after, @figure(from).published().times(as_growth(rate.published())))
+  name = Label { ..change, subject: :headline }.measure_name()
+  quoting("The published {name}, {rate.digits()} on ", from, ", gives {answer}.")
 }
 
-fn Worksheet.quoting(self, text: Str, period: Period, rest: Str) -> Remark {
-  Remark { text, level: Label { period, measure: :index, subject: @subject }, rest }
-}
+fn quoting(text: Str, level: Label, rest: Str) -> Remark { Remark { text, level, rest } }
 
-fn Worksheet.on_compounding(self, last: Period, rate: Figure) -> Remark? {
+fn Worksheet.on_compounding(self, steps: [Label], rate: Figure) -> Remark? {
   var growth = Fraction.whole(1)
-  for period in last.plus(1 - @frequency.per_year).through(last) {
-    growth = growth.times(as_growth((try @figure(period, :short_rate)).published()))
-  }
+  for step in steps { growth = growth.times(as_growth(@figure(step).published())) }
 
   answer = try other_answer(rate, as_rate(growth))
   Remark { text: "The published {@frequency.name} rates compound to {answer}." }
 }
 
-fn Worksheet.on_averaging(self, year: Period, average: Figure) -> Remark? {
-  total = try @total_of_levels(year)
-  answer = try other_answer(average, total.over(Fraction.whole(@frequency.per_year)))
+fn Worksheet.on_averaging(self, levels: [Label], average: Figure) -> Remark? {
+  answer = try other_answer(average, @total(levels).over(Fraction.whole(@frequency.per_year)))
   Remark { text: "The published {@frequency.name} levels average {answer}." }
 }
 
-fn Worksheet.on_totaling(self, year: Period, rate: Figure) -> Remark? {
-  before = try @total_of_levels(year.plus(-1))
-  after = try @total_of_levels(year)
+fn Worksheet.on_totaling(self, earlier: [Label], later: [Label], rate: Figure) -> Remark? {
+  before = @total(earlier)
+  after = @total(later)
   if before.sign() == 0 { return none }  // Its average is zero too, which `on_dividing` notes.
 
   answer = try other_answer(rate, as_rate(after.over(before)))
@@ -216,13 +242,13 @@ fn on_balancing(contribution: Figure) -> Remark? {
   Remark { text: "It's moved from {alone.digits()}, so that the contributions add up." }
 }
 
-fn Worksheet.figure(self, period: Period, measure: Measure) -> read Figure? {
-  @published.get(Label { period, measure, subject: @subject })
+fn Worksheet.figure(self, input: Label) -> read Figure {
+  @published.get(input) else panic("a sum is only done if its figures are published")
 }
 
-fn Worksheet.total_of_levels(self, year: Period) -> Fraction? {
+fn Worksheet.total(self, levels: [Label]) -> Fraction {
   var sum = Fraction.whole(0)
-  for period in year.split(@frequency) { sum = sum.plus((try @figure(period, :index)).published()) }
+  for level in levels { sum = sum.plus(@figure(level).published()) }
   sum
 }
 
