@@ -54,10 +54,6 @@ pub fn Release.new(
   settings: Settings,
   files: GroupFiles = GroupFiles {},
 ) -> Release {
-  claim if succeeds {
-    losses(prices, baskets) returns found and result.losses == found
-  }
-
   chain = Chain.new(prices, baskets, settings.precision)
   grouping = Grouping.new(files, baskets, chain.categories)
   levels = rebased_levels(chain, settings) else fail Invalid {
@@ -208,5 +204,16 @@ pub proof fn grouping_changes_no_headline(
         and have_same_headlines(one.rates.short, other.rates.short)
         and have_same_headlines(one.rates.annual, other.rates.annual)
     }
+  }
+}
+
+pub proof fn release_has_every_loss(
+  prices: Prices,
+  baskets: [Basket],
+  settings: Settings,
+  files: GroupFiles,
+) {
+  claim if Release.new(prices, baskets, settings, files) returns release {
+    losses(prices, baskets) returns found and release.losses == found
   }
 }
