@@ -58,8 +58,8 @@ Once an item has had a price, a missing one is imputed: it's the price in the pe
 imputed, times the category's unrounded change. That change is averaged over the items that have a
 real price now, and a real or imputed one in the period before. So a price catches up when it returns,
 after a gap of any length, as long as its category has kept a weight. A respelled item, as from `tea`
-to `Tea`, is a new item, so its change from the old spelling to the new is lost. Only the next
-paragraph's warning could show that.
+to `Tea`, is a new item, so its change from the old spelling to the new is lost. That
+gets no warning of its own.
 
 Take a category with a weight above zero in the edition's last period, and its items that had a real
 price in the period before. If half or more of them have none now, `release` warns on standard error,
@@ -132,6 +132,8 @@ Proved of a release:
 - A category with weight in the last period is found to have lost its prices just when half or more are
   gone, and no release is printed until there's been a warning for each. The warning's words and
   counts are only tested.
+- A contribution's measure is never named as a rate, nor a rate's as a contribution. That each output
+  uses those names is only tested.
 - A printed figure that's unsettled has a note, and a `?` in its cell of the text tables. The CSV's
   `settled` column, and that a withheld release lists the figures in doubt, are only tested.
 - `--from` keeps just the figures of that period and later, and of the years that end in them. Each is
