@@ -7,17 +7,20 @@ import ./model
 
 fn with_tool(scene: fn()) { scenarios.run(main, autostart: false, scene) }
 
-// Writes an edition that starts in 2024-Q1.
+// The rows are as `prices_csv` and `weights_csv` take them, and the prices start in `first`.
 fn write_edition(
   folder: Str,
   prices: [Text],
   settings: Str = `{"base_year": 2024}`,
   weights: [Text] = ["2024-Q1 Food=1 Rent=1"],
+  first: Str = "2024-Q1",
 ) {
-  write_file("{folder}/prices.csv", prices_csv("2024-Q1", prices))
+  write_file("{folder}/prices.csv", prices_csv(first, prices))
   write_file("{folder}/weights.csv", weights_csv(weights))
   write_file("{folder}/settings.json", settings)
 }
+
+fn based_on(year: Int) -> Text { "\{\"base_year\": {year}}" }
 
 // The basket costs 99.64, 99.96, 100.16, 100.24 and 102, and the first four average 100.
 const rising: List<Text> = [
@@ -167,9 +170,13 @@ test "compares two editions" with scenarios {
 test "prints a comparison across a new base year, with the old one withdrawn" with scenarios {
   with_tool(() => {
     write_edition("may", ["Food tea 4 4 4 4 5 5 5 5", "Rent flat 4 4 4 4 5 5 5 5"])
-    write_file("june/prices.csv", prices_csv("2025-Q1", ["Food tea 4.9 5 5 5.1"]))
-    write_file("june/weights.csv", weights_csv(["2025-Q1 Food=1"]))
-    write_file("june/settings.json", `{"base_year": 2025}`)
+    write_edition(
+      "june",
+      ["Food tea 4.9 5 5 5.1"],
+      based_on(2025),
+      ["2025-Q1 Food=1"],
+      first: "2025-Q1",
+    )
 
     text = run_command("compare may june").stdout
     rows = text.lines().map(line => line.words().list().join(" "))
@@ -986,7 +993,7 @@ test "each group's levels are matched across a new base year" with scenarios {
 
   with_tool(() => {
     for (folder, year) in [("a", 2024), ("b", 2025)] {
-      write_edition(folder, prices, "\{\"base_year\": {year}}", ["2024-Q1 Bread=3 Rent=7"])
+      write_edition(folder, prices, based_on(year), ["2024-Q1 Bread=3 Rent=7"])
       write_file("{folder}/groups.csv", groups_csv(["Food Bread", "Housing Rent"]))
     }
 
@@ -1076,22 +1083,17 @@ test "a stretch without the base year has a rate between its averages, but no le
   })
 }
 
-// Writes the edition e, whose first year is its base year.
-fn write_edition_from(first: Str, prices: [Text], weights: [Text]) {
-  write_file("e/prices.csv", prices_csv(first, prices))
-  write_file("e/weights.csv", weights_csv(weights))
-  write_file("e/settings.json", "\{\"base_year\": {first[..4]}}")
-}
-
 fn write_nine_quarters() {
-  write_edition_from(
-    "2023-Q1",
+  write_edition(
+    "e",
     [
       "Food bread 2.00 2.04 2.07 2.11 2.15 2.16 2.21 2.26 2.31",
       "Food milk 1.10 1.11 1.13 1.13 1.17 1.19 1.19 1.22 1.23",
       "Rent flat 800 800 812 812 830 830 836 841 853",
     ],
-    ["2023-Q1 Food=40 Rent=60", "2024-Q1 Food=43 Rent=57"],
+    based_on(2023),
+    weights: ["2023-Q1 Food=40 Rent=60", "2024-Q1 Food=43 Rent=57"],
+    first: "2023-Q1",
   )
 }
 
@@ -1125,14 +1127,16 @@ test "--from prints the latest periods, with notes that start from earlier ones"
 
 test "--from keeps the year that it ends, and leaves out a group's empty tables" with scenarios {
   with_tool(() => {
-    write_edition_from(
-      "2023-Q1",
+    write_edition(
+      "e",
       [
         "Food bread 2.00 2.04 2.07 2.11 2.15 2.16 2.21 2.26 2.31",
         "Rent flat 800 800 812 812 830 830 836 841 853",
         "Video tape 9.00 8.90 8.70 8.60",
       ],
-      ["2023-Q1 Food=35 Rent=60 Video=5", "2024-Q1 Food=43 Rent=57"],
+      based_on(2023),
+      weights: ["2023-Q1 Food=35 Rent=60 Video=5", "2024-Q1 Food=43 Rent=57"],
+      first: "2023-Q1",
     )
     write_file("e/groups.csv", groups_csv(["Home Food Rent", "Leisure Video"]))
     write_file("e/aggregates.csv", groups_csv(["Core Rent Video"]))
@@ -1217,13 +1221,14 @@ test "--from keeps the year that it ends, and leaves out a group's empty tables"
 
 test "--from cuts the CSV too" with scenarios {
   with_tool(() => {
-    write_edition_from(
-      "2024-01",
+    write_edition(
+      "e",
       [
         "Food bread 2.00 2.01 2.03 2.03 2.04 2.07 2.07 2.08 2.11 2.11 2.12 2.14 2.17",
         "Rent flat 801 801 801 806 806 806 811 811 811 819 819 821 826",
       ],
-      ["2024-01 Food=40 Rent=60"],
+      weights: ["2024-01 Food=40 Rent=60"],
+      first: "2024-01",
     )
     expect run_command("release e --from 2024-12 --csv") == CommandResult {
       stdout: """
@@ -1257,7 +1262,7 @@ test "--from the first period prints the full release" with scenarios {
 
 test "columns fit the printed rows, and the notes' heading goes with the notes" with scenarios {
   with_tool(() => {
-    write_edition_from("2024-Q1", ["Food tea 1 100 100 100"], ["2024-Q1 Food=1"])
+    write_edition("e", ["Food tea 1 100 100 100"], weights: ["2024-Q1 Food=1"])
     full = run_command("release e").stdout
     expect full.contains("2024-Q2  9900.0") and full.contains("* Notes.")
     expect run_command("release e --from 2024-Q3") == CommandResult {
@@ -1299,21 +1304,31 @@ test "--from hides no mistake in an earlier period, and isn't for compare" with 
     compared = run_command("compare e e --from 2025-Q1")
     expect compared.exit_code == 2 and compared.stdout == ""
 
-    write_edition_from("2024-Q1", ["Food tea x 1 1 1"], ["2024-Q1 Food=1"])
+    write_edition("e", ["Food tea x 1 1 1"], weights: ["2024-Q1 Food=1"])
     expect run_command("release e --from 2024-Q4")
       == refusal(1, "e/prices.csv: line 2: expected a price such as 12 or 3.49, not 'x'")
   })
 }
 
+// Expects a release to be withheld for just one figure, which is left out of it.
+fn expect_withheld_for(figure: Str, found: CommandResult) {
+  expect found.exit_code == 3 and found.stdout == ""
+  [doubt, _] = found.stderr.lines() else panic("one figure is listed, and then what to do")
+  expect doubt.starts_with("{figure}: The figure ") and doubt.contains(" isn't settled.")
+  expect doubt.ends_with(" A reader's sum for a later figure uses it.")
+}
+
 test "a tie that's left out doesn't withhold the release" with scenarios {
   with_tool(() => {
-    write_edition_from(
-      "2023-Q1",
+    write_edition(
+      "e",
       [
         "Food tea 4.00 4.03 4.05 4.08 4.09 4.13 4.16",
         "Food rice 8.00 8.00 8.10 8.11 8.18 8.25 8.37",
       ],
-      ["2023-Q1 Food=1", "2024-Q1 Food=1"],
+      based_on(2023),
+      weights: ["2023-Q1 Food=1", "2024-Q1 Food=1"],
+      first: "2023-Q1",
     )
     expect run_command("release e --from 2024-Q3") == CommandResult {
       stdout: """
@@ -1347,12 +1362,15 @@ test "a tie that's left out doesn't withhold the release" with scenarios {
 
 // The level for 2025-Q1 is exactly 100.25, so it and its rates are ties.
 fn write_tied_level() {
-  write_file("e/prices.csv", prices_csv("2023-Q4", [
-    "Food tea 200 400 400 400 400 401 402.1 402.1",
-    "Food jam 400 400 400 400 400 401 402.1 402.1",
-  ]))
-  write_file("e/weights.csv", weights_csv(["2023-Q4 Food=1"]))
-  write_file("e/settings.json", `{"base_year": 2024}`)
+  write_edition(
+    "e",
+    [
+      "Food tea 200 400 400 400 400 401 402.1 402.1",
+      "Food jam 400 400 400 400 400 401 402.1 402.1",
+    ],
+    weights: ["2023-Q4 Food=1"],
+    first: "2023-Q4",
+  )
 }
 
 test "an unsettled level that a note quotes goes out only on request, and flagged" with scenarios {
@@ -1389,20 +1407,23 @@ test "a note that compounds an unsettled rate goes out only on request" with sce
 
 // The edition in examples/may, whose last row is the bus fare for 2025-Q1.
 fn write_may(last_fare: Str) {
-  write_file("e/prices.csv", prices_csv("2023-Q1", [
-    "Food bread 1.39 1.42 1.45 1.45 1.49 1.52 1.52 1.55 1.59",
-    "Food milk 1.15 1.19 1.19 1.22 1.20 1.20 1.25 1.25 1.27",
-    "Housing rent 820 825 835 842 850 861 870 878 890",
-    "Housing electricity 0.285 0.285 0.279 0.291 0.296 0.288 0.288 0.301 0.305",
-    "Transport petrol 1.479 1.452 1.508 1.531 1.467 1.493 1.449 1.421 1.438",
-    "Transport bus 2.00 2.00 2.00 2.00 2.10 2.10 2.10 2.10 {last_fare}",
-  ]))
-  write_file("e/weights.csv", weights_csv([
-    "2023-Q1 Food=310 Housing=450 Transport=240",
-    "2024-Q1 Food=325 Housing=455 Transport=220",
-    "2025-Q1 Food=318 Housing=470 Transport=212",
-  ]))
-  write_file("e/settings.json", `{"base_year": 2024}`)
+  write_edition(
+    "e",
+    [
+      "Food bread 1.39 1.42 1.45 1.45 1.49 1.52 1.52 1.55 1.59",
+      "Food milk 1.15 1.19 1.19 1.22 1.20 1.20 1.25 1.25 1.27",
+      "Housing rent 820 825 835 842 850 861 870 878 890",
+      "Housing electricity 0.285 0.285 0.279 0.291 0.296 0.288 0.288 0.301 0.305",
+      "Transport petrol 1.479 1.452 1.508 1.531 1.467 1.493 1.449 1.421 1.438",
+      "Transport bus 2.00 2.00 2.00 2.00 2.10 2.10 2.10 2.10 {last_fare}",
+    ],
+    weights: [
+      "2023-Q1 Food=310 Housing=450 Transport=240",
+      "2024-Q1 Food=325 Housing=455 Transport=220",
+      "2025-Q1 Food=318 Housing=470 Transport=212",
+    ],
+    first: "2023-Q1",
+  )
   write_file("e/groups.csv", groups_csv(["Household Food Housing", "Transport Transport"]))
   write_file("e/aggregates.csv", groups_csv(["Core Housing Transport"]))
 }
@@ -1425,12 +1446,13 @@ test "a category's contribution isn't called its rate" with scenarios {
 
 // Food alone rises, by 20% in 2024-Q1, which is the last period.
 fn write_new_weights(folder: Str, from: Str) {
-  write_file("{folder}/prices.csv", prices_csv("2023-Q1", [
-    "Food bread 100 100 100 100 120",
-    "Fuel petrol 100 100 100 100 100",
-  ]))
-  write_file("{folder}/weights.csv", weights_csv(["2023-Q1 Food=1 Fuel=1", "{from} Food=3 Fuel=1"]))
-  write_file("{folder}/settings.json", `{"base_year": 2023}`)
+  write_edition(
+    folder,
+    ["Food bread 100 100 100 100 120", "Fuel petrol 100 100 100 100 100"],
+    based_on(2023),
+    weights: ["2023-Q1 Food=1 Fuel=1", "{from} Food=3 Fuel=1"],
+    first: "2023-Q1",
+  )
 }
 
 test "either command refuses a basket that's more than a year off" with scenarios {
@@ -1568,11 +1590,8 @@ test "a comparison warns when it takes the first shared period to be uncorrected
       ("a", "2023-Q1", 100, 2023),
       ("b", "2024-Q1", 110, 2025),
     ] {
-      write_file("{folder}/prices.csv", prices_csv(first, [
-        "Food bread {price} {"100 ".repeat(7)}",
-      ]))
-      write_file("{folder}/weights.csv", weights_csv(["{first} Food=1"]))
-      write_file("{folder}/settings.json", "\{\"base_year\": {base_year}}")
+      prices: List<Text> = ["Food bread {price} {"100 ".repeat(7)}"]
+      write_edition(folder, prices, based_on(base_year), ["{first} Food=1"], first)
     }
 
     expect run_command("compare a b") == CommandResult {
@@ -1635,7 +1654,7 @@ test "it warns too if only a group is matched there" with scenarios {
       ("a", "2025-Q4", "2026-Q1", 2024),
       ("b", "2024-Q3", "2024-Q4", 2026),
     ] {
-      write_edition(folder, prices, "\{\"base_year\": {base_year}}", [
+      write_edition(folder, prices, based_on(base_year), [
         "2024-Q1 Rent=1 Coal=1",
         "{gap} Rent=1 Coal=0",
         "{after} Rent=1 Coal=1",
@@ -1685,14 +1704,6 @@ test "a comparison warns once just when it has to take a period's level on trust
   expect seen.keys().sorted() == ["groups alone", "none", "several", "the headline"]
 }
 
-// Expects a release to be withheld for just one figure, which is left out of it.
-fn expect_withheld_for(figure: Str, found: CommandResult) {
-  expect found.exit_code == 3 and found.stdout == ""
-  [doubt, _] = found.stderr.lines() else panic("one figure is listed, and then what to do")
-  expect doubt.starts_with("{figure}: The figure ") and doubt.contains(" isn't settled.")
-  expect doubt.ends_with(" A reader's sum for a later figure uses it.")
-}
-
 test "a bulletin doesn't lose a note to a wrong guess at an earlier level" with scenarios {
   prices: List<Text> = ["Food bread 3.45 3.51 3.54 3.57 3.63", "Food milk 1.71 1.71 1.71 1.75 1.77"]
   with_tool(() => {
@@ -1710,13 +1721,15 @@ test "a bulletin doesn't lose a note to a wrong guess at an earlier level" with 
 
 // The level for 2024-Q2 is exactly 100.25.
 fn write_old_tie(last_tea: Str, last_rice: Str) {
-  write_edition_from(
-    "2023-Q1",
+  write_edition(
+    "e",
     [
       "Food tea 4 4 4 4 4.1 4.01 4.07 4.11 4.16 4.19 4.23 {last_tea}",
       "Food rice 8 8 8 8 8 8.02 8.17 8.2 8.31 8.36 8.47 {last_rice}",
     ],
-    ["2023-Q1 Food=1", "2024-Q2 Food=1"],
+    based_on(2023),
+    weights: ["2023-Q1 Food=1", "2024-Q2 Food=1"],
+    first: "2023-Q1",
   )
 }
 
