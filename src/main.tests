@@ -1,136 +1,27 @@
 // These tests run the real main on a simulated machine.
 import csv
 import server/scenarios { CommandResult, run_command, write_file }
+import ./commands/editions {
+  based_on, housing_and_food, on_a_tie, rising, write_economy, write_edition, write_four_categories,
+  write_may,
+}
 import ./economy { Economy, draw_editions, draw_settings }
-import ./helpers { groups_csv, prices_csv, weights_csv }
+import ./helpers { groups_csv }
 import ./model
 
-fn with_tool(scene: fn()) { scenarios.run(main, autostart: false, scene) }
+pub fn with_tool(scene: fn()) { scenarios.run(main, autostart: false, scene) }
 
-// The rows are as `prices_csv` and `weights_csv` take them, and the prices start in `first`.
-fn write_edition(
-  folder: Str,
-  prices: [Text],
-  settings: Str = `{"base_year": 2024}`,
-  weights: [Text] = ["2024-Q1 Food=1 Rent=1"],
-  first: Str = "2024-Q1",
-) {
-  write_file("{folder}/prices.csv", prices_csv(first, prices))
-  write_file("{folder}/weights.csv", weights_csv(weights))
-  write_file("{folder}/settings.json", settings)
+const printouts = embed "commands/printouts/"
+
+// What a command should print, where that's too long to write out in its test.
+pub fn printout(file: Str) -> Text {
+  (_, bytes) =
+    printouts.first_where(((name, _)) => name == file) else panic("there's no printout {file}")
+  bytes.utf8() else panic("a printout is text")
 }
 
-fn based_on(year: Int) -> Text { "\{\"base_year\": {year}}" }
-
-// The basket costs 99.64, 99.96, 100.16, 100.24 and 102, and the first four average 100.
-const rising: List<Text> = [
-  "Food tea 99.64 99.98 100.28 100.34 103",
-  "Rent flat 99.64 99.94 100.04 100.14 101",
-]
-
-test "prints the release tables" with scenarios {
-  with_tool(() => {
-    write_edition("may", rising)
-    expect run_command("release may") == CommandResult {
-      stdout: """
-        Consumer price index, 2024 = 100
-
-        Index and rates of change (%)
-        Period   Index   Quarterly rate   Annual rate
-        2024-Q1   99.6
-        2024-Q2  100.0*             0.3*
-        2024-Q3  100.2              0.2
-        2024-Q4  100.2*             0.1*
-        2025-Q1  102.0              1.8           2.4
-
-        Annual averages
-        Period  Index   Annual rate
-        2024    100.0
-
-        Contributions to the quarterly rate (percentage points)
-        Period   Food   Rent   Headline
-        2024-Q2   0.2    0.1*       0.3*
-        2024-Q3   0.2    0.0*       0.2
-        2024-Q4   0.0    0.1*       0.1*
-        2025-Q1   1.3    0.5*       1.8
-
-        Contributions to the annual rate (percentage points)
-        Period   Food   Rent   Headline
-        2025-Q1   1.7    0.7        2.4
-
-        * Notes. Every figure is worked out before any rounding.
-        2024-Q2 index: The figure 100.0 stands for 99.9600. The published quarterly rate, 0.3 on 99.6, gives 99.9.
-        2024-Q2 quarterly rate: The figure 0.3 stands for 0.3212. The published index, 99.6 to 100.0, gives 0.4.
-        2024-Q2 quarterly contribution, Rent: The figure 0.1 stands for 0.1505. It's moved from 0.2, so that the contributions add up.
-        2024-Q3 quarterly contribution, Rent: The figure 0.0 stands for 0.0500. It's moved from 0.1, so that the contributions add up.
-        2024-Q4 index: The figure 100.2 stands for 100.2400. The published quarterly rate, 0.1 on 100.2, gives 100.3.
-        2024-Q4 quarterly rate: The figure 0.1 stands for 0.0799. The published index, 100.2 to 100.2, gives 0.0.
-        2024-Q4 quarterly contribution, Rent: The figure 0.1 stands for 0.0499. It's moved from 0.0, so that the contributions add up.
-        2025-Q1 quarterly contribution, Rent: The figure 0.5 stands for 0.4290. It's moved from 0.4, so that the contributions add up.
-
-        """,
-    }
-  })
-}
-
-test "a release is withheld until the precision settles it" with scenarios {
-  with_tool(() => {
-    write_edition("may", rising, `{"base_year": 2024, "precision": 3}`)
-    found = run_command("release may")
-    expect found.exit_code == 3 and found.stdout == ""
-    expect found.stderr.contains("2024-Q2 quarterly rate: ")
-
-    write_edition("may", rising, `{"base_year": 2024, "precision": 12}`)
-    expect run_command("release may").exit_code == 0
-  })
-}
-
-// Food's index is the square root of 2 when every price rises by exactly 0.25%.
-const on_a_tie: List<Text> = [
-  "Food tea 200 400 400 401",
-  "Food jam 400 400 400 401",
-  "Rent flat 400 400 400 401",
-]
-
-test "a tie that no precision settles is released only on request, and flagged" with scenarios {
-  with_tool(() => {
-    write_edition("may", on_a_tie)
-    flag = "2024-Q4 quarterly rate: The figure 0.3 isn't settled. The true value is between 0.249999999999"
-    refused = run_command("release may")
-    expect refused.exit_code == 3 and refused.stdout == "" and refused.stderr.starts_with(flag)
-    expect refused.stderr.count("also depends on the headline") == 2
-
-    allowed = run_command("release may --allow-unsettled")
-    expect allowed.exit_code == 0 and allowed.stdout.contains(flag)
-    expect allowed.stdout.contains("2024-Q4   0.2?   0.1?       0.3?\n")
-  })
-}
-
-test "a tie between exact figures is settled" with scenarios {
-  with_tool(() => {
-    write_edition("may", on_a_tie[1..])
-    expect run_command("release may").stdout.contains("2024-Q4   0.2*   0.1        0.3\n")
-  })
-}
-
-test "CSV carries the same figures, notes and flags" with scenarios {
-  with_tool(() => {
-    write_edition("may", ["Food tea 100 100 100 99.74", "Rent flat 100 100 100 99.72"])
-    rows = csv.rows(run_command("release may --csv").stdout, ',')
-    expect rows.last_items(5).map(cells => cells.join("|")) == [
-      "2024-Q4|index||99.8|yes|",
-      "2024-Q4|quarterly rate||-0.3|yes|",
-      "2024-Q4|quarterly contribution|Food|-0.1|yes|",
-      "2024-Q4|quarterly contribution|Rent|-0.2|yes|The figure -0.2 stands for -0.1400. "
-        + "It's moved from -0.1, so that the contributions add up.",
-      "2024|index||100.0|yes|",
-    ]
-
-    write_edition("may", on_a_tie)
-    expect run_command("release may --csv").stdout == ""
-    expect run_command("release may --csv --allow-unsettled").stdout
-      .contains("2024-Q4,quarterly rate,,0.3,no,")
-  })
+pub fn refusal(exit_code: u8, message: Str) -> CommandResult {
+  CommandResult { exit_code, stderr: "cpi: {message}\n" }
 }
 
 test "compares two editions" with scenarios {
@@ -440,10 +331,6 @@ test "a category may leave when its prices end, and a respelled item is a new on
   })
 }
 
-fn refusal(exit_code: u8, message: Str) -> CommandResult {
-  CommandResult { exit_code, stderr: "cpi: {message}\n" }
-}
-
 test "a mistake is reported with its file" with scenarios {
   with_tool(() => {
     expect run_command("release may") == refusal(2, "may/settings.json: no such file or folder")
@@ -486,25 +373,6 @@ test "either command refuses a basket that leaves out a category with prices" wi
     expect run_command("release zero").exit_code == 0
   })
 }
-
-fn write_four_categories(folder: Str) {
-  write_edition(
-    folder,
-    [
-      "Bread loaf 1.40 1.43 1.47 1.46 1.52",
-      "Rent flat 800 807 811 823 829",
-      "Fruit apples 2.10 2.25 - 2.19 2.31",
-      "Fruit pears 2.60 2.55 2.71 2.74 2.80",
-      "Power kWh 0.280 0.271 0.276 0.293 0.301",
-    ],
-    weights: [
-      "2024-Q1 Bread=14 Rent=52 Fruit=11 Power=23",
-      "2025-Q1 Bread=15 Rent=54 Fruit=12 Power=19",
-    ],
-  )
-}
-
-const housing_and_food: List<Text> = ["Housing Power Rent", "Food Bread Fruit"]
 
 test "either command refuses groups that don't fit the baskets" with scenarios {
   with_tool(() => {
@@ -1405,45 +1273,6 @@ test "a note that compounds an unsettled rate goes out only on request" with sce
   })
 }
 
-// The edition in examples/may, whose last row is the bus fare for 2025-Q1.
-fn write_may(last_fare: Str) {
-  write_edition(
-    "e",
-    [
-      "Food bread 1.39 1.42 1.45 1.45 1.49 1.52 1.52 1.55 1.59",
-      "Food milk 1.15 1.19 1.19 1.22 1.20 1.20 1.25 1.25 1.27",
-      "Housing rent 820 825 835 842 850 861 870 878 890",
-      "Housing electricity 0.285 0.285 0.279 0.291 0.296 0.288 0.288 0.301 0.305",
-      "Transport petrol 1.479 1.452 1.508 1.531 1.467 1.493 1.449 1.421 1.438",
-      "Transport bus 2.00 2.00 2.00 2.00 2.10 2.10 2.10 2.10 {last_fare}",
-    ],
-    weights: [
-      "2023-Q1 Food=310 Housing=450 Transport=240",
-      "2024-Q1 Food=325 Housing=455 Transport=220",
-      "2025-Q1 Food=318 Housing=470 Transport=212",
-    ],
-    first: "2023-Q1",
-  )
-  write_file("e/groups.csv", groups_csv(["Household Food Housing", "Transport Transport"]))
-  write_file("e/aggregates.csv", groups_csv(["Core Housing Transport"]))
-}
-
-test "a category's contribution isn't called its rate" with scenarios {
-  with_tool(() => {
-    write_may(last_fare: "2.20")
-    rows = csv.rows(run_command("release e --csv --from 2025-Q1").stdout, ',')
-    expect rows.filter(row => row[2] == "Transport").map(row => "{row[1]} {row[3]}") == [
-      "quarterly contribution 0.6",
-      "annual contribution 0.3",
-      "group index 101.7",
-      "group quarterly rate 3.0",
-      "group annual rate 1.3",
-      "group quarterly contribution 0.6",
-      "group annual contribution 0.3",
-    ]
-  })
-}
-
 // Food alone rises, by 20% in 2024-Q1, which is the last period.
 fn write_new_weights(folder: Str, from: Str) {
   write_edition(
@@ -1542,10 +1371,6 @@ test "one price in sixty doesn't move its category in silence" with scenarios {
     found = run_command("release e")
     expect found.exit_code == 0 and found.stderr == warning
   })
-}
-
-fn write_economy(folder: Str, economy: Economy, settings: Settings) {
-  for name, text in economy.files(settings) { write_file("{folder}/{name}", text) }
 }
 
 test "with any options, each category that lost half its prices is named if a release goes out"
