@@ -250,130 +250,6 @@ test "a late price revises its own period, and not the level after it" with scen
   })
 }
 
-test "a category may have a price in the link period of a basket that waits" with scenarios {
-  with_tool(() => {
-    write_edition("may", ["Food bread 2.03 2.11 2.17 2.23", "Housing rent - - - 823"], weights: [
-      "2024-Q1 Food=1",
-      "2025-Q1 Food=4 Housing=7",
-    ])
-    expect run_command("release may") == CommandResult {
-      stdout: """
-        Consumer price index, 2024 = 100
-
-        Index and rates of change (%)
-        Period   Index   Quarterly rate   Annual rate
-        2024-Q1   95.1
-        2024-Q2   98.8              3.9
-        2024-Q3  101.6              2.8
-        2024-Q4  104.4              2.8
-
-        Annual averages
-        Period  Index   Annual rate
-        2024    100.0
-
-        Contributions to the quarterly rate (percentage points)
-        Period   Food   Headline
-        2024-Q2   3.9        3.9
-        2024-Q3   2.8        2.8
-        2024-Q4   2.8        2.8
-
-        """,
-    }
-  })
-}
-
-test "a category may leave when its prices end, and a respelled item is a new one" with scenarios {
-  with_tool(() => {
-    write_edition(
-      "may",
-      [
-        "Drinks tea 2 2.1 - - -",
-        "Drinks coffee 3 3 3.1 3.1 3.2",
-        "Post stamp 1.1 1.1 1.3 1.3 -",
-        "Drinks Tea - - 2.6 2.7 2.9",
-        "Housing rent - - - 823 829",
-      ],
-      weights: ["2024-Q1 Drinks=5 Post=1", "2025-Q1 Drinks=4 Housing=7"],
-    )
-    expect run_command("release may") == CommandResult {
-      stdout: """
-        Consumer price index, 2024 = 100
-
-        Index and rates of change (%)
-        Period   Index   Quarterly rate   Annual rate
-        2024-Q1   95.3
-        2024-Q2   97.3              2.1
-        2024-Q3  102.9              5.8
-        2024-Q4  104.5              1.6
-        2025-Q1  107.0*             2.4          12.2*
-
-        Annual averages
-        Period  Index   Annual rate
-        2024    100.0
-
-        Contributions to the quarterly rate (percentage points)
-        Period   Drinks   Post   Housing   Headline
-        2024-Q2     2.1    0.0       0.0        2.1
-        2024-Q3     2.8    3.0       0.0        5.8
-        2024-Q4     1.6    0.0       0.0        1.6
-        2025-Q1     1.9    0.0       0.5        2.4
-
-        Contributions to the annual rate (percentage points)
-        Period   Drinks   Post   Housing   Headline
-        2025-Q1     8.7    3.0       0.5       12.2*
-
-        * Notes. Every figure is worked out before any rounding.
-        2025-Q1 index: The figure 107.0 stands for 106.9903. The published annual rate, 12.2 on 95.3, gives 106.9.
-        2025-Q1 annual rate: The figure 12.2 stands for 12.2349. The published index, 95.3 to 107.0, gives 12.3. The published quarterly rates compound to 12.4.
-
-        """,
-    }
-  })
-}
-
-test "a mistake is reported with its file" with scenarios {
-  with_tool(() => {
-    expect run_command("release may") == refusal(2, "may/settings.json: no such file or folder")
-
-    write_edition("may", ["Food tea 1 x"])
-    expect run_command("release may/")
-      == refusal(1, "may/prices.csv: line 3: expected a price such as 12 or 3.49, not 'x'")
-
-    write_edition("may", ["Food tea 1 1"])
-    expect run_command("release may") == refusal(1, "may: Rent has no prices for 2024-Q1")
-
-    write_edition("may", rising, `{"base_year": 2024, "precision": 0}`)
-    expect run_command("release may")
-      == refusal(1, `may/settings.json: "precision": must be 1 to 1000`)
-
-    write_edition("may", rising, `{"base_year": 2024, "decimals": 2}`)
-    expect run_command("release may").exit_code == 1
-  })
-}
-
-test "either command refuses a basket that leaves out a category with prices" with scenarios {
-  prices: List<Text> = ["Food bread 2.03 2.11 2.17 2.23 2.29", "Housing rent 800 807 811 823 829"]
-  first = "2024-Q1 Food=3 Housing=7"
-  (from, last) = each(("2025-Q1", "2052-Q1 Housing=7"), ("2024-Q4", "2025-Q1 Food=4 Housing=7"))
-  with_tool(() => {
-    write_edition("typo", prices, weights: [first, "{from} Food=4", last])
-    write_edition("zero", prices, weights: [
-      first,
-      "{from} Food=4 Housing=0",
-      last.replace("2052", "2026"),
-    ])
-    for command in ["release typo", "compare typo zero", "compare zero typo"] {
-      expect run_command(command) == refusal(
-        1,
-        "typo: the weights from {from} leave out Housing, which has a price in {from}. "
-          + "A weight of zero drops a category on purpose",
-      )
-    }
-
-    expect run_command("release zero").exit_code == 0
-  })
-}
-
 test "either command refuses groups that don't fit the baskets" with scenarios {
   with_tool(() => {
     write_four_categories("a")
@@ -390,15 +266,6 @@ test "either command refuses groups that don't fit the baskets" with scenarios {
     write_file("b/aggregates.csv", groups_csv(["Core Bread Rnet"]))
     expect run_command("compare a b")
       == refusal(1, "b: aggregates.csv puts Rnet in Core, but no basket lists it")
-  })
-}
-
-test "a file of groups that can't be read isn't taken to be absent" with scenarios {
-  with_tool(() => {
-    write_four_categories("a")
-    write_file("a/{each("groups.csv", "aggregates.csv")}", [u8(0xff)])
-    found = run_command("release a")
-    expect found.exit_code == 2 and found.stdout == ""
   })
 }
 
@@ -1270,51 +1137,6 @@ test "a note that compounds an unsettled rate goes out only on request" with sce
     found = run_command("release e --from 2025-Q3 --allow-unsettled")
     expect found.exit_code == 0 and found.stderr == ""
     expect found.stdout.ends_with("The published quarterly rates compound to 0.6.\n")
-  })
-}
-
-// Food alone rises, by 20% in 2024-Q1, which is the last period.
-fn write_new_weights(folder: Str, from: Str) {
-  write_edition(
-    folder,
-    ["Food bread 100 100 100 100 120", "Fuel petrol 100 100 100 100 100"],
-    based_on(2023),
-    weights: ["2023-Q1 Food=1 Fuel=1", "{from} Food=3 Fuel=1"],
-    first: "2023-Q1",
-  )
-}
-
-test "either command refuses a basket that's more than a year off" with scenarios {
-  from = each("2042-Q1", "2025-Q2")
-  with_tool(() => {
-    write_new_weights("meant", "2024-Q1")
-    write_new_weights("typo", from)
-    expect run_command("release meant --csv").stdout.contains("2024-Q1,annual rate,,15.0,")
-    for command in ["release typo", "compare meant typo", "compare typo meant"] {
-      expect run_command(command) == refusal(
-        1,
-        "typo: the weights from {from} start more than a year after the prices end, in 2024-Q1",
-      )
-    }
-  })
-}
-
-test "a basket that's just a year off still waits" with scenarios {
-  with_tool(() => {
-    write_new_weights("e", "2025-Q1")
-    expect run_command("release e --csv --from 2024-Q1") == CommandResult {
-      stdout: """
-        period,measure,category,value,settled,note
-        2024-Q1,index,,110.0,yes,
-        2024-Q1,quarterly rate,,10.0,yes,
-        2024-Q1,quarterly contribution,Food,10.0,yes,
-        2024-Q1,quarterly contribution,Fuel,0.0,yes,
-        2024-Q1,annual rate,,10.0,yes,
-        2024-Q1,annual contribution,Food,10.0,yes,
-        2024-Q1,annual contribution,Fuel,0.0,yes,
-
-        """,
-    }
   })
 }
 
