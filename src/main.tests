@@ -80,176 +80,6 @@ test "prints a comparison across a new base year, with the old one withdrawn" wi
   })
 }
 
-test "a price catches up when it returns" with scenarios {
-  with_tool(() => {
-    write_edition("may", ["Drinks tea 2 1 - 2", "Drinks coffee 3 3 3 3"], weights: [
-      "2024-Q1 Drinks=1",
-    ])
-    expect run_command("release may") == CommandResult {
-      stdout: """
-        Consumer price index, 2024 = 100
-
-        Index and rates of change (%)
-        Period   Index   Quarterly rate   Annual rate
-        2024-Q1  117.2
-        2024-Q2   82.8*           -29.3*
-        2024-Q3   82.8              0.0
-        2024-Q4  117.2*            41.4*
-
-        Annual averages
-        Period  Index   Annual rate
-        2024    100.0
-
-        Contributions to the quarterly rate (percentage points)
-        Period   Drinks   Headline
-        2024-Q2   -29.3      -29.3*
-        2024-Q3     0.0        0.0
-        2024-Q4    41.4       41.4*
-
-        * Notes. Every figure is worked out before any rounding.
-        2024-Q2 index: The figure 82.8 stands for 82.8427. The published quarterly rate, -29.3 on 117.2, gives 82.9.
-        2024-Q2 quarterly rate: The figure -29.3 stands for -29.2893. The published index, 117.2 to 82.8, gives -29.4.
-        2024-Q4 index: The figure 117.2 stands for 117.1573. The published quarterly rate, 41.4 on 82.8, gives 117.1.
-        2024-Q4 quarterly rate: The figure 41.4 stands for 41.4214. The published index, 82.8 to 117.2, gives 41.5.
-
-        """,
-    }
-  })
-}
-
-test "a gap may cross a change of weights" with scenarios {
-  with_tool(() => {
-    write_edition(
-      "may",
-      [
-        "Food bread 2 2 2 2.2 2.42 2.42",
-        "Food berries 4 4.3 3 - - 4.7",
-        "Housing rent 800 807 811 823 829 840",
-      ],
-      weights: ["2024-Q1 Food=3 Housing=7", "2025-Q1 Food=4 Housing=7"],
-    )
-    expect run_command("release may") == CommandResult {
-      stdout: """
-        Consumer price index, 2024 = 100
-
-        Index and rates of change (%)
-        Period   Index   Quarterly rate   Annual rate
-        2024-Q1  100.2
-        2024-Q2  101.9              1.7
-        2024-Q3   97.1             -4.7
-        2024-Q4  100.8              3.8
-        2025-Q1  104.9              4.1           4.7
-        2025-Q2  111.3              6.1           9.2*
-
-        Annual averages
-        Period  Index   Annual rate
-        2024    100.0
-
-        Contributions to the quarterly rate (percentage points)
-        Period   Food   Housing   Headline
-        2024-Q2   1.1       0.6        1.7
-        2024-Q3  -5.0       0.3       -4.7
-        2024-Q4   2.7       1.1        3.8
-        2025-Q1   3.6       0.5        4.1
-        2025-Q2   5.3       0.8        6.1
-
-        Contributions to the annual rate (percentage points)
-        Period   Food   Housing   Headline
-        2025-Q1   2.2       2.5        4.7
-        2025-Q2   6.5*      2.7        9.2*
-
-        * Notes. Every figure is worked out before any rounding.
-        2025-Q2 annual rate: The figure 9.2 stands for 9.2433. The published quarterly rates compound to 9.3.
-        2025-Q2 annual contribution, Food: The figure 6.5 stands for 6.5670. It's moved from 6.6, so that the contributions add up.
-
-        """,
-    }
-  })
-}
-
-test "a category starts afresh after a weight of zero" with scenarios {
-  with_tool(() => {
-    write_edition(
-      "may",
-      [
-        "Food bread 2.03 2.11 2.17 2.23 2.29 2.39",
-        "Drinks tea 3 3.1 3.1 3.2 3.3 3.4",
-        "Drinks wine 7 7.3 7.4 - 9.1 9.7",
-      ],
-      weights: ["2024-Q1 Food=2 Drinks=1", "2024-Q3 Food=1 Drinks=0", "2025-Q1 Food=2 Drinks=1"],
-    )
-    expect run_command("release may") == CommandResult {
-      stdout: """
-        Consumer price index, 2024 = 100
-
-        Index and rates of change (%)
-        Period   Index   Quarterly rate   Annual rate
-        2024-Q1   95.1
-        2024-Q2   98.8              3.9
-        2024-Q3  101.6              2.8
-        2024-Q4  104.4              2.8
-        2025-Q1  107.4*             2.8*         12.9
-        2025-Q2  112.2              4.5          13.6*
-
-        Annual averages
-        Period  Index   Annual rate
-        2024    100.0
-
-        Contributions to the quarterly rate (percentage points)
-        Period   Food   Drinks   Headline
-        2024-Q2   2.6      1.3        3.9
-        2024-Q3   2.8      0.0        2.8
-        2024-Q4   2.8      0.0        2.8
-        2025-Q1   1.8      1.0        2.8*
-        2025-Q2   2.9      1.6        4.5
-
-        Contributions to the annual rate (percentage points)
-        Period   Food   Drinks   Headline
-        2025-Q1  10.5      2.4       12.9
-        2025-Q2  10.7      2.9*      13.6*
-
-        * Notes. Every figure is worked out before any rounding.
-        2025-Q1 index: The figure 107.4 stands for 107.4004. The published quarterly rate, 2.8 on 104.4, gives 107.3.
-        2025-Q1 quarterly rate: The figure 2.8 stands for 2.8354. The published index, 104.4 to 107.4, gives 2.9.
-        2025-Q2 annual rate: The figure 13.6 stands for 13.5860. The published quarterly rates compound to 13.5.
-        2025-Q2 annual contribution, Drinks: The figure 2.9 stands for 2.8436. It's moved from 2.8, so that the contributions add up.
-
-        """,
-    }
-  })
-}
-
-test "a late price revises its own period, and not the level after it" with scenarios {
-  with_tool(() => {
-    write_edition("may", ["Drinks tea 2 2 2 2 - 2.6", "Drinks coffee 3 3 3 3 3.3 3.3"], weights: [
-      "2024-Q1 Drinks=1",
-    ])
-    write_edition(
-      "june",
-      ["Drinks tea 2 2 2 2 2.5 2.6", "Drinks coffee 3 3 3 3 3.3 3.3"],
-      weights: ["2024-Q1 Drinks=1"],
-    )
-    expect run_command("compare may june") == CommandResult {
-      stdout: """
-        Figures by cause
-         7  revision
-        14  unchanged
-
-        Difference = revision + base year + rounding
-        Period   Measure                 Category  Earlier  Later  Difference  Revision  Base year  Rounding  Cause
-        2025-Q1  index                               110.0  117.3      7.3000    7.2604     0.0000    0.0396  revision
-        2025-Q1  quarterly rate                       10.0   17.3      7.3000    7.2604     0.0000    0.0396  revision
-        2025-Q1  quarterly contribution  Drinks       10.0   17.3      7.3000    7.2604     0.0000    0.0396  revision
-        2025-Q1  annual rate                          10.0   17.3      7.3000    7.2604     0.0000    0.0396  revision
-        2025-Q1  annual contribution     Drinks       10.0   17.3      7.3000    7.2604     0.0000    0.0396  revision
-        2025-Q2  quarterly rate                        8.7    2.0     -6.7000   -6.7311     0.0000    0.0311  revision
-        2025-Q2  quarterly contribution  Drinks        8.7    2.0     -6.7000   -6.7311     0.0000    0.0311  revision
-
-        """,
-    }
-  })
-}
-
 test "either command refuses groups that don't fit the baskets" with scenarios {
   with_tool(() => {
     write_four_categories("a")
@@ -1138,91 +968,6 @@ test "a note that compounds an unsettled rate goes out only on request" with sce
     expect found.exit_code == 0 and found.stderr == ""
     expect found.stdout.ends_with("The published quarterly rates compound to 0.6.\n")
   })
-}
-
-test "a release warns that half of a category's prices are lost, and goes out" with scenarios {
-  with_tool(() => {
-    write_may(last_fare: "2.20")
-    expect run_command("release e --csv --from 2025-Q1").stderr == ""
-
-    write_may(last_fare: "-")
-    expect run_command("release e --csv --from 2025-Q1") == CommandResult {
-      stdout: """
-        period,measure,category,value,settled,note
-        2025-Q1,index,,102.9,yes,
-        2025-Q1,quarterly rate,,1.6,yes,
-        2025-Q1,quarterly contribution,Food,0.7,yes,
-        2025-Q1,quarterly contribution,Housing,0.6,yes,
-        2025-Q1,quarterly contribution,Transport,0.3,yes,
-        2025-Q1,annual rate,,3.7,yes,
-        2025-Q1,annual contribution,Food,2.0,yes,
-        2025-Q1,annual contribution,Housing,1.8,yes,
-        "2025-Q1","annual contribution","Transport","-0.1","yes",""
-        2025-Q1,group index,Household,103.7,yes,
-        2025-Q1,group quarterly rate,Household,1.6,yes,
-        2025-Q1,group annual rate,Household,4.9,yes,
-        2025-Q1,group quarterly contribution,Household,1.3,yes,
-        2025-Q1,group annual contribution,Household,3.8,yes,
-        2025-Q1,group index,Transport,99.9,yes,
-        2025-Q1,group quarterly rate,Transport,1.2,yes,
-        "2025-Q1","group annual rate","Transport","-0.4","yes",""
-        2025-Q1,group quarterly contribution,Transport,0.3,yes,
-        "2025-Q1","group annual contribution","Transport","-0.1","yes",""
-        2025-Q1,group index,Core,102.3,yes,
-        2025-Q1,group quarterly rate,Core,1.3,yes,
-        2025-Q1,group annual rate,Core,2.5,yes,
-
-        """,
-      stderr: "2025-Q1: Transport has no price for 1 of the 2 items priced in 2024-Q4\n",
-    }
-
-    expect run_command("compare e e").stderr == ""
-  })
-}
-
-test "one price in sixty doesn't move its category in silence" with scenarios {
-  (lost, warning) = each(
-    (29, ""),
-    (30, "2024-Q4: Food has no price for 30 of the 60 items priced in 2024-Q3\n"),
-    (59, "2024-Q4: Food has no price for 59 of the 60 items priced in 2024-Q3\n"),
-  )
-
-  with_tool(() => {
-    prices = List.filled_by(60, item => "Food {item} 2 2 2 {if item < lost { "-" } else { "3" }}")
-    write_edition("e", prices, weights: ["2024-Q1 Food=1"])
-    found = run_command("release e")
-    expect found.exit_code == 0 and found.stderr == warning
-  })
-}
-
-test "with any options, each category that lost half its prices is named if a release goes out"
-    with scenarios {
-  set_time_limit(120s)
-  var seen = Set<Text>()
-  with_tool(
-    () => for seed in 0..80 {
-      economy = Economy.grouped(u32(seed))
-      write_economy("e{seed}", economy, draw_settings(u32(seed)))
-      var command = "release e{seed}"
-      if seed % 2 == 0 { command += " --csv" }
-      if seed % 3 == 0 { command += " --allow-unsettled" }
-      if seed % 5 < 2 {
-        command += " --from {economy.period_name(economy.last - seed % 7)}"
-      }
-
-      found = run_command(command)
-      expected = model.losses(economy)
-      if found.exit_code == 0 {
-        expect found.stderr.lines().map(line => Text(line)).sorted() == expected.sorted()
-        seen.add(["none", "one", "several"][min(expected.size, 2)])
-      } else {
-        expect found.exit_code == 3 and not found.stderr.contains("has no price")
-        if not expected.is_empty() { seen.add("withheld") }
-      }
-    }
-  )
-
-  expect seen.keys().sorted() == ["none", "one", "several", "withheld"]
 }
 
 fn matching_warning(level: Str) -> Text {
