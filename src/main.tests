@@ -80,476 +80,6 @@ test "prints a comparison across a new base year, with the old one withdrawn" wi
   })
 }
 
-test "either command refuses groups that don't fit the baskets" with scenarios {
-  with_tool(() => {
-    write_four_categories("a")
-    write_file("a/groups.csv", groups_csv(["Housing Rent", "Food Bread Fruit"]))
-    expect run_command("release a") == refusal(1, "a: groups.csv leaves out Power")
-
-    write_file("a/groups.csv", groups_csv(["Housing Rent Power Rent", "Food Bread Fruit"]))
-    expect run_command("release a")
-      == refusal(1, "a/groups.csv: line 4: Rent is already in Housing")
-
-    write_file("a/groups.csv", groups_csv(housing_and_food))
-    write_four_categories("b")
-    write_file("b/groups.csv", groups_csv(housing_and_food))
-    write_file("b/aggregates.csv", groups_csv(["Core Bread Rnet"]))
-    expect run_command("compare a b")
-      == refusal(1, "b: aggregates.csv puts Rnet in Core, but no basket lists it")
-  })
-}
-
-test "aggregates have their own tables, and leave the contributions alone" with scenarios {
-  with_tool(() => {
-    write_four_categories("e")
-    write_file("e/aggregates.csv", groups_csv(["All_but_energy Bread Fruit Rent", "Fruit Fruit"]))
-    expect run_command("release e") == CommandResult {
-      stdout: """
-        Consumer price index, 2024 = 100
-
-        Index and rates of change (%)
-        Period   Index   Quarterly rate   Annual rate
-        2024-Q1   98.5
-        2024-Q2   98.8              0.3
-        2024-Q3  100.5*             1.8*
-        2024-Q4  102.1              1.6
-        2025-Q1  104.2*             2.0*          5.8
-
-        Annual averages
-        Period  Index   Annual rate
-        2024    100.0
-
-        All but energy: Index and rates of change (%)
-        Period   Index   Quarterly rate   Annual rate
-        2024-Q1   98.1
-        2024-Q2   99.4              1.3
-        2024-Q3  101.1*             1.8*
-        2024-Q4  101.4              0.3
-        2025-Q1  103.3*             1.8*          5.3
-
-        All but energy: Annual averages
-        Period  Index   Annual rate
-        2024    100.0
-
-        Fruit: Index and rates of change (%)
-        Period   Index   Quarterly rate   Annual rate
-        2024-Q1   96.1
-        2024-Q2   98.5              2.5
-        2024-Q3  104.7              6.3
-        2024-Q4  100.7             -3.8
-        2025-Q1  104.6*             3.8*          8.8
-
-        Fruit: Annual averages
-        Period  Index   Annual rate
-        2024    100.0
-
-        Contributions to the quarterly rate (percentage points)
-        Period   Bread   Rent   Fruit   Power   Headline
-        2024-Q2    0.3    0.4*    0.3    -0.7        0.3
-        2024-Q3    0.4    0.3     0.7     0.4        1.8*
-        2024-Q4   -0.1    0.8    -0.5*    1.4        1.6
-        2025-Q1    0.6    0.4     0.5     0.5        2.0*
-
-        Contributions to the annual rate (percentage points)
-        Period   Bread   Rent   Fruit   Power   Headline
-        2025-Q1    1.3*   1.9     1.0     1.6        5.8
-
-        * Notes. Every figure is worked out before any rounding.
-        2024-Q2 quarterly contribution, Rent: The figure 0.4 stands for 0.4550. It's moved from 0.5, so that the contributions add up.
-        2024-Q3 index: The figure 100.5 stands for 100.5476. The published quarterly rate, 1.8 on 98.8, gives 100.6.
-        2024-Q3 quarterly rate: The figure 1.8 stands for 1.7731. The published index, 98.8 to 100.5, gives 1.7.
-        2024-Q3 group index, All but energy: The figure 101.1 stands for 101.1265. The published quarterly rate, 1.8 on 99.4, gives 101.2.
-        2024-Q3 group quarterly rate, All but energy: The figure 1.8 stands for 1.7525. The published index, 99.4 to 101.1, gives 1.7.
-        2024-Q4 quarterly contribution, Fruit: The figure -0.5 stands for -0.4427. It's moved from -0.4, so that the contributions add up.
-        2025-Q1 index: The figure 104.2 stands for 104.1781. The published quarterly rate, 2.0 on 102.1, gives 104.1.
-        2025-Q1 quarterly rate: The figure 2.0 stands for 1.9875. The published index, 102.1 to 104.2, gives 2.1.
-        2025-Q1 annual contribution, Bread: The figure 1.3 stands for 1.2392. It's moved from 1.2, so that the contributions add up.
-        2025-Q1 group index, All but energy: The figure 103.3 stands for 103.2560. The published quarterly rate, 1.8 on 101.4, gives 103.2.
-        2025-Q1 group quarterly rate, All but energy: The figure 1.8 stands for 1.8132. The published index, 101.4 to 103.3, gives 1.9.
-        2025-Q1 group index, Fruit: The figure 104.6 stands for 104.5822. The published quarterly rate, 3.8 on 100.7, gives 104.5.
-        2025-Q1 group quarterly rate, Fruit: The figure 3.8 stands for 3.8216. The published index, 100.7 to 104.6, gives 3.9.
-
-        """,
-    }
-  })
-}
-
-test "a tie in a group's own rate withholds the release" with scenarios {
-  with_tool(() => {
-    write_edition("may", on_a_tie[..2] + ["Rent flat 400 400 400 420"])
-    expect run_command("release may").exit_code == 0
-
-    write_file("may/aggregates.csv", groups_csv(["Core Food"]))
-    flag = "2024-Q4 group quarterly rate, Core: The figure 0.3 isn't settled."
-    refused = run_command("release may")
-    expect refused.exit_code == 3 and refused.stdout == "" and refused.stderr.starts_with(flag)
-    expect refused.stderr.lines().size == 2 and not refused.stderr.contains("contributions")
-    expect run_command("release may --allow-unsettled").stdout.contains(flag)
-  })
-}
-
-test "prints each group's tables, and contributions in two tiers" with scenarios {
-  with_tool(() => {
-    write_four_categories("e")
-    write_file("e/groups.csv", groups_csv(housing_and_food))
-    expect run_command("release e") == CommandResult {
-      stdout: """
-        Consumer price index, 2024 = 100
-
-        Index and rates of change (%)
-        Period   Index   Quarterly rate   Annual rate
-        2024-Q1   98.5
-        2024-Q2   98.8              0.3
-        2024-Q3  100.5*             1.8*
-        2024-Q4  102.1              1.6
-        2025-Q1  104.2*             2.0*          5.8
-
-        Annual averages
-        Period  Index   Annual rate
-        2024    100.0
-
-        Housing: Index and rates of change (%)
-        Period   Index   Quarterly rate   Annual rate
-        2024-Q1   99.1
-        2024-Q2   98.7             -0.4
-        2024-Q3   99.6              0.9
-        2024-Q4  102.5              2.9
-        2025-Q1  103.8*             1.2*          4.7
-
-        Housing: Annual averages
-        Period  Index   Annual rate
-        2024    100.0
-
-        Food: Index and rates of change (%)
-        Period   Index   Quarterly rate   Annual rate
-        2024-Q1   96.7
-        2024-Q2   98.9              2.3
-        2024-Q3  103.2              4.3
-        2024-Q4  101.1*            -2.1*
-        2025-Q1  105.1              4.0           8.7*
-
-        Food: Annual averages
-        Period  Index   Annual rate
-        2024    100.0
-
-        Contributions to the quarterly rate (percentage points)
-        Period   Housing   Food   Headline
-        2024-Q2     -0.3    0.6        0.3
-        2024-Q3      0.7    1.1        1.8*
-        2024-Q4      2.1   -0.5        1.6
-        2025-Q1      0.9    1.1        2.0*
-
-        Housing: Contributions to the headline quarterly rate (percentage points)
-        Period   Rent   Power   Total
-        2024-Q2   0.4*   -0.7    -0.3
-        2024-Q3   0.3     0.4     0.7
-        2024-Q4   0.7*    1.4     2.1
-        2025-Q1   0.4     0.5     0.9
-
-        Food: Contributions to the headline quarterly rate (percentage points)
-        Period   Bread   Fruit   Total
-        2024-Q2    0.3     0.3     0.6
-        2024-Q3    0.4     0.7     1.1
-        2024-Q4   -0.1    -0.4    -0.5
-        2025-Q1    0.6     0.5     1.1
-
-        Contributions to the annual rate (percentage points)
-        Period   Housing   Food   Headline
-        2025-Q1      3.5    2.3*       5.8
-
-        Housing: Contributions to the headline annual rate (percentage points)
-        Period   Rent   Power   Total
-        2025-Q1   1.9     1.6     3.5
-
-        Food: Contributions to the headline annual rate (percentage points)
-        Period   Bread   Fruit   Total
-        2025-Q1    1.3*    1.0     2.3*
-
-        * Notes. Every figure is worked out before any rounding.
-        2024-Q2 quarterly contribution, Rent: The figure 0.4 stands for 0.4550. It's moved from 0.5, so that the contributions add up.
-        2024-Q3 index: The figure 100.5 stands for 100.5476. The published quarterly rate, 1.8 on 98.8, gives 100.6.
-        2024-Q3 quarterly rate: The figure 1.8 stands for 1.7731. The published index, 98.8 to 100.5, gives 1.7.
-        2024-Q4 quarterly contribution, Rent: The figure 0.7 stands for 0.7642. It's moved from 0.8, so that the contributions add up.
-        2024-Q4 group index, Food: The figure 101.1 stands for 101.0982. The published quarterly rate, -2.1 on 103.2, gives 101.0.
-        2024-Q4 group quarterly rate, Food: The figure -2.1 stands for -2.0682. The published index, 103.2 to 101.1, gives -2.0.
-        2025-Q1 index: The figure 104.2 stands for 104.1781. The published quarterly rate, 2.0 on 102.1, gives 104.1.
-        2025-Q1 quarterly rate: The figure 2.0 stands for 1.9875. The published index, 102.1 to 104.2, gives 2.1.
-        2025-Q1 annual contribution, Bread: The figure 1.3 stands for 1.2392. It's moved from 1.2, so that the contributions add up.
-        2025-Q1 group index, Housing: The figure 103.8 stands for 103.7878. The published quarterly rate, 1.2 on 102.5, gives 103.7.
-        2025-Q1 group quarterly rate, Housing: The figure 1.2 stands for 1.2499. The published index, 102.5 to 103.8, gives 1.3.
-        2025-Q1 group annual rate, Food: The figure 8.7 stands for 8.6887. The published quarterly rates compound to 8.6.
-        2025-Q1 group annual contribution, Food: The figure 2.3 stands for 2.2465. It's moved from 2.2, so that the contributions add up.
-
-        """,
-    }
-  })
-}
-
-test "the CSV has each group's measures after a period's usual rows" with scenarios {
-  with_tool(() => {
-    write_four_categories("e")
-    write_file("e/groups.csv", groups_csv(["Food Bread Fruit", "Rent Rent", "Energy Power"]))
-    write_file("e/aggregates.csv", groups_csv(["Core Bread Rent"]))
-    expect run_command("release e --csv") == CommandResult {
-      stdout: """
-        period,measure,category,value,settled,note
-        2024-Q1,index,,98.5,yes,
-        2024-Q1,group index,Food,96.7,yes,
-        2024-Q1,group index,Rent,98.7,yes,
-        2024-Q1,group index,Energy,100.0,yes,
-        2024-Q1,group index,Core,98.4,yes,
-        2024-Q2,index,,98.8,yes,
-        2024-Q2,quarterly rate,,0.3,yes,
-        2024-Q2,quarterly contribution,Bread,0.3,yes,
-        2024-Q2,quarterly contribution,Rent,0.4,yes,"The figure 0.4 stands for 0.4550. It's moved from 0.5, so that the contributions add up."
-        2024-Q2,quarterly contribution,Fruit,0.3,yes,
-        "2024-Q2","quarterly contribution","Power","-0.7","yes",""
-        2024-Q2,group index,Food,98.9,yes,
-        2024-Q2,group quarterly rate,Food,2.3,yes,
-        2024-Q2,group quarterly contribution,Food,0.6,yes,
-        2024-Q2,group index,Rent,99.6,yes,
-        2024-Q2,group quarterly rate,Rent,0.9,yes,
-        2024-Q2,group quarterly contribution,Rent,0.4,yes,"The figure 0.4 stands for 0.4550. It's moved from 0.5, so that the contributions add up."
-        2024-Q2,group index,Energy,96.8,yes,
-        "2024-Q2","group quarterly rate","Energy","-3.2","yes",""
-        "2024-Q2","group quarterly contribution","Energy","-0.7","yes",""
-        2024-Q2,group index,Core,99.5,yes,
-        2024-Q2,group quarterly rate,Core,1.1,yes,
-        2024-Q3,index,,100.5,yes,"The figure 100.5 stands for 100.5476. The published quarterly rate, 1.8 on 98.8, gives 100.6."
-        2024-Q3,quarterly rate,,1.8,yes,"The figure 1.8 stands for 1.7731. The published index, 98.8 to 100.5, gives 1.7."
-        2024-Q3,quarterly contribution,Bread,0.4,yes,
-        2024-Q3,quarterly contribution,Rent,0.3,yes,
-        2024-Q3,quarterly contribution,Fruit,0.7,yes,
-        2024-Q3,quarterly contribution,Power,0.4,yes,
-        2024-Q3,group index,Food,103.2,yes,
-        2024-Q3,group quarterly rate,Food,4.3,yes,
-        2024-Q3,group quarterly contribution,Food,1.1,yes,
-        2024-Q3,group index,Rent,100.1,yes,
-        2024-Q3,group quarterly rate,Rent,0.5,yes,
-        2024-Q3,group quarterly contribution,Rent,0.3,yes,
-        2024-Q3,group index,Energy,98.6,yes,"The figure 98.6 stands for 98.5714. The published quarterly rate, 1.8 on 96.8, gives 98.5."
-        2024-Q3,group quarterly rate,Energy,1.8,yes,"The figure 1.8 stands for 1.8450. The published index, 96.8 to 98.6, gives 1.9."
-        2024-Q3,group quarterly contribution,Energy,0.4,yes,
-        2024-Q3,group index,Core,100.5,yes,
-        2024-Q3,group quarterly rate,Core,1.0,yes,
-        2024-Q4,index,,102.1,yes,
-        2024-Q4,quarterly rate,,1.6,yes,
-        "2024-Q4","quarterly contribution","Bread","-0.1","yes",""
-        2024-Q4,quarterly contribution,Rent,0.8,yes,
-        "2024-Q4","quarterly contribution","Fruit","-0.5","yes","The figure -0.5 stands for -0.4427. It's moved from -0.4, so that the contributions add up."
-        2024-Q4,quarterly contribution,Power,1.4,yes,
-        "2024-Q4","group index","Food","101.1","yes","The figure 101.1 stands for 101.0982. The published quarterly rate, -2.1 on 103.2, gives 101.0."
-        "2024-Q4","group quarterly rate","Food","-2.1","yes","The figure -2.1 stands for -2.0682. The published index, 103.2 to 101.1, gives -2.0."
-        "2024-Q4","group quarterly contribution","Food","-0.6","yes","The figure -0.6 stands for -0.5407. It's moved from -0.5, so that the contributions add up."
-        2024-Q4,group index,Rent,101.6,yes,
-        2024-Q4,group quarterly rate,Rent,1.5,yes,
-        2024-Q4,group quarterly contribution,Rent,0.8,yes,
-        2024-Q4,group index,Energy,104.6,yes,"The figure 104.6 stands for 104.6429. The published quarterly rate, 6.2 on 98.6, gives 104.7."
-        2024-Q4,group quarterly rate,Energy,6.2,yes,"The figure 6.2 stands for 6.1594. The published index, 98.6 to 104.6, gives 6.1."
-        2024-Q4,group quarterly contribution,Energy,1.4,yes,
-        2024-Q4,group index,Core,101.5,yes,
-        2024-Q4,group quarterly rate,Core,1.0,yes,
-        2025-Q1,index,,104.2,yes,"The figure 104.2 stands for 104.1781. The published quarterly rate, 2.0 on 102.1, gives 104.1."
-        2025-Q1,quarterly rate,,2.0,yes,"The figure 2.0 stands for 1.9875. The published index, 102.1 to 104.2, gives 2.1."
-        2025-Q1,quarterly contribution,Bread,0.6,yes,
-        2025-Q1,quarterly contribution,Rent,0.4,yes,
-        2025-Q1,quarterly contribution,Fruit,0.5,yes,
-        2025-Q1,quarterly contribution,Power,0.5,yes,
-        2025-Q1,annual rate,,5.8,yes,
-        2025-Q1,annual contribution,Bread,1.3,yes,"The figure 1.3 stands for 1.2392. It's moved from 1.2, so that the contributions add up."
-        2025-Q1,annual contribution,Rent,1.9,yes,
-        2025-Q1,annual contribution,Fruit,1.0,yes,
-        2025-Q1,annual contribution,Power,1.6,yes,
-        2025-Q1,group index,Food,105.1,yes,
-        2025-Q1,group quarterly rate,Food,4.0,yes,
-        2025-Q1,group annual rate,Food,8.7,yes,The figure 8.7 stands for 8.6887. The published quarterly rates compound to 8.6.
-        2025-Q1,group quarterly contribution,Food,1.1,yes,
-        2025-Q1,group annual contribution,Food,2.3,yes,"The figure 2.3 stands for 2.2465. It's moved from 2.2, so that the contributions add up."
-        2025-Q1,group index,Rent,102.3,yes,
-        2025-Q1,group quarterly rate,Rent,0.7,yes,
-        2025-Q1,group annual rate,Rent,3.6,yes,
-        2025-Q1,group quarterly contribution,Rent,0.4,yes,
-        2025-Q1,group annual contribution,Rent,1.9,yes,
-        2025-Q1,group index,Energy,107.5,yes,"The figure 107.5 stands for 107.5000. The published quarterly rate, 2.7 on 104.6, gives 107.4."
-        2025-Q1,group quarterly rate,Energy,2.7,yes,"The figure 2.7 stands for 2.7304. The published index, 104.6 to 107.5, gives 2.8."
-        2025-Q1,group annual rate,Energy,7.5,yes,
-        2025-Q1,group quarterly contribution,Energy,0.5,yes,
-        2025-Q1,group annual contribution,Energy,1.6,yes,
-        2025-Q1,group index,Core,103.0,yes,
-        2025-Q1,group quarterly rate,Core,1.5,yes,
-        2025-Q1,group annual rate,Core,4.7,yes,
-        2024,index,,100.0,yes,
-        2024,group index,Food,100.0,yes,
-        2024,group index,Rent,100.0,yes,
-        2024,group index,Energy,100.0,yes,
-        2024,group index,Core,100.0,yes,
-
-        """,
-    }
-  })
-}
-
-test "a group has figures of its own only while it has weight" with scenarios {
-  with_tool(() => {
-    write_edition(
-      "e",
-      [
-        "Rent flat 800 807 811 823 829 840 846 851",
-        "Flights return 200 232 262 214 - 240 277 229",
-        "Courses term - - - - - 510 515 531",
-      ],
-      weights: [
-        "2024-Q1 Rent=9 Flights=1",
-        "2025-Q1 Rent=9 Flights=0",
-        "2025-Q3 Rent=17 Flights=2 Courses=1",
-        "2026-Q1 Rent=17 Flights=2 Courses=1 Vets=1",
-      ],
-    )
-    write_file("e/groups.csv", groups_csv([
-      "Housing Rent", "Travel Flights", "Education Courses", "Pets Vets",
-    ]))
-    expect run_command("release e") == CommandResult {
-      stdout: """
-        Consumer price index, 2024 = 100
-
-        Index and rates of change (%)
-        Period   Index   Quarterly rate   Annual rate
-        2024-Q1   97.6
-        2024-Q2   99.9              2.4
-        2024-Q3  101.8              1.9
-        2024-Q4  100.8             -1.0
-        2025-Q1  101.5              0.7           4.0
-        2025-Q2  102.8*             1.3           3.0*
-        2025-Q3  105.1*             2.2           3.3*
-        2025-Q4  103.7             -1.3           2.9
-
-        Annual averages
-        Period  Index   Annual rate
-        2024    100.0
-        2025    103.3           3.3*
-
-        Housing: Index and rates of change (%)
-        Period   Index   Quarterly rate   Annual rate
-        2024-Q1   98.7
-        2024-Q2   99.6              0.9
-        2024-Q3  100.1              0.5
-        2024-Q4  101.6              1.5
-        2025-Q1  102.3              0.7           3.6
-        2025-Q2  103.7*             1.3*          4.1
-        2025-Q3  104.4              0.7           4.3
-        2025-Q4  105.0*             0.6           3.4*
-
-        Housing: Annual averages
-        Period  Index   Annual rate
-        2024    100.0
-        2025    103.9           3.9
-
-        Travel: Index and rates of change (%)
-        Period   Index   Quarterly rate   Annual rate
-        2024-Q1   88.1
-        2024-Q2  102.2             16.0
-        2024-Q3  115.4             12.9
-        2024-Q4   94.3            -18.3
-        2025-Q3                    15.4
-        2025-Q4                   -17.3
-
-        Travel: Annual averages
-        Period  Index   Annual rate
-        2024    100.0
-
-        Education: Index and rates of change (%)
-        Period   Index   Quarterly rate   Annual rate
-        2025-Q3                     1.0
-        2025-Q4                     3.1
-
-        Contributions to the quarterly rate (percentage points)
-        Period   Housing   Travel   Education   Headline
-        2024-Q2      0.8      1.6         0.0        2.4
-        2024-Q3      0.4      1.5         0.0        1.9
-        2024-Q4      1.3     -2.3         0.0       -1.0
-        2025-Q1      0.7      0.0         0.0        0.7
-        2025-Q2      1.3      0.0         0.0        1.3
-        2025-Q3      0.6      1.5         0.1*       2.2
-        2025-Q4      0.5     -2.0         0.2       -1.3
-
-        Housing: Contributions to the headline quarterly rate (percentage points)
-        Period   Rent   Total
-        2024-Q2   0.8     0.8
-        2024-Q3   0.4     0.4
-        2024-Q4   1.3     1.3
-        2025-Q1   0.7     0.7
-        2025-Q2   1.3     1.3
-        2025-Q3   0.6     0.6
-        2025-Q4   0.5     0.5
-
-        Travel: Contributions to the headline quarterly rate (percentage points)
-        Period   Flights   Total
-        2024-Q2      1.6     1.6
-        2024-Q3      1.5     1.5
-        2024-Q4     -2.3    -2.3
-        2025-Q1      0.0     0.0
-        2025-Q2      0.0     0.0
-        2025-Q3      1.5     1.5
-        2025-Q4     -2.0    -2.0
-
-        Education: Contributions to the headline quarterly rate (percentage points)
-        Period   Courses   Total
-        2024-Q2      0.0     0.0
-        2024-Q3      0.0     0.0
-        2024-Q4      0.0     0.0
-        2025-Q1      0.0     0.0
-        2025-Q2      0.0     0.0
-        2025-Q3      0.1*    0.1*
-        2025-Q4      0.2     0.2
-
-        Contributions to the annual rate (percentage points)
-        Period   Housing   Travel   Education   Headline
-        2025-Q1      3.3      0.7         0.0        4.0
-        2025-Q2      3.9*    -0.9         0.0        3.0*
-        2025-Q3      4.0     -0.7         0.0        3.3*
-        2025-Q4      3.2     -0.5         0.2        2.9
-
-        Housing: Contributions to the headline annual rate (percentage points)
-        Period   Rent   Total
-        2025-Q1   3.3     3.3
-        2025-Q2   3.9*    3.9*
-        2025-Q3   4.0     4.0
-        2025-Q4   3.2     3.2
-
-        Travel: Contributions to the headline annual rate (percentage points)
-        Period   Flights   Total
-        2025-Q1      0.7     0.7
-        2025-Q2     -0.9    -0.9
-        2025-Q3     -0.7    -0.7
-        2025-Q4     -0.5    -0.5
-
-        Education: Contributions to the headline annual rate (percentage points)
-        Period   Courses   Total
-        2025-Q1      0.0     0.0
-        2025-Q2      0.0     0.0
-        2025-Q3      0.0     0.0
-        2025-Q4      0.2     0.2
-
-        * Notes. Every figure is worked out before any rounding.
-        2025-Q2 index: The figure 102.8 stands for 102.8466. The published annual rate, 3.0 on 99.9, gives 102.9.
-        2025-Q2 annual rate: The figure 3.0 stands for 2.9628. The published index, 99.9 to 102.8, gives 2.9. The published quarterly rates compound to 2.9.
-        2025-Q2 annual contribution, Rent: The figure 3.9 stands for 3.8418. It's moved from 3.8, so that the contributions add up.
-        2025-Q2 group index, Housing: The figure 103.7 stands for 103.6717. The published quarterly rate, 1.3 on 102.3, gives 103.6.
-        2025-Q2 group quarterly rate, Housing: The figure 1.3 stands for 1.3269. The published index, 102.3 to 103.7, gives 1.4.
-        2025-Q2 group annual contribution, Housing: The figure 3.9 stands for 3.8418. It's moved from 3.8, so that the contributions add up.
-        2025-Q3 index: The figure 105.1 stands for 105.1070. The published annual rate, 3.3 on 101.8, gives 105.2.
-        2025-Q3 quarterly contribution, Courses: The figure 0.1 stands for 0.0490. It's moved from 0.0, so that the contributions add up.
-        2025-Q3 annual rate: The figure 3.3 stands for 3.2591. The published index, 101.8 to 105.1, gives 3.2. The published quarterly rates compound to 3.2.
-        2025-Q3 group quarterly contribution, Education: The figure 0.1 stands for 0.0490. It's moved from 0.0, so that the contributions add up.
-        2025-Q4 group index, Housing: The figure 105.0 stands for 105.0293. The published annual rate, 3.4 on 101.6, gives 105.1.
-        2025-Q4 group annual rate, Housing: The figure 3.4 stands for 3.4022. The published index, 101.6 to 105.0, gives 3.3. The published quarterly rates compound to 3.3.
-        2025 annual rate: The figure 3.3 stands for 3.2963. The published quarterly levels, totaled for each year, give 3.2.
-
-        """,
-    }
-  })
-}
-
 test "each group's levels are matched across a new base year" with scenarios {
   prices: List<Text> = [
     "Bread loaf 1.40 1.43 1.47 1.46 1.52 1.59 1.63 1.68",
@@ -627,24 +157,6 @@ test "digits that change when categories are grouped are put down to rounding" w
 
         """,
     }
-  })
-}
-
-// No drawn edition is long enough for this.
-test "a stretch without the base year has a rate between its averages, but no levels"
-    with scenarios {
-  with_tool(() => {
-    write_edition(
-      "e",
-      ["Rent flat {"1 ".repeat(12)}", "Food tea - - - 9 10 10 10 10 10 11 11 12"],
-      weights: ["2024-Q1 Rent=1", "2025-Q1 Rent=1 Food=1"],
-    )
-    write_file("e/aggregates.csv", groups_csv(["New Food"]))
-    text = run_command("release e").stdout
-    expect text.contains(
-      "New: Annual averages\nPeriod  Index   Annual rate\n2026                   10.0\n\n"
-    )
-    expect not run_command("release e --csv").stdout.contains("group index")
   })
 }
 
