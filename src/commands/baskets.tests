@@ -98,3 +98,20 @@ test "either command refuses a basket that's more than a year off" with scenario
     }
   })
 }
+
+test "a first basket with a mistyped year is named, though the weights then start late"
+    with scenarios {
+  with_tool(() => {
+    write_edition(
+      "e",
+      ["Food bread 2.00 2.04 2.07 2.11 2.15"],
+      based_on(2023),
+      weights: ["2032-Q1 Food=1", "2024-Q1 Food=1"],
+      first: "2023-Q1",
+    )
+    expect run_command("release e") == refusal(
+      1,
+      "e: the weights from 2032-Q1 start more than a year after the prices end, in 2024-Q1",
+    )
+  })
+}

@@ -182,6 +182,20 @@ test "an unsettled level that a note quotes goes out only on request, and flagge
   })
 }
 
+test "a bulletin's notes flag the tied level that they start from" with scenarios {
+  with_tool(() => {
+    write_edition(
+      "e",
+      ["Food tea 4 4 4 4 4.1 4.01 4.07", "Food rice 8 8 8 8 8 8.02 8.17"],
+      based_on(2023),
+      weights: ["2023-Q1 Food=1", "2024-Q2 Food=1"],
+      first: "2023-Q1",
+    )
+    expect run_command("release e --from 2024-Q3 --allow-unsettled")
+      == CommandResult { stdout: printout("bulletin_with_a_flagged_level.txt") }
+  })
+}
+
 test "a note that compounds an unsettled rate goes out only on request" with scenarios {
   with_tool(() => {
     write_tied_level()

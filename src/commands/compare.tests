@@ -3,7 +3,7 @@ import csv
 import server/scenarios { CommandResult, run_command, write_file }
 import ../economy { draw_editions }
 import ../helpers { groups_csv }
-import ../main { printout, with_tool }
+import ../main { printout, refusal, with_tool }
 import ../model
 import ../release { Settings }
 import ./editions {
@@ -39,6 +39,32 @@ test "compares two editions" with scenarios {
       "2025-Q1|annual contribution|Rent|0.0|0.0|0.0000|0.0100|0.0000|-0.0100|revision hidden by rounding"
     )
     expect rows.has("2025-Q2|index|||100.0|||||added")
+  })
+}
+
+test "a comparison's CSV has a row for each figure of either edition" with scenarios {
+  weights: List<Text> = ["2024-Q1 Food=3 Rent=7"]
+  with_tool(() => {
+    write_edition(
+      "a",
+      ["Food bread 2.03 2.11 2.17 2.23 2.262", "Rent flat 800 807 811 823 829"],
+      weights: weights,
+    )
+    write_edition(
+      "b",
+      ["Food bread 2.03 2.11 2.17 2.23 2.263 2.33", "Rent flat 800 807 811 823 829 840"],
+      weights: weights,
+    )
+    expect run_command("compare a b --csv") == CommandResult { stdout: printout("comparison.csv") }
+  })
+}
+
+test "editions with no period in common are refused" with scenarios {
+  prices: List<Text> = ["Food bread 2.03 2.11 2.17 2.23"]
+  with_tool(() => {
+    write_edition("a", prices, based_on(2023), ["2023-Q1 Food=1"], first: "2023-Q1")
+    write_edition("b", prices, based_on(2024), ["2024-Q1 Food=1"])
+    expect run_command("compare a b") == refusal(1, "the editions have no period in common")
   })
 }
 
@@ -148,6 +174,35 @@ test "it warns too if only a group is matched there" with scenarios {
     found = run_command("compare a b")
     expect found.exit_code == 0 and found.stdout.ends_with("the levels matched in 2024.\n")
     expect found.stderr == matching_warning("2024-Q3 group index, Fuel")
+  })
+}
+
+test "the closing line names the headline's year, while the warning names a group's period"
+    with scenarios {
+  prices: List<Text> = [
+    "Coal sack 10 10.3 10.1 10.9 11.2 11.1 11.7 12.3 12.1 12.6 12.9 13.3",
+    "Rent flat 800 807 811 823 829 833 838 846 851 859 866 871",
+  ]
+
+  with_tool(() => {
+    write_edition("a", prices, based_on(2024), [
+      "2024-Q1 Rent=9 Coal=1",
+      "2025-Q4 Rent=9 Coal=0",
+      "2026-Q1 Rent=9 Coal=1",
+    ])
+    write_edition("b", prices, based_on(2026), [
+      "2024-Q1 Rent=9 Coal=1",
+      "2024-Q3 Rent=9 Coal=0",
+      "2024-Q4 Rent=9 Coal=1",
+    ])
+    for folder in ["a", "b"] {
+      write_file("{folder}/aggregates.csv", groups_csv(["Fuel Coal"]))
+    }
+
+    expect run_command("compare a b") == CommandResult {
+      stdout: printout("group_matched_alone.txt"),
+      stderr: matching_warning("2024-Q3 group index, Fuel"),
+    }
   })
 }
 

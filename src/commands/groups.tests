@@ -2,7 +2,7 @@
 import server/scenarios { CommandResult, run_command, write_file }
 import ../helpers { groups_csv }
 import ../main { printout, refusal, with_tool }
-import ./editions { housing_and_food, on_a_tie, write_edition, write_four_categories }
+import ./editions { based_on, housing_and_food, on_a_tie, write_edition, write_four_categories }
 
 test "prints each group's tables, and contributions in two tiers" with scenarios {
   with_tool(() => {
@@ -67,6 +67,25 @@ test "a stretch without the base year has a rate between its averages, but no le
       "New: Annual averages\nPeriod  Index   Annual rate\n2026                   10.0\n\n"
     )
     expect not run_command("release e --csv").stdout.contains("group index")
+  })
+}
+
+test "the CSV has a group's rate between averages, even if it has no levels" with scenarios {
+  with_tool(() => {
+    write_edition(
+      "e",
+      [
+        "Rent flat 800 807 811 823 829 833 838 846 851 859 866 871",
+        "Courses term - - - 500 510 515 531 533 547 547 562 569",
+      ],
+      based_on(2023),
+      weights: ["2023-Q1 Rent=1", "2024-Q1 Rent=9 Courses=1"],
+      first: "2023-Q1",
+    )
+    write_file("e/groups.csv", groups_csv(["Education Courses", "Housing Rent"]))
+    write_file("e/aggregates.csv", groups_csv(["Services Rent Courses"]))
+    expect run_command("release e --csv --from 2025-Q4")
+      == CommandResult { stdout: printout("group_without_levels.csv") }
   })
 }
 

@@ -11,6 +11,24 @@ test "prints the release tables" with scenarios {
   })
 }
 
+test "monthly tables keep the decimals that the settings give levels and rates" with scenarios {
+  with_tool(() => {
+    write_edition(
+      "e",
+      [
+        "Food bread 2.00 2.01 2.03 2.03 2.04 2.07 2.07 2.08 2.11 2.11 2.12 2.14 2.17 2.16",
+        "Food milk 1.10 1.10 1.12 1.13 1.13 1.13 1.15 1.15 1.16 1.19 1.19 1.19 1.21 1.23",
+        "Rent flat 801 801 801 806 806 806 811 811 811 819 819 821 826 829",
+      ],
+      `{"base_year": 2024, "index_decimals": 0, "rate_decimals": 2}`,
+      weights: ["2024-01 Food=40 Rent=60", "2025-01 Food=43 Rent=57"],
+      first: "2024-01",
+    )
+    expect run_command("release e --from 2024-12")
+      == CommandResult { stdout: printout("monthly_with_other_decimals.txt") }
+  })
+}
+
 test "CSV carries the same figures, notes and flags" with scenarios {
   with_tool(() => {
     write_edition("may", ["Food tea 100 100 100 99.74", "Rent flat 100 100 100 99.72"])
