@@ -1,6 +1,7 @@
 // The unrounded chained index. Nothing here knows the base year.
+import ./basket_checks { check_baskets, keeps_priced_categories, wait_at_most_a_year }
 import ./bounds { Bounds, Precision }
-import ./input { Basket, Invalid, Prices, Quotes }
+import ./input { Basket, Prices }
 import ./jevons { Series }
 import ./period { Period }
 
@@ -22,45 +23,12 @@ pub type Chain {
 // A change in percent, and each category's part of it in percentage points.
 pub data Movement { rate: Bounds, contributions: List<Bounds> }
 
-// Whether the basket at this position covers the period.
-spec fn covers(baskets: [Basket], at: Int, period: Period) -> Bool {
-  baskets[at].from.ordinal <= period.ordinal
-    and (at == baskets.size - 1 or period.ordinal < baskets[at + 1].from.ordinal)
-}
-
-// Whether each category whose prices carry on into a period is in the basket that covers it.
-spec fn keeps_priced_categories(prices: Prices, baskets: [Basket]) -> Bool {
-  every category, priced in prices.by_category {
-    every at in 0..baskets.size {
-      every period, _ in priced {
-        if covers(baskets, at, period) and priced.has(period.plus(-1)) {
-          baskets[at].weights.has(category)
-        }
-      }
-    }
-  }
-}
-
 pub fn Chain.new(prices: Prices, baskets: [Basket], precision: Precision) -> Chain {
   require baskets.size > 0
   claim if succeeds { keeps_priced_categories(prices, baskets) }
+  claim if succeeds { wait_at_most_a_year(prices, baskets) }
 
-  // No basket is left waiting for more than a year.
-  claim if succeeds {
-    every basket in baskets {
-      basket.from.frequency == prices.first.frequency
-        and basket.from.ordinal - prices.last.ordinal <= basket.from.frequency.per_year
-    }
-  }
-
-  check_coverage(prices, baskets)
-  check_omissions(prices, baskets)
-  if baskets.first_where(basket => is_far_off(basket, prices)) is some(basket) {
-    fail Invalid {
-      message: "the weights from {basket.from} start more than a year after the prices end, in {prices.last}",
-    }
-  }
-
+  check_baskets(prices, baskets)
   in_force = baskets.filter(basket => basket.from.ordinal <= prices.last.ordinal)
   categories = Set.of(in_force.flat_map(basket => basket.weights.keys())).keys()
 
@@ -74,68 +42,6 @@ pub fn Chain.new(prices: Prices, baskets: [Basket], precision: Precision) -> Cha
 
   levels = chained_levels(prices.first, links, precision)
   Chain { categories, periods: prices.first.through(prices.last), levels, links, precision }
-}
-
-fn is_far_off(basket: Basket, prices: Prices) -> Bool {
-  basket.from.ordinal > prices.last.ordinal + prices.first.frequency.per_year
-}
-
-fn check_coverage(prices: Prices, baskets: [Basket]) {
-  if baskets.any(basket => basket.from.frequency != prices.first.frequency) {
-    fail Invalid {
-      message: "the prices are {prices.first.frequency.name}, but some weights aren't",
-    }
-  }
-
-  second = prices.first.plus(1)
-  starts_on_time = baskets[0].from == prices.first or baskets[0].from == second
-
-  // A far-off basket may be the first one with its year mistyped, so it's the one to name.
-  if not starts_on_time and not baskets.any(basket => is_far_off(basket, prices)) {
-    fail Invalid {
-      message: "the first weights have to start with the prices, in {prices.first} or {second}",
-    }
-  }
-
-  for category, _ in prices.by_category {
-    if not baskets.any(basket => basket.weights.has(category)) {
-      fail Invalid { message: "{category} has prices, but never has a weight" }
-    }
-  }
-}
-
-fn check_omissions(prices: Prices, baskets: [Basket]) {
-  claim if succeeds { keeps_priced_categories(prices, baskets) }
-
-  for category, priced in prices.by_category {
-    for at, basket in baskets {
-      if basket.weights.has(category) { continue }
-      next = baskets.get(at + 1)?.from.ordinal
-      for period, _ in priced {
-        if period.ordinal < basket.from.ordinal or (next is some(end) and period.ordinal >= end) {
-          continue
-        }
-
-        if not is_joining(category, priced, period, baskets) {
-          fail Invalid {
-            message: "the weights from {basket.from} leave out {category}, which has a price in {period}. "
-              + "A weight of zero drops a category on purpose",
-          }
-        }
-      }
-    }
-  }
-}
-
-// To join a basket, a category needs a price in its link period, which the basket before covers.
-fn is_joining(
-  category: Str,
-  priced: Map<Period, Quotes>,
-  period: Period,
-  baskets: [Basket],
-) -> Bool {
-  not priced.has(period.plus(-1))
-    and baskets.any(basket => basket.from == period.plus(1) and basket.weights.has(category))
 }
 
 fn basket_costs(
