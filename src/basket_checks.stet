@@ -1,6 +1,7 @@
 // Refuses baskets that don't fit the prices.
 import ./input { Basket, Invalid, Prices, Quotes }
 import ./period { Period }
+import ./terms { terms }
 
 // Whether the basket at this position covers the period.
 spec fn covers(baskets: [Basket], at: Int, period: Period) -> Bool {
@@ -80,18 +81,14 @@ fn check_categories_are_listed(prices: Prices, baskets: [Basket]) {
 fn check_omissions(prices: Prices, baskets: [Basket]) {
   claim if succeeds { keeps_priced_categories(prices, baskets) }
 
+  all_terms = terms(baskets)
   for category, priced in prices.by_category {
-    for at, basket in baskets {
-      if basket.weights.has(category) { continue }
-      next = baskets.get(at + 1)?.from.ordinal
+    for term in all_terms {
+      if term.basket.weights.has(category) { continue }
       for period, _ in priced {
-        if period.ordinal < basket.from.ordinal or (next is some(end) and period.ordinal >= end) {
-          continue
-        }
-
-        if not is_joining(category, priced, period, baskets) {
+        if term.covers(period) and not is_joining(category, priced, period, baskets) {
           fail Invalid {
-            message: "the weights from {basket.from} leave out {category}, which has a price in {period}. "
+            message: "the weights from {term.basket.from} leave out {category}, which has a price in {period}. "
               + "A weight of zero drops a category on purpose",
           }
         }

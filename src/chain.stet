@@ -4,6 +4,7 @@ import ./bounds { Bounds, Precision }
 import ./input { Basket, Prices }
 import ./jevons { Series }
 import ./period { Period }
+import ./terms { terms }
 
 // What a basket costs in one period, if each category cost its weight at the link period.
 data Cost { by_category: List<Bounds>, total: Bounds }
@@ -29,13 +30,14 @@ pub fn Chain.new(prices: Prices, baskets: [Basket], precision: Precision) -> Cha
   claim if succeeds { wait_at_most_a_year(prices, baskets) }
 
   check_baskets(prices, baskets)
-  in_force = baskets.filter(basket => basket.from.ordinal <= prices.last.ordinal)
-  categories = Set.of(in_force.flat_map(basket => basket.weights.keys())).keys()
+  started = terms(baskets).filter(term => term.has_started_by(prices.last))
+  categories = Set.of(started.flat_map(term => term.basket.weights.keys())).keys()
 
   var links = List<Link>(), start = prices.first, running = Map<Text, Series>()
-  for at, basket in in_force {
-    end = in_force.get(at + 1)?.from.plus(-1) else prices.last
-    costs = basket_costs(prices, basket, categories, start.through(end), precision, edit running)
+  for term in started {
+    end = term.end(prices.last)
+    costs =
+      basket_costs(prices, term.basket, categories, start.through(end), precision, edit running)
     links.push(Link { start, costs })
     start = end
   }

@@ -2,6 +2,7 @@
 import ./input { Basket, Prices }
 import ./jevons { quotes }
 import ./period { Period }
+import ./terms { terms }
 
 // Of the items that had a real price in the period before, how many have none in this one.
 pub data Loss { period: Period, missing: Int, priced_before: Int }
@@ -36,11 +37,15 @@ pub fn losses(prices: Prices, baskets: [Basket]) -> Map<Text, Loss> {
   }
 
   var found = Map<Text, Loss>()
-  in_force =
-    baskets.last_where(basket => basket.from.ordinal <= prices.last.ordinal) else return found
-  for category, weight in in_force.weights {
+  current = terms(baskets).last_where(term => term.covers(prices.last)) else return found
+  weights = current.basket.weights
+  prove every at in 0..baskets.size {
+    if is_in_force(baskets, at, prices.last) { identical(baskets[at].weights, weights) }
+  }
+
+  for category, weight in weights {
     invariant every named, _ in found {
-      has_lost_half(prices, named) and in_force.weights.get(named) is some(its) and its.sign() > 0
+      has_lost_half(prices, named) and weights.get(named) is some(its) and its.sign() > 0
     }
 
     if weight.sign() > 0 and loss_of(prices, category) is some(loss) { found[category] = loss }
