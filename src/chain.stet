@@ -24,6 +24,13 @@ pub type Chain {
 // A change in percent, and each category's part of it in percentage points.
 pub data Movement { rate: Bounds, contributions: List<Bounds> }
 
+// Each change is listed under the period that it ends in.
+pub data Movements {
+  short: Map<Period, Movement>,      // On the month or quarter before.
+  annual: Map<Period, Movement>,     // On the same month or quarter of the year before.
+  of_averages: Map<Period, Bounds>,  // A year's average on the year before's, in percent.
+}
+
 pub fn Chain.new(prices: Prices, baskets: [Basket], precision: Precision) -> Chain {
   require baskets.size > 0
   claim if succeeds { keeps_priced_categories(prices, baskets) }
@@ -146,8 +153,20 @@ pub fn Chain.movement(self, from: Period, to: Period) -> Movement {
   }
 }
 
+pub fn Chain.movements(self) -> Movements {
+  var of_averages = Map<Period, Bounds>()
+  for period, level in @levels {
+    if period.frequency is :annual and @levels.get(period.plus(-1)) is some(before) {
+      of_averages[period] = percent_change(before, level)
+    }
+  }
+
+  per_year = @periods[0].frequency.per_year
+  Movements { short: @movements_over(1), annual: @movements_over(per_year), of_averages }
+}
+
 // Each movement over this many periods, under the period that it ends in.
-pub fn Chain.movements(self, span: Int) -> Map<Period, Movement> {
+fn Chain.movements_over(self, span: Int) -> Map<Period, Movement> {
   var by_period = Map<Period, Movement>()
   for at, period in @periods {
     if at >= span { by_period[period] = @movement(period.plus(-span), period) }

@@ -2,7 +2,7 @@
 import ./change { Change }
 import ./figure { Figure }
 import ./period { Period }
-import ./release { GroupIndex, Release }
+import ./release { GroupIndex, Index, Release }
 
 pub type Measure = index | short_rate | annual_rate
 
@@ -46,6 +46,15 @@ pub Label is Shown {
   }
 }
 
+// The headline's index, and then each group's and each aggregate's.
+pub fn indexes(release: Release) -> Map<Subject, read Index> {
+  var listed = Map<Subject, read Index>()
+  listed[:headline] = release.headline
+  for group in release.groups { listed[:group(group.name)] = group.index }
+  for aggregate in release.aggregates { listed[:group(aggregate.name)] = aggregate.index }
+  listed
+}
+
 pub spec fn are_settled(listed: Map<Label, Figure>) -> Bool {
   every _, figure in listed { figure.is_settled }
 }
@@ -56,33 +65,14 @@ pub fn figures(release: Release) -> Map<Label, Figure> {
   claim if release.is_settled() { are_settled(result) }
 
   var all = Map<Label, Figure>()
-  for period, level in release.levels {
-    short = Label { period, measure: :short_rate }
-    annual = Label { period, measure: :annual_rate }
-
-    all[Label { period, measure: :index }] = level
-    if release.rates.short.get(period) is some(change) {
-      add_change(edit all, short, change, release)
+  for period, _ in release.headline.levels {
+    add_headline(edit all, period, release)
+    for at, group in release.groups {
+      add_own(edit all, period, group)
+      add_group_contributions(edit all, period, at, release)
     }
 
-    if release.rates.annual.get(period) is some(change) {
-      add_change(edit all, annual, change, release)
-    }
-
-    if release.rates.of_averages.get(period) is some(rate) { all[annual] = rate }
-    for at, group in release.group_indexes {
-      add_group(edit all, period, group)
-
-      // Aggregates come after the groups, so they find no contribution.
-      subject = Subject.group_contribution(group.name)
-      if release.rates.short.get(period)?.groups.get(at) is some(row) {
-        all[Label { ..short, subject }] = row.total
-      }
-
-      if release.rates.annual.get(period)?.groups.get(at) is some(row) {
-        all[Label { ..annual, subject }] = row.total
-      }
-    }
+    for aggregate in release.aggregates { add_own(edit all, period, aggregate) }
   }
 
   all
@@ -101,26 +91,59 @@ pub fn figures_from(release: Release, start: Period) -> Map<Label, Figure> {
   printed
 }
 
-fn add_change(edit all: Map<Label, Figure>, headline: Label, change: Change, release: Release) {
-  claim if are_settled(old all) and change.is_settled() { are_settled(all) }
+// Each of the headline's rates is followed by the categories' contributions to it.
+fn add_headline(edit all: Map<Label, Figure>, period: Period, release: Release) {
+  claim if are_settled(old all) and release.is_settled() { are_settled(all) }
 
-  all[headline] = change.headline.total
-  for at, category in release.categories {
-    all[Label { ..headline, subject: :category(category) }] =
-      change.of_category(at, release.grouping)
+  for measure in Measure.all {
+    if own_figure(release.headline, period, measure) is some(figure) {
+      all[Label { period, measure }] = figure
+    }
+
+    change = change_in(release, period, measure) else continue
+    for at, category in release.categories {
+      all[Label { period, measure, subject: :category(category) }] =
+        change.of_category(at, release.grouping)
+    }
   }
 }
 
-fn add_group(edit all: Map<Label, Figure>, period: Period, group: GroupIndex) {
-  claim if are_settled(old all) and group.is_settled() { are_settled(all) }
+fn add_own(edit all: Map<Label, Figure>, period: Period, group: GroupIndex) {
+  claim if are_settled(old all) and group.index.is_settled() { are_settled(all) }
 
-  index = Label { period, measure: :index, subject: :group(group.name) }
-  if group.levels.get(period) is some(level) { all[index] = level }
-  if group.rates.short.get(period) is some(rate) {
-    all[Label { ..index, measure: :short_rate }] = rate
+  for measure in Measure.all {
+    figure = own_figure(group.index, period, measure) else continue
+    all[Label { period, measure, subject: :group(group.name) }] = figure
   }
+}
 
-  if group.rates.annual.get(period) is some(rate) {
-    all[Label { ..index, measure: :annual_rate }] = rate
+fn add_group_contributions(
+  edit all: Map<Label, Figure>,
+  period: Period,
+  at: Int,
+  release: Release,
+) {
+  claim if are_settled(old all) and release.is_settled() { are_settled(all) }
+
+  for measure in Measure.all {
+    change = change_in(release, period, measure) else continue
+    all[Label { period, measure, subject: :group_contribution(release.groups[at].name) }] =
+      change.groups[at].total
+  }
+}
+
+fn own_figure(index: Index, period: Period, measure: Measure) -> read Figure? {
+  match measure {
+    :index => index.levels.get(period)
+    :short_rate => index.rates.short.get(period)
+    :annual_rate => index.rates.annual.get(period)
+  }
+}
+
+fn change_in(release: Release, period: Period, measure: Measure) -> read Change? {
+  match measure {
+    :index => none
+    :short_rate => release.changes.short.get(period)
+    :annual_rate => release.changes.annual.get(period)
   }
 }

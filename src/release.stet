@@ -1,7 +1,7 @@
 // The rounded figures of one edition of the index.
 import json { Json }
 import ./bounds { Bounds, Precision }
-import ./chain { Chain, Movement, percent_change }
+import ./chain { Chain, Movement, Movements }
 import ./change { Change }
 import ./figure { Figure, round }
 import ./grouping { Group, GroupFiles, Grouping }
@@ -20,21 +20,21 @@ pub data Settings {
 
 pub Settings is Json
 
-// Each change is listed under the period that it ends in.
+// The levels and rates of the headline, a group or an aggregate. The levels are each period's, and
+// then each complete year's average. Only a stretch that holds the base year has any.
+pub data Index { levels: Map<Period, Figure>, rates: Rates }
+
+// Each rate is listed under the period that it ends in, and is only given within a stretch.
 pub data Rates {
-  short: Map<Period, Change>,        // On the month or quarter before.
-  annual: Map<Period, Change>,       // On the same month or quarter of the year before.
-  of_averages: Map<Period, Figure>,  // A year's average on the year before's.
+  short: Map<Period, Figure> = Map(),   // On the month or quarter before.
+  annual: Map<Period, Figure> = Map(),  // On a year before, for a year's average too.
 }
 
-// A rate is only given within a stretch.
-pub data GroupRates {
-  short: Map<Period, Figure>,
-  annual: Map<Period, Figure>,  // Those between two years' averages too.
-}
+// The contributions to the headline's rates. A rate between two years' averages has none.
+pub data Changes { short: Map<Period, Change>, annual: Map<Period, Change> }
 
-// A group's or an aggregate's own figures. Only a stretch that holds the base year has levels.
-pub data GroupIndex { name: Text, levels: Map<Period, Figure>, rates: GroupRates }
+// A group's or an aggregate's own figures.
+pub data GroupIndex { name: Text, index: Index }
 
 pub data Release {
   settings: Settings,
@@ -42,10 +42,11 @@ pub data Release {
   categories: List<Text>,
   grouping: Grouping,
   periods: List<Period>,
-  levels: Map<Period, Figure>,  // Each period's, and then each complete year's average.
-  rates: Rates,
-  group_indexes: List<GroupIndex>,  // The aggregates come last.
-  losses: Map<Text, Loss>,          // By category.
+  headline: Index,
+  changes: Changes,
+  groups: List<GroupIndex>,  // In the same order as in `grouping`, and in each change.
+  aggregates: List<GroupIndex>,
+  losses: Map<Text, Loss>,  // By category.
 }
 
 pub fn Release.new(
@@ -60,27 +61,39 @@ pub fn Release.new(
     message: "the prices don't cover all of the base year, {settings.base_year}",
   }
 
+  movements = chain.movements()
+  var rates = Rates {}
+  rates.add(movements, settings.rate_decimals)
+
   Release {
     settings,
     frequency: prices.first.frequency,
     categories: chain.categories,
     grouping,
     periods: chain.periods,
-    levels,
-    rates: Rates.new(chain, grouping, prices.first.frequency, settings.rate_decimals),
-    group_indexes: (grouping.groups + grouping.aggregates).map(
-      group => GroupIndex.new(chain, group, settings)
-    ),
+    headline: Index { levels, rates },
+    changes: Changes {
+      short: share_out(rates.short, movements.short, grouping, settings.precision),
+      annual: share_out(rates.annual, movements.annual, grouping, settings.precision),
+    },
+    groups: grouping.groups.map(group => GroupIndex.new(chain, group, settings)),
+    aggregates: grouping.aggregates.map(group => GroupIndex.new(chain, group, settings)),
     losses: losses(prices, baskets),
   }
 }
 
 pub fn Release.is_settled(self) -> Bool {
+  @headline.is_settled()
+    and @changes.short.all((_, change) => change.is_settled())
+    and @changes.annual.all((_, change) => change.is_settled())
+    and @groups.all(group => group.index.is_settled())
+    and @aggregates.all(aggregate => aggregate.index.is_settled())
+}
+
+pub fn Index.is_settled(self) -> Bool {
   @levels.all((_, level) => level.is_settled)
-    and @rates.of_averages.all((_, rate) => rate.is_settled)
-    and @rates.short.all((_, change) => change.is_settled())
-    and @rates.annual.all((_, change) => change.is_settled())
-    and @group_indexes.all(group => group.is_settled())
+    and @rates.short.all((_, rate) => rate.is_settled)
+    and @rates.annual.all((_, rate) => rate.is_settled)
 }
 
 // Returns none unless the chain holds the whole base year.
@@ -94,41 +107,38 @@ fn rebased_levels(chain: Chain, settings: Settings) -> Map<Period, Figure>? {
   levels
 }
 
-fn Rates.new(chain: Chain, grouping: Grouping, frequency: Frequency, decimals: Decimals) -> Rates {
-  Rates {
-    short: changes(chain.movements(1), grouping, decimals, chain.precision),
-    annual: changes(chain.movements(frequency.per_year), grouping, decimals, chain.precision),
-    of_averages: rates_of_averages(chain, decimals),
-  }
+// Adds the rates of one stretch. The headline has just one.
+fn Rates.add(edit self, movements: Movements, decimals: Decimals) {
+  for year, rate in movements.of_averages { @annual[year] = round(rate, decimals) }
+  add_rounded(edit @annual, movements.annual, decimals)
+  add_rounded(edit @short, movements.short, decimals)
 }
 
-fn rates_of_averages(chain: Chain, decimals: Decimals) -> Map<Period, Figure> {
-  var by_year = Map<Period, Figure>()
-  for period, level in chain.levels {
-    if period.frequency is :annual and chain.levels.get(period.plus(-1)) is some(before) {
-      by_year[period] = round(percent_change(before, level), decimals)
-    }
-  }
+fn add_rounded(
+  edit rates: Map<Period, Figure>,
+  movements: Map<Period, Movement>,
+  decimals: Decimals,
+) {
+  claim every period, movement in movements { rates.get(period) == round(movement.rate, decimals) }
 
-  by_year
+  for period, movement in movements { rates[period] = round(movement.rate, decimals) }
 }
 
-fn changes(
+// Rounds each movement's contributions so that they add up to its published rate.
+fn share_out(
+  rates: Map<Period, Figure>,
   movements: Map<Period, Movement>,
   grouping: Grouping,
-  decimals: Decimals,
   precision: Precision,
 ) -> Map<Period, Change> {
-  // Neither which periods have a rate, nor what it is, depends on the grouping.
   claim every period, _ in movements { result.has(period) }
   claim every period, change in result {
-    movements.get(period) is some(movement)
-      and change.headline.total == round(movement.rate, decimals)
+    movements.has(period) and rates.get(period) == change.headline.total
   }
 
   var by_period = Map<Period, Change>()
   for period, movement in movements {
-    rate = round(movement.rate, decimals)
+    rate = rates.get(period) else panic("each movement has a published rate")
     by_period[period] = Change.new(rate, movement.contributions, grouping, precision)
   }
 
@@ -137,31 +147,21 @@ fn changes(
 
 fn GroupIndex.new(chain: Chain, group: Group, settings: Settings) -> GroupIndex {
   stretches = chain.stretches(group.members)
-  GroupIndex {
-    name: group.name,
-    levels: stretches.filter_map(stretch => rebased_levels(stretch, settings)).first() else Map(),
-    rates: GroupRates.new(stretches, settings.rate_decimals),
-  }
+  levels = stretches.filter_map(stretch => rebased_levels(stretch, settings)).first() else Map()
+  rates = Rates.within(stretches, settings.rate_decimals)
+  GroupIndex { name: group.name, index: Index { levels, rates } }
 }
 
-pub fn GroupIndex.is_settled(self) -> Bool {
-  @levels.all((_, level) => level.is_settled)
-    and @rates.short.all((_, rate) => rate.is_settled)
-    and @rates.annual.all((_, rate) => rate.is_settled)
+fn Rates.within(stretches: [Chain], decimals: Decimals) -> Rates {
+  var rates = Rates {}
+  for stretch in stretches { rates.add(stretch.movements(), decimals) }
+  rates
 }
 
-fn GroupRates.new(stretches: [Chain], decimals: Decimals) -> GroupRates {
-  var short = Map<Period, Figure>(), annual = Map<Period, Figure>()
-  for stretch in stretches {
-    for period, movement in stretch.movements(1) { short[period] = round(movement.rate, decimals) }
-    for period, movement in stretch.movements(stretch.periods[0].frequency.per_year) {
-      annual[period] = round(movement.rate, decimals)
-    }
-
-    for year, rate in rates_of_averages(stretch, decimals) { annual[year] = rate }
+spec fn have_same_rates(a: [GroupIndex], b: [GroupIndex]) -> Bool {
+  a.size == b.size and every at, group in a {
+    group.name == b[at].name and identical(group.index.rates, b[at].index.rates)
   }
-
-  GroupRates { short, annual }
 }
 
 pub proof fn base_year_changes_no_rate(
@@ -174,19 +174,11 @@ pub proof fn base_year_changes_no_rate(
   require a.rate_decimals == b.rate_decimals, a.precision == b.precision
   claim if Release.new(prices, baskets, a, files) returns one {
     if Release.new(prices, baskets, b, files) returns other {
-      identical(one.rates, other.rates)
-        and one.group_indexes.size == other.group_indexes.size
-        and every at, group in one.group_indexes {
-          group.name == other.group_indexes[at].name
-            and identical(group.rates, other.group_indexes[at].rates)
-        }
+      identical(one.headline.rates, other.headline.rates)
+        and identical(one.changes, other.changes)
+        and have_same_rates(one.groups, other.groups)
+        and have_same_rates(one.aggregates, other.aggregates)
     }
-  }
-}
-
-spec fn have_same_headlines(a: Map<Period, Change>, b: Map<Period, Change>) -> Bool {
-  every period, change in a {
-    b.get(period) is some(same) and same.headline.total == change.headline.total
   }
 }
 
@@ -199,10 +191,27 @@ pub proof fn grouping_changes_no_headline(
 ) {
   claim if Release.new(prices, baskets, settings, a) returns one {
     if Release.new(prices, baskets, settings, b) returns other {
-      identical(one.levels, other.levels)
-        and identical(one.rates.of_averages, other.rates.of_averages)
-        and have_same_headlines(one.rates.short, other.rates.short)
-        and have_same_headlines(one.rates.annual, other.rates.annual)
+      identical(one.headline, other.headline)
+    }
+  }
+}
+
+// The total that a change's contributions add up to is the rate that the headline publishes.
+pub proof fn changes_add_up_to_the_headline(
+  prices: Prices,
+  baskets: [Basket],
+  settings: Settings,
+  files: GroupFiles,
+) {
+  claim if Release.new(prices, baskets, settings, files) returns release {
+    every period, change in release.changes.short {
+      release.headline.rates.short.get(period) == change.headline.total
+    }
+  }
+
+  claim if Release.new(prices, baskets, settings, files) returns release {
+    every period, change in release.changes.annual {
+      release.headline.rates.annual.get(period) == change.headline.total
     }
   }
 }

@@ -1,4 +1,5 @@
 import random
+import ./chain { percent_change }
 import ./economy { Economy, Item, draw_settings }
 import ./helpers { prices_csv, release_of, weights_csv }
 import ./label { Label, Subject, figures }
@@ -78,10 +79,10 @@ test "a release is settled just when each of its figures is" (seed: u32, index: 
 
 test "the unrounded levels give the same rates on either base" (seed: u32) {
   found = Economy.new(seed).release(Settings { base_year: 2020 + seed % 2 })
-  for period, change in found.rates.annual {
-    before = found.levels.get(period.plus(-found.frequency.per_year))
+  for period, change in found.changes.annual {
+    before = found.headline.levels.get(period.plus(-found.frequency.per_year))
       else panic("a rate starts at a level")
-    after = found.levels.get(period) else panic("a rate ends at a level")
+    after = found.headline.levels.get(period) else panic("a rate ends at a level")
 
     // The bounds keep 40 digits in all.
     decimals = min(30, 36 - change.headline.total.digits().size)

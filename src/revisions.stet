@@ -7,7 +7,7 @@ import ./breakdown { Breakdown }
 import ./figure { Figure, round_exact, rounds_to }
 import ./fraction { Fraction }
 import ./input { Invalid }
-import ./label { Label, Subject, figures }
+import ./label { Label, Subject, figures, indexes }
 import ./period { Period }
 import ./rational { Rational }
 import ./release { Release }
@@ -44,7 +44,7 @@ pub data Comparison {
 }
 
 pub fn compare(earlier: Release, later: Release) -> Comparison {
-  if not earlier.periods.any(period => later.levels.has(period)) {
+  if not earlier.periods.any(period => later.headline.levels.has(period)) {
     fail Invalid { message: "the editions have no period in common" }
   }
 
@@ -90,11 +90,11 @@ fn match_levels(earlier: Release, later: Release) -> Map<Subject, Match> {
   // had with no change of base. But the later edition may have dropped those years.
   choices =
     [earlier.settings.base_year, later.settings.base_year].map(Period.whole_year) + earlier.periods
-  later_levels = levels_by_subject(later)
-  for subject, was in levels_by_subject(earlier) {
-    now = later_levels.get(subject) else continue
+  later_indexes = indexes(later)
+  for subject, was in indexes(earlier) {
+    now = later_indexes.get(subject) else continue
     for reference in choices {
-      if was.get(reference) is some(before) and now.get(reference) is some(after) {
+      if was.levels.get(reference) is some(before) and now.levels.get(reference) is some(after) {
         matches[subject] = Match {
           reference,
           to_earlier_base: before.unrounded.over(after.unrounded),
@@ -106,12 +106,6 @@ fn match_levels(earlier: Release, later: Release) -> Map<Subject, Match> {
   }
 
   matches
-}
-
-fn levels_by_subject(release: Release) -> Map<Subject, Map<Period, Figure>> {
-  var levels = Map.of_pairs([(Subject.headline, release.levels)])
-  for group in release.group_indexes { levels[:group(group.name)] = group.levels }
-  levels
 }
 
 // How a figure differs between two editions. `restated` is the later one, on the earlier base.

@@ -3,13 +3,23 @@ import csv
 import unicode
 import ./doubts { doubts }
 import ./figure { Figure }
-import ./label { Label, Measure, Subject, figures_from }
+import ./label { Label, Measure, Subject, figures_from, indexes }
 import ./notes { notes }
-import ./period { Period }
+import ./period { Frequency, Period }
 import ./release { Release }
 
 data Column { title: Text, measure: Measure, subject: Subject = :headline }
 data Page { figures: Map<Label, Figure>, notes: Map<Label, Text> }
+
+fn Column.new(measure: Measure, frequency: Frequency, subject: Subject = :headline) -> Column {
+  title: Text = match measure {
+    :index => "Index"
+    :short_rate => "{frequency.title} rate"
+    :annual_rate => "Annual rate"
+  }
+
+  Column { title, measure, subject }
+}
 
 pub fn as_text(release: Release, start: Period) -> Text {
   // No figure that's written out, in a table or a note, escapes the search for unsettled ones.
@@ -18,21 +28,11 @@ pub fn as_text(release: Release, start: Period) -> Text {
   }
 
   page = Page { figures: figures_from(release, start), notes: notes(release, start) }
-  index = Column { title: "Index", measure: :index }
-  short = Column { title: "{release.frequency.title} rate", measure: :short_rate }
-  annual = Column { title: "Annual rate", measure: :annual_rate }
-  years = release.levels.keys().filter(period => period.frequency is :annual)
-
   var out = "Consumer price index, {release.settings.base_year} = 100\n"
-  out += page.grid("Index and rates of change (%)", release.periods, [index, short, annual])
-  out += page.grid("Annual averages", years, [index, annual])
-  for group in release.group_indexes {
-    own = [index, short, annual].map(column => Column { ..column, subject: :group(group.name) })
-    out += page.grid("{group.name}: Index and rates of change (%)", release.periods, own)
-    out += page.grid("{group.name}: Annual averages", years, [own[0], own[2]])
+  for subject, _ in indexes(release) { out += page.levels_and_rates(release, subject) }
+  for measure in [Measure.short_rate, :annual_rate] {
+    out += page.contributions(release, Column.new(measure, release.frequency))
   }
-
-  for rate in [short, annual] { out += page.contributions(release, rate) }
 
   if not page.notes.is_empty() {
     out += "\n* Notes. Every figure is worked out before any rounding.\n"
@@ -40,6 +40,18 @@ pub fn as_text(release: Release, start: Period) -> Text {
 
   for label, note in page.notes { out += "{label}: {note}\n" }
   out
+}
+
+// One index's table by month or quarter, and then its table by year.
+fn Page.levels_and_rates(self, release: Release, subject: Subject) -> Text {
+  prefix = if subject is :group(name) { "{name}: " } else { "" }
+  level = Column.new(:index, release.frequency, subject)
+  short = Column.new(:short_rate, release.frequency, subject)
+  annual = Column.new(:annual_rate, release.frequency, subject)
+  years = release.headline.levels.keys().filter(period => period.frequency is :annual)
+
+  @grid("{prefix}Index and rates of change (%)", release.periods, [level, short, annual])
+    + @grid("{prefix}Annual averages", years, [level, annual])
 }
 
 // The headline's table for one rate, and then each group's.
