@@ -61,6 +61,14 @@ pub fn round_exact(value: Fraction, decimals: Size) -> Figure {
   round(Bounds.exactly(value), decimals)
 }
 
+// Rounds a reader's result as the figure is rounded, and returns its digits if they differ.
+pub fn other_answer(figure: Figure, worked_out: Fraction) -> Text? {
+  claim (result is none) == rounds_to(worked_out.value(), figure.units.value(), figure.decimals)
+
+  answer = round_exact(worked_out, figure.decimals)
+  if answer.units.compare(figure.units) == 0 { none } else { answer.digits() }
+}
+
 // The number that a reader sees.
 pub spec fn Figure.face_value(self) -> Rational {
   Rational { top: @units.value(), bottom: big.power(10, @decimals) }

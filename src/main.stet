@@ -9,12 +9,12 @@ import ./figure { Figure }
 import ./grouping { GroupFiles }
 import ./input { Invalid, Memberships }
 import ./label { Label }
-import ./notes
 import ./period { Period }
 import ./release { Release, Settings }
 import ./revision_tables
 import ./revisions
 import ./tables
+import ./true_value { true_value }
 
 // Builds a chained consumer price index, and rounds it for publication. An edition is a folder that
 // holds prices.csv, weights.csv and settings.json, and may hold groups.csv and aggregates.csv.
@@ -123,7 +123,7 @@ fn list_unsettled(in_doubt: Map<Label, Figure>, start: Period, precision: Precis
       " A reader's sum for a later figure uses it."
     }
 
-    io.print_error("{label}: {notes.true_value(label, figure, precision)}{reason}")
+    io.print_error("{label}: {true_value(label, figure, precision)}{reason}")
   }
 }
 

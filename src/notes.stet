@@ -1,14 +1,11 @@
 // Does the sums that a reader would do with the rounded figures, and notes each that comes out
 // differently.
-import ./bounds { Precision }
-import ./figure { Figure, decimal_text, round, round_exact, rounds_to }
+import ./figure { Figure, other_answer, round }
 import ./fraction { Fraction }
 import ./label { Label, figures }
 import ./period { Frequency, Period }
 import ./release { Release }
-
-// How many more decimals a note shows than the tables do, at least.
-const extra_decimals = 3
+import ./true_value { true_value }
 
 // A sum that a reader can do to check a figure, with the figures that it takes.
 type Sum =
@@ -87,45 +84,6 @@ fn Remark.sentence(self, published: Map<Label, Figure>, start: Period) -> Text {
   "{@text}{digits}{@rest}"
 }
 
-// Says what's known of the value behind a figure. It starts with a word, since a spreadsheet takes
-// a note that starts with a minus sign for a formula.
-pub fn true_value(label: Label, figure: Figure, precision: Precision) -> Text {
-  if figure.is_settled {
-    return "The figure {figure.digits()} stands for {in_more_detail(figure).flagged_digits()}."
-  }
-
-  decimals = max(figure.decimals + extra_decimals, precision)
-  low = decimal_text(figure.unrounded.low, decimals, :floor)
-  high = decimal_text(figure.unrounded.high, decimals, :ceiling)
-  var text = "The figure {figure.digits()} isn't settled. "
-  text += "The true value is between {low} and {high}."
-  if label.is_contribution() {
-    text += " Its rounding also depends on the headline and the other contributions."
-  }
-
-  text
-}
-
-fn in_more_detail(figure: Figure) -> Figure {
-  claim result.unrounded == figure.unrounded and result.decimals > figure.decimals
-
-  // A reader who rounds it gets the digits that the true value gives, if the bounds settle those.
-  claim if round(figure.unrounded, figure.decimals) returns alone {
-    if alone.is_settled {
-      rounds_to(result.face_value(), alone.units.value(), figure.decimals)
-    }
-  }
-
-  // A value that's just short of a tie can round onto it, and then needs more decimals.
-  alone = round(figure.unrounded, figure.decimals)
-  var decimals = figure.decimals + extra_decimals
-  loop {
-    detail = round(figure.unrounded, decimals)
-    if not alone.is_settled or other_answer(alone, detail.published()) is none { return detail }
-    decimals += 1
-  }
-}
-
 // No sum uses a later period, so adding one never gives an old figure a note. A sum that needs an
 // absent figure can't be done, and is left out.
 fn Worksheet.sums_for(self, label: Label) -> List<Sum> {
@@ -180,14 +138,6 @@ fn Worksheet.remark_on(self, figure: Figure, sum: Sum) -> Remark? {
     :averaging(levels) => @on_averaging(levels, figure)
     :totaling(before, after) => @on_totaling(before, after, figure)
   }
-}
-
-// Rounds a reader's result as the figure is rounded, and returns its digits if they differ.
-fn other_answer(figure: Figure, worked_out: Fraction) -> Text? {
-  claim (result is none) == rounds_to(worked_out.value(), figure.units.value(), figure.decimals)
-
-  answer = round_exact(worked_out, figure.decimals)
-  if answer.units.compare(figure.units) == 0 { none } else { answer.digits() }
 }
 
 fn Worksheet.on_dividing(self, from: Label, to: Label, rate: Figure) -> Remark? {

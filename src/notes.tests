@@ -1,6 +1,5 @@
-import ./bounds { Bounds }
 import ./economy { Economy, draw_settings }
-import ./helpers { number, ratio, release_of }
+import ./helpers { release_of }
 import ./model
 import ./reader { Reader }
 import ./release { Settings }
@@ -65,25 +64,6 @@ test "a note doesn't put a value on a tie that it's just short of" {
     "2024-Q4 index: The figure 99.8 stands for 99.8124. The published quarterly rate, -0.2 on 100.1, gives 99.9.",
     "2024-Q4 quarterly rate: The figure -0.2 stands for -0.249996. The published index, 100.1 to 99.8, gives -0.3.",
   ]
-}
-
-// The value is any distance from a tie, on either side, and its bounds have any width.
-test "the value in a note rounds to the figure that it explains" (
-  units: i8,
-  decimals: u8,
-  offset: i8,
-  nearness: u8,
-  width: u8,
-) {
-  unit = ratio(1, 10).pow(decimals % 4)
-  step = unit.times(ratio(1, 10).pow(nearness % 50))
-  low = unit.times(ratio(2 * Int(units) + 1, 2)).plus(step.times(ratio(offset, 1)))
-  found = round(Bounds { low, high: low.plus(step.times(ratio(width % 4, 1))) }, decimals % 4)
-  if not found.is_settled { return }
-
-  note = true_value(Label { period: Period.whole_year(2024), measure: :index }, found, 40)
-  shown = note.trim_prefix("The figure {found.digits()} stands for ").trim_chars(ascii_set(".?"))
-  expect round_exact(number(shown), found.decimals).digits() == found.digits()
 }
 
 test "a figure has a note just when a reader's sum gives another answer" (seed: u32) {
