@@ -1,9 +1,9 @@
 // Finds the figures that withhold a release.
 import ./figure { Figure }
 import ./label { Label, figures }
-import ./notes { used_in_sums }
 import ./period { Period }
 import ./release { Release }
+import ./sums { used_in_sums }
 
 // The unsettled figures that matter, if the release is printed from `start`. One that's left out
 // counts if a reader's sum for a printed figure uses it, since a wrong guess could lose a note.

@@ -31,11 +31,16 @@ pub fn Label.measure_name(self) -> Text {
   claim result.ends_with("contribution") == (@measure is not :index and @is_contribution())
 
   prefix = if @subject is :group(_) | :group_contribution(_) { "group " } else { "" }
+  "{prefix}{@bare_measure_name()}"
+}
+
+// The same, but without saying that it's a group's.
+pub fn Label.bare_measure_name(self) -> Text {
   kind = if @is_contribution() { "contribution" } else { "rate" }
   match @measure {
-    :index => "{prefix}index"
-    :short_rate => "{prefix}{@period.frequency.name} {kind}"
-    :annual_rate => "{prefix}annual {kind}"
+    :index => "index"
+    :short_rate => "{@period.frequency.name} {kind}"
+    :annual_rate => "annual {kind}"
   }
 }
 

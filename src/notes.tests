@@ -1,4 +1,5 @@
 import ./economy { Economy, draw_settings }
+import ./figure { round }
 import ./helpers { release_of }
 import ./model
 import ./reader { Reader }
