@@ -28,9 +28,13 @@ pub fn doubts(release: Release, start: Period) -> Map<Label, Figure> {
     }
   }
 
+  // The two early returns change no answer, and only save time. This one avoids listing the figures
+  // in the usual case, where none is unsettled.
   if release.is_settled() { return Map() }
 
   unsettled = figures(release).filter((_, figure) => not figure.is_settled)
+
+  // This one avoids listing the sums, which only matter for an unsettled figure that's left out.
   if unsettled.all((label, _) => label.period.is_from(start)) { return unsettled }
 
   used = used_in_sums(release, start)
