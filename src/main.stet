@@ -129,14 +129,7 @@ fn list_unsettled(in_doubt: Map<Label, Figure>, start: Period, precision: Precis
 
 fn compare(earlier: Release, later: Release, options: CompareOptions) {
   comparison = revisions.compare(earlier, later)
-  if comparison.fallback is some(level) {
-    io.print_error(
-      "{level}: The levels are matched in this period, since neither base year has a level in both "
-        + "editions. A correction in it would show as a new base year there, and as a revision of the "
-        + "other levels."
-    )
-  }
-
+  if revision_tables.warning(comparison) is some(warning) { io.print_error(warning) }
   print(
     if options.csv {
       revision_tables.as_csv(comparison)

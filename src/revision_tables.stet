@@ -1,7 +1,8 @@
-// Lays out a comparison of two editions, as text or as CSV.
+// Lays out a comparison of two editions, as text or as CSV, and words its warning.
 import csv
 import unicode { Align }
 import ./figure { Figure }
+import ./label { Label }
 import ./revisions { Cause, Comparison }
 
 const header: List<Text> = [
@@ -28,7 +29,7 @@ pub fn as_text(comparison: Comparison) -> Text {
     out += unicode.format_table([header] + listed, alignments)
   }
 
-  if comparison.reference is some(period) {
+  if comparison.matches.get(:headline)?.period is some(period) {
     out += "\nThe base years differ, so revisions are measured with the levels matched in {period}.\n"
   }
 
@@ -43,6 +44,19 @@ pub fn as_csv(comparison: Comparison) -> Text {
   out.write_row(header.map(title => title.lower_ascii()))
   for row in rows(comparison, leave_out: []) { out.write_row(row) }
   out.take_text()
+}
+
+// Of several levels that were matched for want of a shared base year, this names the first.
+pub fn warning(comparison: Comparison) -> Text? {
+  for subject, found in comparison.matches {
+    if not found.is_fallback { continue }
+    level = Label { period: found.period, measure: :index, subject }
+    return "{level}: The levels are matched in this period, since neither base year has a level in both "
+      + "editions. A correction in it would show as a new base year there, and as a revision of the "
+      + "other levels."
+  }
+
+  none
 }
 
 fn rows(comparison: Comparison, leave_out: [Cause]) -> List<List<Text>> {

@@ -10,7 +10,7 @@ import ./input { Invalid }
 import ./label { Label, Subject, figures, indexes }
 import ./period { Period }
 import ./rational { Rational }
-import ./release { Release }
+import ./release { Index, Release }
 
 // How many more decimals the parts of a difference have than its figures do.
 const extra_decimals = 3
@@ -35,11 +35,15 @@ pub data Difference {
   parts: Breakdown? = none,  // The published difference, as revision + base year + rounding.
 }
 
+// Where two editions' levels are taken to agree, so that they can be put on one base.
+pub data Match {
+  period: Period,
+  is_fallback: Bool,  // Neither base year has a level in both, so it's their first shared period.
+  to_earlier_base: Bounds,
+}
+
 pub data Comparison {
-  reference: Period?,  // Where the headline's levels were matched, if their base years differ.
-  // A level that was matched for want of a shared base year. Of several, the headline's comes
-  // first.
-  fallback: Label?,
+  matches: Map<Subject, Match>,  // The headline's comes first. With one base year, there are none.
   differences: Map<Label, Difference>,
 }
 
@@ -68,17 +72,8 @@ pub fn compare(earlier: Release, later: Release) -> Comparison {
     }
   }
 
-  fallbacks = matches
-    .map((subject, found) => Label { period: found.reference, measure: :index, subject })
-    .filter(level => level.period.frequency is not :annual)
-  Comparison {
-    reference: matches.get(:headline)?.reference,
-    fallback: fallbacks.first(),
-    differences,
-  }
+  Comparison { matches, differences }
 }
-
-data Match { reference: Period, to_earlier_base: Bounds }
 
 // If the base years differ, the headline and each group are matched on their own levels. A group
 // has no match if it has none in common, and then there are none to restate.
@@ -88,24 +83,27 @@ fn match_levels(earlier: Release, later: Release) -> Map<Subject, Match> {
 
   // The earlier base year is the best choice, since a revision then has the size that it would have
   // had with no change of base. But the later edition may have dropped those years.
-  choices =
-    [earlier.settings.base_year, later.settings.base_year].map(Period.whole_year) + earlier.periods
+  base_years = [earlier.settings.base_year, later.settings.base_year].map(Period.whole_year)
   later_indexes = indexes(later)
   for subject, was in indexes(earlier) {
     now = later_indexes.get(subject) else continue
-    for reference in choices {
-      if was.levels.get(reference) is some(before) and now.levels.get(reference) is some(after) {
-        matches[subject] = Match {
-          reference,
-          to_earlier_base: before.unrounded.over(after.unrounded),
-        }
-
-        break
-      }
-    }
+    found = first_match(was, now, base_years, is_fallback: false)
+      else first_match(was, now, earlier.periods, is_fallback: true)
+    if found is some(matched) { matches[subject] = matched }
   }
 
   matches
+}
+
+// Matches two indexes in the first of these periods that has a level in both.
+fn first_match(was: Index, now: Index, periods: [Period], is_fallback: Bool) -> Match? {
+  for period in periods {
+    if was.levels.get(period) is some(before) and now.levels.get(period) is some(after) {
+      return Match { period, is_fallback, to_earlier_base: before.unrounded.over(after.unrounded) }
+    }
+  }
+
+  none
 }
 
 // How a figure differs between two editions. `restated` is the later one, on the earlier base.

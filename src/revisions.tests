@@ -11,6 +11,8 @@ fn Difference.summary(self) -> Text {
   "{@cause.title}: {parts.parts.map(part => part.flagged_digits().without_trailing_zeros()).join(" ")}"
 }
 
+fn Comparison.matched_in(self) -> Period? { @matches.get(:headline)?.period }
+
 fn explained(earlier: Str, later: Str, to_earlier_base: Bounds? = none) -> Text {
   explain(round(exact(earlier), 1), round(exact(later), 1), to_earlier_base).summary()
 }
@@ -220,7 +222,7 @@ test "the drawn comparisons have every cause, and every way to match the levels"
   for seed in 0..60 {
     found = check_against_model(u32(seed))
     causes.extend(found.differences.map((_, difference) => difference.cause))
-    matches.add(match found.reference {
+    matches.add(match found.matched_in() {
       none => "one base"
       some(period) if period.frequency is not :annual => "first shared period"
       some(year) if year.ordinal == draw_settings(u32(seed)).base_year => "earlier base"
@@ -239,10 +241,10 @@ fn tea(first: Str, prices: Str, base_year: period.Year) -> Release {
 
 test "editions that cover different years are matched where they overlap" {
   earlier = tea("2020-Q1", "1 2 3 4 5 6 7 8", 2020)
-  expect compare(earlier, tea("2021-Q1", "5 6 7 8", 2021)).reference == Period.whole_year(2021)
+  expect compare(earlier, tea("2021-Q1", "5 6 7 8", 2021)).matched_in() == Period.whole_year(2021)
 
   found = compare(earlier, tea("2021-Q3", "7 8 9 10 11 12", 2022))
-  expect found.reference == when("2021-Q3")
+  expect found.matched_in() == when("2021-Q3")
   causes = when("2021-Q2")
     .through(when("2022-Q1"))
     .filter_map(period => found.differences.get(Label { period, measure: :index })?.cause)
@@ -276,7 +278,7 @@ test "a group falls back on its own, even if the headline is matched in the earl
     coal("1 2 3 4 5 6 7 8 9 10 11 12", earlier_gap, 2020),
     coal("1 2 3 4 5.5 6 7 8 9 10 11 12", later_gap, later_base),
   )
-  expect found.reference == Period.whole_year(2020)
+  expect found.matched_in() == Period.whole_year(2020)
   for at, period in [when("2021-Q1"), when("2021-Q2")] {
     label = Label { period, measure: :index, subject: :group("Fuel") }
     expect found.differences.get(label)?.cause == expected[at]
