@@ -1,23 +1,23 @@
 // These go through `Chain.new`, which also finds a weighted category that lacks prices.
-import ./helpers { chain_of }
+import ./chain { Chain }
+import ./helpers { chain_of, problem }
 
-fn problem(prices: [Text], weights: [Text]) -> Text {
-  _ = chain_of("2024-01", prices, weights) catch e { return e.message }
-  "accepted"
-}
+fn from_january(prices: [Text], weights: [Text]) -> Chain { chain_of("2024-01", prices, weights) }
 
 test "prices and weights have to fit each other" {
-  expect problem(["Food tea 1 - 1"], ["2024-01 Food=1"]) == "Food has no prices for 2024-02"
-  expect problem(["Food tea 1 1"], ["2024-01 Food=1 Rent=1"]) == "Rent has no prices for 2024-01"
-  expect problem(["Food tea 1 -", "Food jam - 1"], ["2024-01 Food=1"])
+  expect problem(() => from_january(["Food tea 1 - 1"], ["2024-01 Food=1"]))
+    == "Food has no prices for 2024-02"
+  expect problem(() => from_january(["Food tea 1 1"], ["2024-01 Food=1 Rent=1"]))
+    == "Rent has no prices for 2024-01"
+  expect problem(() => from_january(["Food tea 1 -", "Food jam - 1"], ["2024-01 Food=1"]))
     == "no item of Food has a price in both 2024-01 and 2024-02"
-  expect problem(["Food tea 1 1 -", "Food jam 1 - 1"], ["2024-01 Food=1"])
+  expect problem(() => from_january(["Food tea 1 1 -", "Food jam 1 - 1"], ["2024-01 Food=1"]))
     == "no item of Food has a price in both 2024-02 and 2024-03"
-  expect problem(["Food tea 1", "Fod jam 1"], ["2024-01 Food=1"])
+  expect problem(() => from_january(["Food tea 1", "Fod jam 1"], ["2024-01 Food=1"]))
     == "Fod has prices, but never has a weight"
-  expect problem(["Food tea 1"], ["2024-Q1 Food=1"])
+  expect problem(() => from_january(["Food tea 1"], ["2024-Q1 Food=1"]))
     == "the prices are monthly, but some weights aren't"
-  expect problem(["Food tea 1 1 1"], [each("2023-12 Food=1", "2024-03 Food=1")])
+  expect problem(() => from_january(["Food tea 1 1 1"], [each("2023-12 Food=1", "2024-03 Food=1")]))
     == "the first weights have to start with the prices, in 2024-01 or 2024-02"
 }
 
@@ -32,7 +32,7 @@ test "only a price to join with may fall under a basket that leaves its category
   )
 
   weights: List<Text> = ["2024-02 Food=1", "2024-04 Food=1 {next}", "2024-05 Rent=1"]
-  found = problem(["Food tea 1 1 1 1", "Rent flat {rent}"], weights)
+  found = problem(() => from_january(["Food tea 1 1 1 1", "Rent flat {rent}"], weights))
   expect found.starts_with(
     if is_accepted { "accepted" } else { "the weights from 2024-02 leave out Rent," }
   )
@@ -48,6 +48,7 @@ test "mistakes in the baskets are reported in a fixed order" {
     ("2024-03 Food=1 Rent=1, 2042-01 Rent=1", "the weights from 2042-01 start more than a year"),
   )
 
-  expect problem(["Food tea 1 1 1", "Rent flat 1 1 1"], weights.split(',').map(row => Text(row)))
+  rows = weights.split(',').map(row => Text(row))
+  expect problem(() => from_january(["Food tea 1 1 1", "Rent flat 1 1 1"], rows))
     .starts_with(reported)
 }

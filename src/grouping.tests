@@ -1,4 +1,4 @@
-import ./helpers { groups_csv, weights_csv }
+import ./helpers { groups_csv, problem, weights_csv }
 
 // Pets is waiting.
 fn grouping_of(groups: [Text], aggregates: [Text] = []) -> Grouping {
@@ -9,11 +9,6 @@ fn grouping_of(groups: [Text], aggregates: [Text] = []) -> Grouping {
 
   baskets = input.read_weights(weights_csv(["2024-01 Tea=1 Rent=1 Jam=0", "2030-01 Pets=1"]))
   Grouping.new(files, baskets, ["Tea", "Rent", "Jam"])
-}
-
-fn problem(groups: [Text], aggregates: [Text] = []) -> Text {
-  _ = grouping_of(groups, aggregates) catch e { return e.message }
-  "accepted"
 }
 
 test "groups keep their file's order, and their categories keep the baskets'" {
@@ -30,21 +25,22 @@ test "a group whose categories are all waiting isn't shown" {
 }
 
 test "each category that any basket lists is in exactly one group" {
-  expect problem(["All Tea Rent Jam"]) == "groups.csv leaves out Pets"
-  expect problem(["All Tea Rent Pets"]) == "groups.csv leaves out Jam"
-  expect problem([]) == "groups.csv leaves out Tea"
-  expect problem(["All Tea Rent Jam Pets", "Animals Pets"])
+  expect problem(() => grouping_of(["All Tea Rent Jam"])) == "groups.csv leaves out Pets"
+  expect problem(() => grouping_of(["All Tea Rent Pets"])) == "groups.csv leaves out Jam"
+  expect problem(() => grouping_of([])) == "groups.csv leaves out Tea"
+  expect problem(() => grouping_of(["All Tea Rent Jam Pets", "Animals Pets"]))
     == "groups.csv puts Pets in both All and Animals"
 }
 
 test "a category that's in no basket is refused, in either file" {
-  expect problem(["All Tea Rnet Jam Pets"]) == "groups.csv puts Rnet in All, but no basket lists it"
-  expect problem(["All Tea Rent Jam Pets"], ["Core tea"])
+  expect problem(() => grouping_of(["All Tea Rnet Jam Pets"]))
+    == "groups.csv puts Rnet in All, but no basket lists it"
+  expect problem(() => grouping_of(["All Tea Rent Jam Pets"], ["Core tea"]))
     == "aggregates.csv puts tea in Core, but no basket lists it"
 }
 
 test "no name is in both files, even if it wouldn't be shown" {
   name = each("Animals", "Rest")
-  expect problem(["Animals Pets", "Rest Tea Rent Jam"], ["{name} Pets"])
+  expect problem(() => grouping_of(["Animals Pets", "Rest Tea Rent Jam"], ["{name} Pets"]))
     == "{name} is named in both groups.csv and aggregates.csv"
 }

@@ -3,7 +3,7 @@ import ./bounds { Bounds }
 import ./chain { Chain }
 import ./fraction { Fraction }
 import ./grouping { GroupFiles }
-import ./input
+import ./input { Invalid }
 import ./period { Period }
 import ./release { Release, Settings }
 
@@ -22,6 +22,12 @@ pub fn between(low: Str, high: Str) -> Bounds { Bounds { low: number(low), high:
 pub fn exact(value: Str) -> Bounds { between(value, value) }
 
 pub fn when(text: Str) -> Period { Period.parse(text) else panic("a test's period is valid") }
+
+// The words in which some input is refused, or else "accepted".
+pub fn problem<T: Owned>(attempt: fn() -> T fails Invalid) -> Text {
+  _ = attempt() catch e { return e.message }
+  "accepted"
+}
 
 // Each row is a category, an item and its price in each period, or - where it has none.
 pub fn prices_csv(first: Str, rows: [Text]) -> Text {

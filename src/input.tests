@@ -1,19 +1,10 @@
-import ./helpers { number, when }
+import ./helpers { number, problem, when }
 
-fn price_problem(rows: Str) -> Text {
-  _ = read_prices("period,category,item,price\n{rows}") catch e { return e.message }
-  "accepted"
-}
+fn prices_in(rows: Str) -> Prices { read_prices("period,category,item,price\n{rows}") }
 
-fn weight_problem(rows: Str) -> Text {
-  _ = read_weights("from,category,weight\n{rows}") catch e { return e.message }
-  "accepted"
-}
+fn weights_in(rows: Str) -> List<Basket> { read_weights("from,category,weight\n{rows}") }
 
-fn group_problem(rows: Str) -> Text {
-  _ = read_groups("group,category\n{rows}") catch e { return e.message }
-  "accepted"
-}
+fn groups_in(rows: Str) -> Memberships { read_groups("group,category\n{rows}") }
 
 test "reads a spreadsheet's prices, in any order" {
   prices = read_prices(
@@ -26,21 +17,21 @@ test "reads a spreadsheet's prices, in any order" {
 }
 
 test "says what's wrong with the prices, and where" {
-  expect price_problem("") == "there are no prices"
-  expect price_problem("Jan,Food,tea,1")
+  expect problem(() => prices_in("")) == "there are no prices"
+  expect problem(() => prices_in("Jan,Food,tea,1"))
     == "line 2: expected a period such as 2025-03 or 2025-Q1, not 'Jan'"
-  expect price_problem("2024-01,Food,tea,-1")
+  expect problem(() => prices_in("2024-01,Food,tea,-1"))
     == "line 2: expected a price such as 12 or 3.49, not '-1'"
-  expect price_problem("2024-01,Food,tea,0.00")
+  expect problem(() => prices_in("2024-01,Food,tea,0.00"))
     == "line 2: a price can't be zero. If it's missing, leave the row out"
-  expect price_problem("2024-01,Food, ,1") == "line 2: the item is blank"
-  expect price_problem("2024-01,\"Fo\nod\",tea,1")
+  expect problem(() => prices_in("2024-01,Food, ,1")) == "line 2: the item is blank"
+  expect problem(() => prices_in("2024-01,\"Fo\nod\",tea,1"))
     == "line 2: the category has a control character in it"
-  expect price_problem("2024-01,Food,tea,1\n2024-01,Food,tea,1")
+  expect problem(() => prices_in("2024-01,Food,tea,1\n2024-01,Food,tea,1"))
     == "line 3: tea already has a price for 2024-01"
-  expect price_problem("2024-01,Food,tea,1\n2024-Q2,Food,tea,1")
+  expect problem(() => prices_in("2024-01,Food,tea,1\n2024-Q2,Food,tea,1"))
     == "line 3: months and quarters can't be mixed"
-  expect price_problem("2024-01,Food,tea,1,50").starts_with("line 2")
+  expect problem(() => prices_in("2024-01,Food,tea,1,50")).starts_with("line 2")
   expect read_prices("period,category,item\n") fails Invalid {
     message: "there's no column named price",
   }
@@ -53,15 +44,17 @@ test "baskets are put in order" {
 }
 
 test "says what's wrong with the weights" {
-  expect weight_problem("") == "there are no weights"
-  expect weight_problem("2024-01,Food,0") == "the weights from 2024-01 are all zero"
-  expect weight_problem("2024-01,Food,") == "line 2: expected a weight such as 12 or 3.49, not ''"
-  expect weight_problem("2024-01,Food,1\n2024-01,Food,2")
+  expect problem(() => weights_in("")) == "there are no weights"
+  expect problem(() => weights_in("2024-01,Food,0")) == "the weights from 2024-01 are all zero"
+  expect problem(() => weights_in("2024-01,Food,"))
+    == "line 2: expected a weight such as 12 or 3.49, not ''"
+  expect problem(() => weights_in("2024-01,Food,1\n2024-01,Food,2"))
     == "line 3: Food already has a weight from 2024-01"
 }
 
 test "says what's wrong with the groups" {
-  expect group_problem("Food,Tea\nHome,Tea\n Food ,Tea") == "line 4: Tea is already in Food"
-  expect group_problem(",Tea") == "line 2: the group is blank"
-  expect group_problem("Food,") == "line 2: the category is blank"
+  expect problem(() => groups_in("Food,Tea\nHome,Tea\n Food ,Tea"))
+    == "line 4: Tea is already in Food"
+  expect problem(() => groups_in(",Tea")) == "line 2: the group is blank"
+  expect problem(() => groups_in("Food,")) == "line 2: the category is blank"
 }
