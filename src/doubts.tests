@@ -100,7 +100,7 @@ test "rows are as in the full release, and in doubt just when a reader would use
   _ = check_from(Economy.grouped(seed), draw_settings(seed), skip)
 }
 
-test "so are they at a low precision, where sums use every kind of unsettled figure" {
+test "a bulletin's rows and doubts are right at a low precision, with every kind of unsettled figure" {
   set_time_limit(120s)
   var seen = Set<Text>()
   for seed in 0..300 {

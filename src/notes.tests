@@ -71,7 +71,9 @@ test "a figure has a note just when a reader's sum gives another answer" (seed: 
   check_notes(Economy.new(seed), draw_settings(seed))
 }
 
-test "so has a group's, unless the sum needs a figure that's absent" (seed: u32) {
+test "a group's figure has a note just when a sum that can be done gives another answer" (
+  seed: u32,
+) {
   check_notes(Economy.grouped(seed), draw_settings(seed))
 }
 
@@ -109,7 +111,7 @@ fn check_notes(economy: Economy, settings: Settings) {
   }
 }
 
-test "the rate between two years' averages is checked too" {
+test "a rate between averages has a note if the published averages don't give it" {
   expect notes_for("2023-Q1", "50.04 50.04 50.04 50.04 100 100 100 100").has(
     "2024 annual rate: The figure 99.8 stands for 99.8401. The published index, 50.0 to 100.0, gives 100.0. "
       + "The published quarterly levels, totaled for each year, give 100.0."

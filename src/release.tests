@@ -24,7 +24,7 @@ test "every figure's bounds and digits agree with the model" (seed: u32) {
   _ = check_against_model(Economy.new(seed), draw_settings(seed))
 }
 
-test "so do those of an edition with groups" (seed: u32) {
+test "with groups, every figure's bounds and digits agree with the model" (seed: u32) {
   _ = check_against_model(Economy.grouped(seed), draw_settings(seed))
 }
 
@@ -121,15 +121,18 @@ test "adding later prices changes no earlier figure, nor its bounds" (seed: u32,
   check_later_prices(seed, periods)
 }
 
-test "nor does it with groups" (seed: u32, periods: u8) {
+test "with groups, adding later prices changes no earlier figure, nor its bounds" (
+  seed: u32,
+  periods: u8,
+) {
   check_later_prices(seed, periods, is_grouped: true)
 }
 
-test "nor does the new order of the rows, where several prices catch up at once" {
+test "later prices that reorder the rows change no earlier figure, where several catch up at once" {
   check_later_prices(98, 0)
 }
 
-test "nor does a category that joins, apart from flagged guesses at too low a precision" {
+test "a category that joins changes no earlier figure, but for flagged guesses at a low precision" {
   check_later_prices(1_306_304_706, 17)
 }
 

@@ -212,7 +212,7 @@ test "each difference has the model's cause, and its parts have the model's size
   _ = check_against_model(seed)
 }
 
-test "so has each difference between editions with groups, the same or not" (seed: u32) {
+test "with the same groups or others, each difference has the model's cause and parts" (seed: u32) {
   _ = check_against_model(seed, is_grouped: true)
 }
 

@@ -52,11 +52,14 @@ test "each printed figure has the model's digits under the model's name, or is f
   check_tables(Economy.new(seed), draw_settings(seed))
 }
 
-test "so has each figure of an edition with groups" (seed: u32) {
+test "with groups, each printed figure has the model's digits and name, or is flagged" (seed: u32) {
   check_tables(Economy.grouped(seed), draw_settings(seed))
 }
 
-test "so has each figure from a later period on, and no other is printed" (seed: u32, skip: u8) {
+test "a bulletin prints just the model's figures from its period on, with their digits or a flag" (
+  seed: u32,
+  skip: u8,
+) {
   economy = if seed % 2 == 0 { Economy.new(seed) } else { Economy.grouped(seed) }
   check_tables(economy, draw_settings(seed), skip % (economy.last - economy.first + 1))
 }

@@ -156,7 +156,7 @@ test "a comparison warns when it takes the first shared period to be uncorrected
 }
 
 // The headline is matched in 2024. Fuel's levels end in 2025-Q3 in a, and start in 2024-Q3 in b.
-test "it warns too if only a group is matched there" with scenarios {
+test "a comparison warns if only a group is matched in the first shared period" with scenarios {
   prices: List<Text> = ["Rent flat {"1 ".repeat(12)}", "Coal sack 1 2 3 4 5 6 7 8 9 10 11 12"]
   with_tool(() => {
     for (folder, gap, after, base_year) in [
