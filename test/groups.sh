@@ -2,6 +2,7 @@
 # Runs the built program on ten years of monthly prices for 90 categories of 60 items, in 12 groups
 # and 10 aggregates, with new weights each year.
 set -eu
+. "$(dirname "$0")/checks.sh"
 
 mkdir first
 echo '{"base_year": 2016, "rate_decimals": 4}' > first/settings.json
@@ -57,17 +58,8 @@ tr -d '"' < figures | grep ',group monthly rate,' | cut -d, -f3,4 | diff expecte
 
 # In each of the 13 tables for a rate, each printed row adds up to its last column.
 timeout 60 "$PROGRAM" release first > tables
-awk '
-  /Contributions/ { inside = 1 }
-  /^$/ { inside = 0 }
-  inside && /^[0-9]/ {
-    gsub(/[.*]/, "")
-    sum = 0
-    for (column = 2; column < NF; column++) sum += $column
-    if (sum == $NF + 0) good++; else print "this row is out: " $0
-  }
-  END { exit good != 13 * (119 + 108) }
-' tables
+rates=$((119 + 108))
+check_rows_add_up tables $((13 * rates)) $(((12 + 90) * rates))
 
 # From the first period, that's the full release. From the last, it's that month's rows and its year's.
 timeout 60 "$PROGRAM" release first --from 2016-01 > from_first
@@ -76,8 +68,4 @@ timeout 60 "$PROGRAM" release first --from 2025-12 --csv > latest
 grep -E '^"?(period|2025-12|2025)"?,' figures | diff - latest
 
 # A new base year moves 130 levels of the headline and of each group and aggregate, and nothing else.
-cp -R first rebased
-echo '{"base_year": 2025, "rate_decimals": 4}' > rebased/settings.json
-timeout 60 "$PROGRAM" compare first rebased > comparison
-printf 'Figures by cause\n 2990  new base year\n28582  unchanged\n\n' > expected
-head -n 4 comparison | diff expected -
+check_new_base_year first '{"base_year": 2025, "rate_decimals": 4}' 2990 28582

@@ -2,6 +2,7 @@
 # Runs the built program on thirty years of monthly prices for 600 items in twelve categories, with
 # new weights each year and a sample that keeps changing.
 set -eu
+. "$(dirname "$0")/checks.sh"
 
 mkdir first
 echo '{"base_year": 2015}' > first/settings.json
@@ -27,23 +28,9 @@ awk 'BEGIN {
 
 "$PROGRAM" release first > tables
 
-# Each printed row of contributions adds up to its headline, counted in tenths.
-awk '
-  /^Contributions/ { inside = 1 }
-  /^$/ { inside = 0 }
-  inside && /^[0-9]/ {
-    gsub(/[.*]/, "")
-    sum = 0
-    for (column = 2; column <= 13; column++) sum += $column
-    if (sum == $14 + 0) good++; else print "this row is out: " $0
-  }
-  END { exit good != 359 + 348 }
-' tables
+# Each printed row of twelve contributions adds up to its headline.
+rows=$((359 + 348))
+check_rows_add_up tables $rows $((12 * rows))
 
 # A new base year moves the 360 levels and their 30 averages, and nothing else.
-mkdir rebased
-cp first/prices.csv first/weights.csv rebased
-echo '{"base_year": 2025}' > rebased/settings.json
-"$PROGRAM" compare first rebased > comparison
-printf 'Figures by cause\n 390  new base year\n9220  unchanged\n\n' > expected
-head -n 4 comparison | diff expected -
+check_new_base_year first '{"base_year": 2025}' 390 9220
