@@ -78,7 +78,7 @@ These are the ones that neither SPEC.md nor README.md gives.
 - A category that's in either file but in no basket is refused, and so is a group that's named in both
   files. A refusal names the category or group, or of several, one. A group may share a category's name.
 - A groups.csv with no rows leaves every category out. An aggregates.csv with no rows names no sets.
-  Either file counts as absent only if it's missing, or is a link to a missing file in the folder.
+  A file that's there but can't be read isn't taken to be absent.
 - While a basket gives a group no weight, it contributes zero and has no change of its own. A rate,
   even between two averages, is given just when both its ends are in one stretch, with or without levels.
 - A category is waiting if only baskets that wait list it, and a group of such categories isn't shown.

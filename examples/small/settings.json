@@ -1,0 +1,1 @@
+{ "base_year": 2024 }
