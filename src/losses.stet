@@ -39,6 +39,8 @@ pub fn losses(prices: Prices, baskets: [Basket]) -> Map<Text, Loss> {
   var found = Map<Text, Loss>()
   current = terms(baskets).last_where(term => term.covers(prices.last)) else return found
   weights = current.basket.weights
+
+  // The term that was found is that of the basket in the claim.
   prove every at in 0..baskets.size {
     if is_in_force(baskets, at, prices.last) { identical(baskets[at].weights, weights) }
   }

@@ -23,6 +23,8 @@ pub fn notes(release: Release, start: Period) -> Map<Label, Text> {
   var by_label = Map<Label, Text>()
   for label, figure in sheet.published {
     invariant every noted, _ in by_label { not _rest.has(noted) }
+
+    // A settled figure only gets a note for a finding. Without this, the proof takes a long search.
     invariant every noted, its in sheet.published {
       if by_label.has(noted) and its.is_settled { not findings(sheet, noted, its).is_empty() }
     }
